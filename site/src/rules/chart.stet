@@ -13,7 +13,9 @@ pub fn Chart.has(self, square: Square) -> Bool { square.row < @height and square
 
 pub fn Chart.row(self, row: Index) -> List<Square> {
   claim every square: Square { result.has(square) == (@has(square) and square.row == row) }
-  claim every column, square in result { square.column == column }
+  claim every column, square in result {
+    @has(square) and square.row == row and square.column == column
+  }
 
   List.filled_by(if row < @height { @width } else { 0 }, column => Square { row, column })
 }
