@@ -1,11 +1,13 @@
 // One family's chart, and what it takes to complete it.
-import ./grid { Grid, Index, Length, Motif, Square }
+import ./grid { Grid, Index, Length, Motif, Square, max_length }
 
 // Two motifs that a family never lets touch. They may be the same motif.
 pub data Ban { one: Motif, other: Motif }
 
+pub type Count = Int where 0 <= it <= max_length
+
 // A row holds exactly this many of a motif.
-pub data Tally { row: Index, motif: Motif, count: Int }
+pub data Tally { row: Index, motif: Motif, count: Count }
 
 pub data Chart { width: Length, height: Length, given: Grid, bans: List<Ban>, tallies: List<Tally> }
 
@@ -39,6 +41,18 @@ pub fn Chart.keeps_apart(self, a: Motif, b: Motif) -> Bool {
 // Counts only this chart's own squares, whatever else the grid holds.
 pub fn Chart.count(self, grid: Grid, row: Index, motif: Motif) -> Int {
   @row(row).count(square => grid.at(square) == motif)
+}
+
+// How many more of a motif the row's tally asks for, or none if the row has no such tally.
+pub fn Chart.owed(self, grid: Grid, row: Index, motif: Motif) -> Int? {
+  tally = try @tallies.first_where(it => it.row == row and it.motif == motif)
+  tally.count - @count(grid, row, motif)
+}
+
+// How many of a row's empty squares its tallies don't need.
+pub fn Chart.spare(self, grid: Grid, row: Index) -> Int {
+  gaps = @row(row).count(square => grid.at(square) is none)
+  gaps - Motif.all.sum(motif => @owed(grid, row, motif) else 0)
 }
 
 // A completion fills every square, keeps what was given, and obeys each ban and each tally.

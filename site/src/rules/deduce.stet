@@ -1,9 +1,10 @@
 // The steps by which a puzzle is solved. Each needs only what's on the board, with no guessing, so
 // each can be put in a sentence as a hint.
-import ./board { Board, allows, solution_fits, tally_is_bounded }
+import ./board { Board }
 import ./chart { Tally }
 import ./grid { Motif }
 import ./pair { Overlap, Place, Quilt, Side }
+import ./soundness { allows, solution_fits, tally_is_bounded }
 
 pub type Step = sew(Place, Motif, Reason) | cross_off(Overlap, Flaw)
 

@@ -28,11 +28,16 @@ test "a square takes the last motif that bans and a full row leave it" {
 }
 
 test "a row takes a motif wherever it fits, if it needs all of those squares" {
-  right = strip(".H.", tallies: [stars(2)])
-  expect next_steps(start(strip("..."), right)) == [
-    :sew(at(:right, 0), :star, :row_needs(stars(2))),
-    :sew(at(:right, 2), :star, :row_needs(stars(2))),
-  ]
+  right = strip("H..", bans: [ban(:heart, :star)], tallies: [stars(1)])
+  expect next_steps(start(strip("..."), right))
+    == [:sew(at(:right, 2), :star, :row_needs(stars(1)))]
+}
+
+test "a motif doesn't fit a row whose gaps are all needed by others" {
+  moon = Tally { row: 0, motif: :moon, count: 1 }
+  board = start(strip("H..", tallies: [stars(1), moon]), strip("...", tallies: [stars(1), moon]))
+  expect Motif.all.filter(motif => board.fits(none, at(:left, 1), motif)) == [:star, :moon]
+  expect Motif.all.all(motif => board.fits(none, at(:right, 1), motif))
 }
 
 test "an overlap is crossed off if it lays one motif on another" {

@@ -1,0 +1,92 @@
+// A pair of charts that's fit to be played. `verify` is the only way to make one, so the page can
+// only show puzzles that keep the claims below.
+import ./board { Board }
+import ./chart { Chart, is_completion }
+import ./deduce { deduce }
+import ./grid { Grid, Motif, Square }
+import ./pair { Cloth, Pair, Place, Quilt, Side, is_solution }
+import ./soundness { allows }
+
+// `rival` has another completion of each chart, which would do if that chart stood alone.
+pub type Puzzle { pub readonly pair: Pair, pub readonly answer: Quilt, pub readonly rival: Cloth }
+  // Together, the charts have exactly one solution, and it shares a patch.
+  claim is_solution(@pair, @answer)
+  claim every quilt: Quilt {
+    if is_solution(@pair, quilt) { is_same_quilt(@pair, quilt, @answer) }
+  }
+  claim any place: Place { @pair.twin(@answer.overlap, place) is not none }
+  // Alone, each chart has at least two completions.
+  claim is_completion(@pair.left, @rival.left) and is_completion(@pair.right, @rival.right)
+  claim not is_same_grid(@pair.left, @rival.left, @answer.cloth.left)
+  claim not is_same_grid(@pair.right, @rival.right, @answer.cloth.right)
+
+spec fn is_same_grid(chart: Chart, a: Grid, b: Grid) -> Bool {
+  every square: Square {
+    if chart.has(square) { a.at(square) == b.at(square) }
+  }
+}
+
+pub spec fn is_same_quilt(pair: Pair, a: Quilt, b: Quilt) -> Bool {
+  a.overlap == b.overlap
+    and is_same_grid(pair.left, a.cloth.left, b.cloth.left)
+    and is_same_grid(pair.right, a.cloth.right, b.cloth.right)
+}
+
+// Returns the joined quilt, if deduction alone settles the overlap and every square.
+pub fn solve(pair: Pair) -> Quilt? {
+  claim if result is some(answer) {
+    is_solution(pair, answer) and every quilt: Quilt {
+      if is_solution(pair, quilt) { is_same_quilt(pair, quilt, answer) }
+    }
+  }
+
+  var board = Board.start(pair)
+  prove every quilt: Quilt {
+    if is_solution(pair, quilt) { allows(board, quilt) }
+  }
+
+  deduce(edit board)
+  answer = Quilt { cloth: board.cloth, overlap: try board.pinned() }
+  if pair.is_solved_by(answer) { answer } else { none }
+}
+
+pub fn verify(pair: Pair) -> Puzzle? {
+  claim if result is some(puzzle) { puzzle.pair == pair }
+
+  answer = try solve(pair)
+  if not pair.places().any(place => pair.twin(answer.overlap, place) is not none) { return none }
+  left = try other_completion(pair, :left, answer.cloth.left)
+  right = try other_completion(pair, :right, answer.cloth.right)
+  Puzzle { pair, answer, rival: Cloth { left, right } }
+}
+
+// Completes one chart by its own family's rules, in some way other than `known`.
+fn other_completion(pair: Pair, side: Side, known: Grid) -> Grid? {
+  var board = Board.start(pair)
+  gaps = pair.places().filter(place => place.side == side and board.cloth.at(place) is none)
+  search(edit board, side, gaps, known)
+}
+
+fn search(edit board: Board, side: Side, gaps: [Place], known: Grid) -> Grid? {
+  claim identical(board.pair, old board.pair)
+  claim if result is some(grid) {
+    is_completion(board.pair.chart(side), grid)
+      and not is_same_grid(board.pair.chart(side), grid, known)
+  }
+
+  if board.pair.chart(side).tallies.any(it => board.most(none, side, it) < it.count) { return none }
+  gap = gaps.first() else return if_new(board.pair.chart(side), board.cloth.grid(side), known)
+  for motif in Motif.all {
+    if not board.fits(none, gap, motif) { continue }
+    board.cloth.put(gap, motif)
+    if search(edit board, side, gaps[1..], known) is some(grid) { return grid }
+    board.cloth.put(gap, none)
+  }
+
+  none
+}
+
+fn if_new(chart: Chart, grid: Grid, known: Grid) -> Grid? {
+  differs = chart.squares().any(square => grid.at(square) != known.at(square))
+  if differs and chart.is_completed_by(grid) { grid } else { none }
+}
