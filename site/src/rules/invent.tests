@@ -1,0 +1,30 @@
+test "every seed gives a puzzle of the bed's size" (bed: Bed, seed: Int) {
+  set_time_limit(120s)
+  pair = invent(bed, seed).pair
+  expect pair.places().size == 2 * bed.length * bed.length
+  expect pair.left.bans != pair.right.bans
+}
+
+test "a seed always gives the same puzzle, and another seed doesn't" {
+  expect invent(:single, 7).pair == invent(:single, 7).pair
+  expect invent(:single, 7).pair != invent(:single, 8).pair
+}
+
+test "every overlap on a map shares a patch of at least two by three" {
+  var rng = random.new(1)
+  bed = each(Bed.all)
+  chart = blank_chart(bed, edit rng)
+  for overlap in map_for(bed) {
+    (width, height) = Pair { left: chart, right: chart, overlaps: [] }.patch_size(overlap)
+    expect width >= 2 and height >= 3
+  }
+}
+
+expect Bed.all.map(bed => map_for(bed).size) == [6, 10, 15]
+
+// Links and saved work name a puzzle by its seed, so a change that fails this would spoil them.
+test "a seed gives the puzzle that it gave before" {
+  pair = invent(:cradle, 0).pair
+  expect pair.left.given == Grid.drawn(".M.S H... S... .M..")
+  expect pair.right.given == Grid.drawn("..HS ..M. ..T. ...S")
+}
