@@ -48,7 +48,7 @@ fn attempt(bed: Bed, overlap: Overlap, edit rng: Rng) -> Puzzle? {
   if is_worth_playing(pair) { verify(pair) } else { none }
 }
 
-fn map_for(bed: Bed) -> List<Overlap> {
+pub fn map_for(bed: Bed) -> List<Overlap> {
   var overlaps = List<Overlap>()
   for down in -bed.slip..=bed.slip {
     for columns in reverse 2..bed.widest + 1 {

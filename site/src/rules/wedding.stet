@@ -1,0 +1,85 @@
+// A wedding is a puzzle with names and a story, which an address can name.
+import random
+import ./album { album }
+import ./invent { Bed, invent, map_for }
+import ./pair { Pair, Side }
+import ./puzzle { Puzzle, verify }
+
+pub type AlbumPage = Int where 1 <= it <= album.size
+
+pub type WeddingId = from_album(AlbumPage) | invented(Bed, u32)
+
+// Gives "3" or "double-4821", for an address or a key of saved work.
+pub fn WeddingId.key(self) -> Text {
+  match self {
+    :from_album(number) => "{number}"
+    :invented(bed, seed) => "{bed.name}-{seed}"
+  }
+}
+
+pub fn WeddingId.parse(key: Str) -> WeddingId? {
+  (first, some(seed)) = key.cut('-') else return :from_album(try AlbumPage.of(try key.to_int()))
+  :invented(try Bed.from_name(first), try u32.of(try seed.to_int()))
+}
+
+pub data Person { name: Text, family: Text }
+
+pub data Wedding {
+  id: WeddingId,
+  bed: Bed,
+  left: Person,
+  right: Person,
+  story: Text,
+  puzzle: Puzzle,
+}
+
+pub fn Wedding.family(self, side: Side) -> Str {
+  if side == :left { @left.family } else { @right.family }
+}
+
+pub fn Wedding.title(self) -> Text { "{@left.name} & {@right.name}" }
+
+// An invented wedding can take a second or two to make.
+pub fn Wedding.new(id: WeddingId) -> Wedding {
+  match id {
+    :from_album(number) => album_wedding(number)
+    :invented(bed, seed) => invented_wedding(bed, seed)
+  }
+}
+
+fn album_wedding(number: AlbumPage) -> Wedding {
+  entry = album[number - 1]
+  pair = Pair { left: entry.left, right: entry.right, overlaps: map_for(entry.bed) }
+  Wedding {
+    id: :from_album(number),
+    bed: entry.bed,
+    left: person_called(entry.couple.0),
+    right: person_called(entry.couple.1),
+    story: entry.story,
+    puzzle: verify(pair) else panic("a test verifies every wedding of the album"),
+  }
+}
+
+fn person_called(full_name: Str) -> Person {
+  (name, some(family)) = full_name.cut(' ') else panic("a name has two parts")
+  Person { name, family }
+}
+
+const names = "Amara Ben Cleo Dev Esme Finn Greta Hugo Ines Jude Kai Lena Milo Nell Omar Pia Ravi Sana Tom Vera Yuki Zara"
+
+// Each of these takes a plain "s" in the plural, as the hints suppose.
+const families = "Archer Bauer Costa Dunn Eze Frost Gill Holm Ito Khan Lind Mori Nolan Osei Park Rao Silva Vega Webb Young"
+
+fn invented_wedding(bed: Bed, seed: u32) -> Wedding {
+  var rng = random.new(seed)
+  first = rng.sample(names.words().list(), 2)
+  last = rng.sample(families.words().list(), 2)
+  Wedding {
+    id: :invented(bed, seed),
+    bed,
+    left: Person { name: first[0], family: last[0] },
+    right: Person { name: first[1], family: last[1] },
+    story: "A new couple has knocked at the door, with two old charts and very little time.",
+    puzzle: invent(bed, seed),
+  }
+}

@@ -1,0 +1,33 @@
+import ./board { Board }
+import ./deduce { apply, next_steps }
+
+test "every wedding of the album is verified, and is its bed's size" {
+  wedding = Wedding(:from_album(each(1..=9)))
+  expect Side.all.all(side => wedding.puzzle.pair.chart(side).width == wedding.bed.length)
+}
+
+expect album.size == 9
+
+test "the first two weddings need no flaw but a plain clash" {
+  puzzle = Wedding(:from_album(each(1, 2))).puzzle
+  var board = Board.start(puzzle.pair)
+  while next_steps(board).first_where(it => it is :sew(_, _, _) | :cross_off(_, :clash(_)))
+      is some(step) {
+    apply(edit board, step)
+  }
+
+  expect board.cloth == puzzle.answer.cloth
+}
+
+test "a key reads back" (id: WeddingId) { expect WeddingId.parse(id.key()) == id }
+
+test "a key that names no wedding is refused" {
+  expect WeddingId.parse(
+    each("", "0", "10", "king-4", "double-", "double--4", "double-99999999999999999")
+  ) is none
+}
+
+test "an invented couple come from two families" {
+  wedding = Wedding(:invented(:cradle, each(1, 2, 3)))
+  expect wedding.family(:left) != wedding.family(:right)
+}
