@@ -1,0 +1,105 @@
+// What the player has done to a pair of charts, and what shows as a result.
+import ./board { Board }
+import ./grid { Motif }
+import ./pair { Cloth, Overlap, Pair, Place, Quilt, is_solution }
+import ./puzzle { Puzzle, is_same_quilt }
+
+// A motif is stored only on the chart where it was sewn. What the pins carry across is worked out
+// afresh, so pinning the wrong overlap leaves nothing behind once it's unpinned.
+pub data Work { sewn: Cloth = Cloth {}, crossed: List<Overlap> = [] }
+
+pub fn Work.open(self, pair: Pair) -> List<Overlap> {
+  pair.overlaps.filter(overlap => not @crossed.has(overlap))
+}
+
+// The square that this one is pinned to, if a single overlap is left.
+pub fn Work.twin(self, pair: Pair, place: Place) -> Place? {
+  [only] = @open(pair) else return none
+  pair.twin(only, place)
+}
+
+fn given(pair: Pair, place: Place) -> Motif? { pair.chart(place.side).given.at(place.square) }
+
+fn Work.own(self, pair: Pair, place: Place) -> Motif? {
+  if given(pair, place) is some(motif) { motif } else { @sewn.at(place) }
+}
+
+pub fn Work.shown(self, pair: Pair, place: Place) -> Motif? {
+  // Nothing that the player does can hide a square that a family gave.
+  claim if pair.given().at(place) is some(motif) { result == motif }
+
+  if @own(pair, place) is some(motif) { return motif }
+  @own(pair, try @twin(pair, place))
+}
+
+// Whether a family gave this square, or the one that it's pinned to.
+pub fn Work.is_heirloom(self, pair: Pair, place: Place) -> Bool {
+  given(pair, place) is not none
+    or (@sewn.at(place) is none
+      and @twin(pair, place) is some(twin)
+      and given(pair, twin) is not none)
+}
+
+pub fn Work.board(self, pair: Pair) -> Board {
+  claim identical(result.pair, pair) and result.open == @open(pair)
+  claim every place: Place {
+    if pair.has(place) { result.cloth.at(place) == @shown(pair, place) }
+  }
+
+  var cloth = Cloth {}
+  for place in pair.places() { cloth.put(place, @shown(pair, place)) }
+  Board { pair, cloth, open: @open(pair) }
+}
+
+// Sews a motif on a square, or unpicks the square if `motif` is none.
+pub fn Work.sew(edit self, pair: Pair, place: Place, motif: Motif?) {
+  spec twin = (old self).twin(pair, place)
+  spec is_free =
+    given(pair, place) is none and (twin is not some(other) or given(pair, other) is none)
+  claim if is_free { @shown(pair, place) == motif }
+
+  // Squares that are pinned together end up the same, and no other square changes.
+  claim if twin is some(other) and given(pair, place) is none {
+    @shown(pair, other) == @shown(pair, place)
+  }
+
+  claim every other: Place {
+    other == place or twin == other or @shown(pair, other) == (old self).shown(pair, other)
+  }
+
+  claim @crossed == old @crossed
+
+  if given(pair, place) is not none { return }
+  @sewn.put(place, motif)
+  if @twin(pair, place) is some(other) {
+    @sewn.put(if given(pair, other) is none { other } else { place }, none)
+  }
+}
+
+// Returns false, and leaves it open, if this is the last overlap.
+pub fn Work.cross_off(edit self, pair: Pair, overlap: Overlap) -> Bool {
+  claim result == any other in pair.overlaps { other != overlap and not old @crossed.has(other) }
+  claim if result {
+    @crossed.has(overlap) and not @open(pair).is_empty()
+  } else {
+    identical(self, old self)
+  }
+
+  if @open(pair).all(other => other == overlap) { return false }
+  if not @crossed.has(overlap) { @crossed.push(overlap) }
+  true
+}
+
+pub fn Work.restore(edit self, overlap: Overlap) { @crossed.retain(other => other != overlap) }
+
+pub fn Work.is_finished(self, puzzle: Puzzle) -> Bool {
+  claim if result {
+    @open(puzzle.pair) == [puzzle.answer.overlap] and every place: Place {
+      if puzzle.pair.has(place) { @shown(puzzle.pair, place) == puzzle.answer.cloth.at(place) }
+    }
+  }
+
+  board = @board(puzzle.pair)
+  overlap = board.pinned() else return false
+  puzzle.pair.is_solved_by(Quilt { cloth: board.cloth, overlap })
+}
