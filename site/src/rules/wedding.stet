@@ -2,7 +2,7 @@
 import random
 import ./album { album }
 import ./invent { Bed, invent, map_for }
-import ./pair { Pair, Side }
+import ./pair { Pair, Place, Side }
 import ./puzzle { Puzzle, verify }
 
 pub type AlbumPage = Int where 1 <= it <= album.size
@@ -36,6 +36,9 @@ pub data Wedding {
 pub fn Wedding.family(self, side: Side) -> Str {
   if side == :left { @left.family } else { @right.family }
 }
+
+// Gives a name such as "Hale B3".
+pub fn Wedding.name_of(self, place: Place) -> Text { "{@family(place.side)} {place.square.name()}" }
 
 pub fn Wedding.title(self) -> Text { "{@left.name} & {@right.name}" }
 

@@ -1,0 +1,27 @@
+.page { max-width: 76rem; margin: 0 auto; padding: 0.6rem 1rem 0; background: none; color: var(--ink) }
+
+header { display: flex; align-items: center; justify-content: space-between; gap: 0.5rem }
+.masthead { display: flex; align-items: center; gap: 0.5rem; margin: 0; font-size: 1.1rem; font-weight: 700 }
+.masthead img { width: 1.9rem }
+
+main { display: grid; grid-template-columns: minmax(0, 1fr); gap: 0.9rem }
+
+hgroup { text-align: center }
+h1 { margin: 0; font-size: 2.2rem; font-style: italic; font-weight: 400; line-height: 1.1 }
+hgroup p { margin: 0.15rem 0 0; color: var(--faint-ink); font-size: 1rem; text-wrap: balance }
+
+.bench {
+  display: grid;
+  grid-template-columns: minmax(0, 28rem) 14rem minmax(0, 28rem);
+  align-items: start;
+  justify-content: center;
+  gap: 1.2rem;
+}
+
+.dock { position: sticky; bottom: 0; z-index: 5; display: grid; justify-items: center; gap: 0.5rem; padding-bottom: 0.6rem; pointer-events: none }
+.dock > :global(*) { pointer-events: auto }
+
+@media (width < 60rem) {
+  .page { padding-inline: 0.5rem }
+  .bench { grid-template-columns: minmax(0, 28rem); gap: 0.8rem }
+}

@@ -1,0 +1,68 @@
+.chart {
+  display: grid;
+  gap: 0.5rem;
+  align-content: start;
+  padding: 1rem 1.1rem 1.2rem;
+  border-radius: 10px;
+  background: var(--paper);
+  outline: 2px dashed color-mix(in srgb, var(--family) 45%, transparent);
+  outline-offset: -8px;
+  box-shadow: 0 1px 2px #4a2c1026, 0 10px 26px -12px #4a2c1059;
+}
+
+h2 { margin: 0; color: var(--family); font-size: 1.25rem; font-style: italic; text-align: center }
+
+.sheet {
+  display: grid;
+  grid-template: ". letters ." auto "numbers squares tallies" auto / auto minmax(0, 1fr) auto;
+  gap: 0.4rem 0.6rem;
+  font-family: var(--font-figures);
+}
+
+.letters, .numbers { display: grid; place-items: center; color: var(--faint-ink); font-size: 0.72rem }
+.letters { grid-area: letters; grid-template-columns: repeat(var(--columns), 1fr) }
+.numbers { grid-area: numbers }
+
+.squares {
+  grid-area: squares;
+  position: relative;
+  display: grid;
+  grid-template-columns: repeat(var(--columns), minmax(0, 1fr));
+  border-radius: 1px;
+  box-shadow: 0 0 0 4px var(--family);
+}
+
+.tallies { grid-area: tallies; display: grid; grid-auto-rows: 1fr }
+.tallies > div { display: flex; align-items: center; gap: 0.15rem }
+
+.tally { display: flex; align-items: center; gap: 0.2rem; padding: 0.15rem 0.2rem; border-radius: 6px }
+.tally b { font-size: 0.95rem; line-height: 1 }
+.sample { display: block; width: 1.35rem; border-radius: 3px }
+
+.bans { display: grid; justify-items: center; gap: 0.35rem; margin-top: 0.4rem }
+.bans h3 { margin: 0; color: var(--faint-ink); font-size: 0.95rem; font-style: italic; font-weight: 400 }
+.bans ul { display: flex; flex-wrap: wrap; justify-content: center; gap: 0.5rem 0.9rem; margin: 0; padding: 0 }
+
+.ban { position: relative; display: flex; gap: 5px }
+.ban .sample { width: 1.9rem }
+
+.ban::after {
+  content: "×" / "";
+  position: absolute;
+  inset: 50% auto auto 50%;
+  translate: -50% -50%;
+  width: 0.95rem;
+  border-radius: 50%;
+  background: var(--ink);
+  color: var(--paper);
+  box-shadow: 0 0 0 1.5px var(--paper);
+  font: 700 0.8rem / 0.95rem var(--font-figures);
+  text-align: center;
+}
+
+@media (width < 30rem) {
+  .chart { padding-inline: 0.8rem 0.6rem; outline-offset: -5px }
+  .sheet { column-gap: 0.4rem }
+  .tallies > div { gap: 0 }
+  .tally .sample { width: 1.1rem }
+}

@@ -1,0 +1,67 @@
+// One family's chart, with its row counts beside it and its bans below.
+import ../game
+import ../rules/chart { Ban, Tally }
+import ../rules/grid { column_letter }
+import ../rules/pair { Place, Side }
+import ./block { Swatch }
+import ./square { SquareButton }
+
+pub view ChartCard(side: Side) {
+  chart = game.pair.chart(side)
+  family = game.wedding.family(side)
+
+  <section
+    class="chart side-{side.name}"
+    aria-label="The {family} chart"
+    style.--columns={chart.width}
+  >
+    <h2>"The {family} chart"</h2>
+    <div class="sheet">
+      <div class="letters" aria-hidden="true">
+        for column in 0..chart.width { <span>{column_letter(column)}</span> }
+      </div>
+      <div class="numbers" aria-hidden="true">
+        for row in 0..chart.height { <span>"{row + 1}"</span> }
+      </div>
+      <div class="squares">
+        for square in chart.squares() key square.name() {
+          <SquareButton place={Place { side, square }}/>
+        }
+      </div>
+      <div class="tallies">
+        for row in 0..chart.height {
+          <div>
+            for tally in chart.tallies if tally.row == row key tally.motif {
+              <TallyChip tally={tally}/>
+            }
+          </div>
+        }
+      </div>
+    </div>
+    <div class="bans">
+      <h3>"Never touching"</h3>
+      <ul>
+        for i, ban in chart.bans key i { <BanChip ban={ban}/> }
+      </ul>
+    </div>
+  </section>
+}
+
+view TallyChip(tally: Tally) {
+  label = "Row {tally.row + 1} takes {tally.count.with_noun(tally.motif.name, tally.motif.plural)}"
+
+  <span class="tally" role="img" aria-label={label} data-tip={label}>
+    <b>"{tally.count}"</b>
+    <span class="sample"><Swatch motif={tally.motif}/></span>
+  </span>
+}
+
+view BanChip(ban: Ban) {
+  label = "A {ban.one.name} never touches {if ban.one == ban.other { "another" } else { "a" }} {ban.other.name}"
+
+  <li class="ban" data-tip={label}>
+    <span class="sr-only">{label}</span>
+    <span class="sample"><Swatch motif={ban.one}/></span>
+    <span class="sample"><Swatch motif={ban.other}/></span>
+  </li>
+}

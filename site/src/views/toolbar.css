@@ -1,0 +1,35 @@
+.toolbar {
+  display: flex;
+  flex-wrap: wrap;
+  justify-content: center;
+  gap: 0.3rem 1.4rem;
+  padding: 0.65rem 1.1rem;
+  border-radius: 14px;
+  background: var(--ink);
+  color: var(--paper);
+  box-shadow: 0 8px 22px -8px #2a160acc;
+}
+
+.group { display: flex; align-items: center; gap: 0.5rem }
+
+.fabric { width: 2.9rem; padding: 0; border-radius: 6px; transition: translate 0.12s, box-shadow 0.12s }
+.fabric:hover { translate: 0 -2px }
+.fabric[aria-pressed="true"] { translate: 0 -3px; box-shadow: 0 0 0 2px var(--ink), 0 0 0 5px var(--paper) }
+
+.tool {
+  display: grid;
+  place-items: center;
+  gap: 0.1rem;
+  min-width: 3.1rem;
+  padding: 0.35rem 0.4rem 0.2rem;
+  border-radius: 8px;
+  color: inherit;
+  font-size: 0.85rem;
+}
+
+.tool :global(svg) { width: 1.2rem; height: 1.2rem }
+.tool:hover:enabled { background: #ffffff22 }
+.tool[aria-pressed="true"]:enabled { background: var(--paper); color: var(--ink) }
+.tool:disabled { opacity: 0.4 }
+
+button:focus-visible { outline: 2px solid var(--gold); outline-offset: 5px }

@@ -1,0 +1,25 @@
+// The sewing basket, which stays in reach at the bottom of the window.
+import icons { Icon }
+import ../game
+import ../rules/grid { Motif }
+import ./block { Swatch }
+
+pub view Toolbar() {
+  <div class="toolbar">
+    <div class="group" role="group" aria-label="Motif to sew">
+      for motif in Motif.all {
+        <button
+          class="plain fabric"
+          aria-label="Choose {motif.plural}"
+          aria-pressed={game.chosen == motif}
+          on.click={game.choose(motif)}
+        >
+          <Swatch motif={motif}/>
+        </button>
+      }
+      <button class="plain tool" aria-pressed={game.chosen is none} on.click={game.choose(none)}>
+        <Icon name={icons.scissors}/>"Unpick"
+      </button>
+    </div>
+  </div>
+}
