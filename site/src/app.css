@@ -21,6 +21,8 @@ hgroup p { margin: 0.15rem 0 0; color: var(--faint-ink); font-size: 1rem; text-w
 .dock { position: sticky; bottom: 0; z-index: 5; display: grid; justify-items: center; gap: 0.5rem; padding-bottom: 0.6rem; pointer-events: none }
 .dock > :global(*) { pointer-events: auto }
 
+.advice { margin: 0; padding: 0.3rem 1rem; border-radius: 10px; background: var(--paper); box-shadow: 0 1px 4px #4a2c1050; font-size: 1rem; line-height: 1.3; text-align: center }
+
 @media (width < 60rem) {
   .page { padding-inline: 0.5rem }
   .bench { grid-template-columns: minmax(0, 28rem); gap: 0.8rem }

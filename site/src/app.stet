@@ -1,6 +1,8 @@
 import widgets/tooltips
 import ./game
+import ./rules/advice { advise }
 import ./views/chart_card { ChartCard }
+import ./views/overlap_map { OverlapMap }
 import ./views/toolbar { Toolbar }
 
 view Page() {
@@ -22,8 +24,11 @@ view Page() {
 view Workbench() {
   <div class="bench">
     <ChartCard side={:left}/>
-    <div></div>
+    <OverlapMap/>
     <ChartCard side={:right}/>
   </div>
-  <div class="dock"><Toolbar/></div>
+  <div class="dock">
+    <p class="advice" role="status">{advise(game.wedding, game.board, game.laid)}</p>
+    <Toolbar/>
+  </div>
 }

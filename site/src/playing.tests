@@ -7,6 +7,26 @@ pub fn sew(tab: BrowserTab, motifs: Str, squares: Str) {
   for square in squares.words() { tab.click(css("#{square}")) }
 }
 
+pub fn cross_off(tab: BrowserTab, overlaps: [Str]) {
+  for overlap in overlaps {
+    tab.click(overlap)
+    tab.click("Cross it off")
+  }
+}
+
+// Leaves the first wedding's map with just the two level overlaps. The wider one is right.
+pub fn cross_off_slipped(tab: BrowserTab) {
+  cross_off(tab, ["3 columns, 1 row up", "2 columns, 1 row up"])
+  cross_off(tab, ["3 columns, 1 row down", "2 columns, 1 row down"])
+}
+
+pub fn pin_rightly(tab: BrowserTab) {
+  cross_off_slipped(tab)
+  cross_off(tab, ["2 columns, level"])
+}
+
+pub fn advice(tab: BrowserTab) -> Text { tab.texts(css(".advice")).join("") }
+
 // The initial of the block that's drawn inside an element, or a dot if there's none.
 pub fn block_in(tab: BrowserTab, selector: Str) -> Text {
   block = css("{selector} .block")

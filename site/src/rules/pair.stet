@@ -107,3 +107,17 @@ pub fn Pair.patch_size(self, overlap: Overlap) -> (Int, Int) {
   height = min(@left.height, overlap.down + @right.height) - max(0, overlap.down)
   (width, height)
 }
+
+// Gives a name such as "2 columns, 1 row down", by where the right chart lies.
+pub fn Pair.name_of(self, overlap: Overlap) -> Text {
+  rows = overlap.down.abs().with_noun("row", "rows")
+  slip = if overlap.down == 0 {
+    "level"
+  } else if overlap.down < 0 {
+    "{rows} up"
+  } else {
+    "{rows} down"
+  }
+
+  "{@patch_size(overlap).0.with_noun("column", "columns")}, {slip}"
+}

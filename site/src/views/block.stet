@@ -1,5 +1,6 @@
 // The four quilt blocks, each drawn in a square of `block_size`.
-import ../rules/grid { Motif }
+import ../rules/chart { Chart }
+import ../rules/grid { Grid, Motif }
 
 pub const block_size = 60
 
@@ -10,8 +11,17 @@ pub view Swatch(motif: Motif) {
   </svg>
 }
 
-// A block for use inside an <svg>.
-pub view Block(motif: Motif) {
+// All of a chart's sewn squares, for use inside an <svg>.
+pub view Patchwork(chart: Chart, grid: Grid) {
+  for square in chart.squares() key square.name() {
+    motif = grid.at(square) else continue
+    <g transform="translate({square.column * block_size} {square.row * block_size})">
+      <Block motif={motif}/>
+    </g>
+  }
+}
+
+view Block(motif: Motif) {
   <g class="block" data-motif={motif.name}>
     match motif {
       :heart => <Heart/>

@@ -32,6 +32,24 @@ h2 { margin: 0; color: var(--family); font-size: 1.25rem; font-style: italic; te
   box-shadow: 0 0 0 4px var(--family);
 }
 
+.patch {
+  --square: calc(100% / var(--columns));
+  position: absolute;
+  z-index: 2;
+  left: calc(var(--left) * var(--square));
+  top: calc(var(--top) * var(--square));
+  width: calc(var(--width) * var(--square));
+  height: calc(var(--height) * var(--square));
+  border-radius: 2px;
+  box-shadow: 0 0 0 5px var(--gold), 0 2px 9px 5px #2a160a55;
+  outline: 1.5px dashed var(--ink);
+  outline-offset: 2px;
+  pointer-events: none;
+  transition: 0.25s;
+}
+
+.patch.pinned { outline-style: solid }
+
 .tallies { grid-area: tallies; display: grid; grid-auto-rows: 1fr }
 .tallies > div { display: flex; align-items: center; gap: 0.15rem }
 

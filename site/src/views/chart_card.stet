@@ -2,7 +2,7 @@
 import ../game
 import ../rules/chart { Ban, Tally }
 import ../rules/grid { column_letter }
-import ../rules/pair { Place, Side }
+import ../rules/pair { Overlap, Place, Side }
 import ./block { Swatch }
 import ./square { SquareButton }
 
@@ -27,6 +27,7 @@ pub view ChartCard(side: Side) {
         for square in chart.squares() key square.name() {
           <SquareButton place={Place { side, square }}/>
         }
+        if game.laid is some(overlap) { <PatchOutline side={side} overlap={overlap}/> }
       </div>
       <div class="tallies">
         for row in 0..chart.height {
@@ -45,6 +46,20 @@ pub view ChartCard(side: Side) {
       </ul>
     </div>
   </section>
+}
+
+view PatchOutline(side: Side, overlap: Overlap) {
+  (width, height) = game.pair.patch_size(overlap)
+  sign = if side == :left { 1 } else { -1 }
+
+  <div
+    class="patch"
+    class.pinned={game.trial is none}
+    style.--left={max(sign * overlap.across, 0)}
+    style.--top={max(sign * overlap.down, 0)}
+    style.--width={width}
+    style.--height={height}
+  ></div>
 }
 
 view TallyChip(tally: Tally) {

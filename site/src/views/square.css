@@ -23,4 +23,14 @@
 .square:not(.heirloom) .cloth { inset: 7%; border-radius: 4px; animation: sew 0.22s ease-out }
 .square:not(.heirloom) .cloth::after { inset: -2px; border: 1.5px dashed #8a7358; border-radius: 6px; box-shadow: none }
 
+/* A tracing is the other chart's motif. It's faint on an empty square, and a badge on a clash. */
+.tracing { position: absolute; inset: 21%; border-radius: 4px; opacity: 0.55; animation: appear 0.3s }
+.clash { z-index: 1 }
+.clash .tracing { inset: 5% 5% auto auto; width: 46%; opacity: 1; rotate: 8deg; box-shadow: 0 0 0 1.5px #fff, 0 0 0 4px var(--alarm) }
+
+.square::after { content: ""; position: absolute; inset: 0 }
+.echo::after { box-shadow: inset 0 0 0 3px var(--ink) }
+.clash::after { box-shadow: inset 0 0 0 3px var(--alarm) }
+
+@keyframes appear { from { opacity: 0 } }
 @keyframes sew { from { scale: 1.25; rotate: -5deg; opacity: 0 } }

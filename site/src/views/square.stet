@@ -1,23 +1,47 @@
 // One square of a chart.
 import ../game
+import ../rules/grid { Motif }
 import ../rules/pair { Place }
 import ./block { Swatch }
+
+// The square under the pointer, whose twin is marked so that the eye can find it.
+var pointed_at: Place? = none
 
 pub view SquareButton(place: Place) {
   live motif = game.board.cloth.at(place)
   live is_heirloom = game.work.is_heirloom(game.pair, place)
+  live twin = game.board.twin(game.laid, place)
+
+  // The motif that the overlap would lay here, unless it's here already.
+  live ghost: Motif? = if @twin is some(twin) and game.board.cloth.at(twin) != @motif {
+    game.board.cloth.at(twin)
+  } else {
+    none
+  }
 
   <button
     id={id_of(place)}
     class="plain square"
     class.heirloom={@is_heirloom}
-    aria-label="{game.wedding.name_of(place)}: {@motif?.name else "empty"}{if @is_heirloom { ", given" } else { "" }}"
+    aria-label={label(place, @motif, @is_heirloom, @ghost)}
+    class.clash={@motif is not none and @ghost is not none}
+    class.echo={@twin is not none and @twin == @pointed_at}
+    on.pointerenter={@pointed_at = place}
+    on.pointerleave={@pointed_at = none}
     on.click={game.use_tool(place)}
   >
     if @motif is some(motif) {
       <span class="cloth" key={motif}><Swatch motif={motif}/></span>
     }
+    if @ghost is some(ghost) { <span class="tracing"><Swatch motif={ghost}/></span> }
   </button>
+}
+
+fn label(place: Place, motif: Motif?, is_heirloom: Bool, ghost: Motif?) -> Text {
+  var text = "{game.wedding.name_of(place)}: {motif?.name else "empty"}"
+  if is_heirloom { text.add(", given") }
+  if ghost is some(other) { text.add(", under a {other.name}") }
+  text
 }
 
 fn id_of(place: Place) -> HtmlName {

@@ -1,0 +1,53 @@
+.map { display: grid; justify-items: center; gap: 0.5rem }
+
+hgroup { text-align: center }
+h2 { margin: 0; font-size: 1.1rem; font-style: italic }
+.left-open { margin: 0; color: var(--faint-ink); font-size: 0.95rem; line-height: 1.2 }
+
+.frame { width: 100%; max-height: 7.2rem; overflow: visible }
+.layer { transition: translate 0.45s cubic-bezier(0.3, 0, 0.2, 1) }
+.backing { fill: color-mix(in srgb, var(--family) 14%, transparent) }
+.binding { fill: none; stroke: var(--family); stroke-width: 2.5px; vector-effect: non-scaling-stroke }
+
+.tiles { display: grid; grid-template-columns: repeat(var(--columns), minmax(0, 5.4rem)); grid-auto-rows: minmax(0, 1fr); gap: 0.3rem; height: 14rem }
+
+.tile {
+  position: relative;
+  min-height: 0;
+  padding: 0;
+  border-radius: 7px;
+  background: var(--paper);
+  box-shadow: 0 1px 2px #4a2c1040;
+  cursor: pointer;
+}
+
+.tile:hover { box-shadow: 0 0 0 2px var(--faint-ink) }
+.tile[aria-pressed="true"] { box-shadow: 0 0 0 3px var(--ink) }
+.tile.pinned { background: #fdedc4 }
+.tile.crossed { background: #4a2c1012; box-shadow: none }
+.tile.crossed .sketch { opacity: 0.3 }
+.tile svg { position: absolute; inset: 0; width: 100%; height: 100% }
+
+.sketch rect {
+  fill: color-mix(in srgb, var(--family) 22%, transparent);
+  stroke: var(--family);
+  stroke-width: 1.5px;
+  vector-effect: non-scaling-stroke;
+}
+
+.sketch .shared { fill: var(--gold); stroke: var(--ink) }
+
+.cross path {
+  stroke: #a8322f;
+  stroke-width: 0.55;
+  stroke-linecap: round;
+  stroke-dasharray: 1.1;
+  animation: stitch 0.25s ease-out;
+}
+
+@keyframes stitch { from { stroke-dashoffset: 1.1 } }
+
+@media (width < 60rem) {
+  .map { grid-template-columns: 1fr 1fr; align-items: center }
+  .tiles { grid-area: 1 / 2 / 4 / 3 }
+}

@@ -1,0 +1,72 @@
+import test_tabs { css, open_tab, wait }
+import ../playing { advice, cross_off, cross_off_slipped, drawn, pin_rightly, sew }
+
+with test_tabs
+
+test "trying an overlap traces each chart onto the other, and marks the clashes" {
+  tab = open_tab("/")
+  tab.click("3 columns, 1 row down")
+  expect drawn(tab, "left", layer: "tracing") == ".... .S.. .H.. ...."
+  expect drawn(tab, "right", layer: "tracing") == ".... S... ..H. ...."
+  expect tab.count(css(".clash")) == 2 and tab.count(css("#left-B3.clash, #right-A2.clash")) == 2
+  expect advice(tab)
+    == "This overlap lays the heart at Okafor A2 on the star at Hale B3. Cross it off!"
+}
+
+test "the gold line goes round the shared squares of each chart" {
+  tab = open_tab("/")
+  tab.click("2 columns, 1 row up")
+  wait(1s)
+  for (side, first, last) in [("left", "C1", "D3"), ("right", "A2", "B4")] {
+    patch = tab.bounding_box(css(".side-{side} .patch"))
+    (a, b) = (tab.bounding_box(css("#{side}-{first}")), tab.bounding_box(css("#{side}-{last}")))
+    errors = [
+      patch.x - a.x,
+      patch.y - a.y,
+      patch.width - (b.x + b.width - a.x),
+      patch.height - (b.y + b.height - a.y),
+    ]
+    expect errors.all(error => error.abs() < 1.0)
+  }
+}
+
+test "a tile sketches the overlap that it names" {
+  tab = open_tab("/")
+  tab.click("2 columns, 1 row up")
+  tile = ".tile[aria-pressed=true]"
+  expect ["x", "y", "width", "height"].map(
+    name => tab.attribute(css("{tile} .shared"), name) else ""
+  ) == ["2", "0", "2", "3"]
+  expect tab.attribute(css("{tile} .side-right"), "y") == "-1"
+}
+
+test "presses on a tile try it, cross it off and reopen it" {
+  tab = open_tab("/")
+  expect tab.is_disabled("Cross it off")
+  tab.click("2 columns, level")
+  expect tab.is_visible("6 of 6 still open")
+  tab.click("2 columns, level")
+  expect tab.is_visible("5 of 6 still open") and tab.count(css(".tracing")) == 0
+  tab.click("2 columns, level, crossed off")
+  expect tab.is_visible("6 of 6 still open") and tab.count(css(".tracing")) > 0
+}
+
+test "the last overlap pins the charts, which then share what's sewn in the patch" {
+  tab = open_tab("/")
+  pin_rightly(tab)
+  sew(tab, "hearts", "right-B1")
+  sew(tab, "stars", "left-A2")
+  expect drawn(tab, "left") == "TSH. SH.. TSM. ..MH"
+  expect drawn(tab, "right") == "SH.. H..H SM.. .MHT"
+  tab.double_click("3 columns, level")
+  expect tab.is_visible("Pinned together") and tab.is_disabled("Cross it off")
+}
+
+test "pinning the wrong overlap leaves nothing behind" {
+  tab = open_tab("/")
+  cross_off_slipped(tab)
+  cross_off(tab, ["3 columns, level"])
+  expect drawn(tab, "left") == "T.S. ..H. TS.M ..MH"
+  tab.click("3 columns, level, crossed off")
+  expect drawn(tab, "left") == "T... .... TS.. ..MH"
+}
