@@ -1,24 +1,54 @@
 // The sentence under the charts, which says where things stand and what to do next.
 import ./board { Board }
-import ./pair { Overlap, Place }
+import ./faults { bad_seams, standing }
+import ./pair { Overlap, Place, Side }
 import ./wedding { Wedding }
 
 // `laid` is the overlap that's being tried, or that's pinned.
 pub fn advise(wedding: Wedding, board: Board, laid: Overlap?) -> Text {
-  overlap = laid
-    else return "Pick an overlap on the map to try it, or sew a square that a family’s rules settle."
-  is_pinned = board.pinned() is not none
-  if board.pair.places().first_where(it => board.pair.clashes(board.cloth, overlap, it))
-      is some(place) {
-    remedy = if is_pinned { "Unpick a square, or reopen an overlap." } else { "Cross it off!" }
-    return "{describe_clash(wedding, board, overlap, place)} {remedy}"
+  for side in Side.all {
+    if describe_fault(wedding, board, side) is some(fault) { return fault }
   }
 
-  if is_pinned {
+  if laid is some(overlap) { return advise_on_overlap(wedding, board, overlap) }
+  if board.pair.places().all(place => board.cloth.at(place) is not none) {
+    "Every square is sewn. Now cross off all of the map but the one overlap that fits."
+  } else {
+    "Pick an overlap on the map to try it, or sew a square that a family’s rules settle."
+  }
+}
+
+fn advise_on_overlap(wedding: Wedding, board: Board, overlap: Overlap) -> Text {
+  is_pinned = board.pinned() is not none
+  clash = board.pair.places().first_where(place => board.pair.clashes(board.cloth, overlap, place))
+  if clash is some(place) {
+    remedy = if is_pinned { "Unpick a square, or reopen an overlap." } else { "Cross it off!" }
+    "{describe_clash(wedding, board, overlap, place)} {remedy}"
+  } else if is_pinned {
     "Pinned! What you sew inside the gold line shows on both charts, and has to suit both families."
   } else {
-    "No clash yet. If this overlap would break a family’s rule, cross it off. If not, sew more and look again."
+    "No clash yet. If this would break a family’s rule, cross it off. If not, sew more and look again."
   }
+}
+
+fn describe_fault(wedding: Wedding, board: Board, side: Side) -> Text? {
+  if bad_seams(board, side).first() is some(seam) {
+    first = motif_at(wedding, board, Place { side, square: seam.first })
+    second = motif_at(wedding, board, Place { side, square: seam.second })
+    return "The {wedding.family(side)}s won’t let {first} touch {second}."
+  }
+
+  for tally in board.pair.chart(side).tallies {
+    trouble = match standing(board, side, tally) {
+      :too_many => "has too many"
+      :out_of_room => "has run out of room"
+      :met | :unmet => continue
+    }
+
+    return "{wedding.row_name(side, tally.row)} takes {tally.amount()}, and {trouble}."
+  }
+
+  none
 }
 
 pub fn describe_clash(wedding: Wedding, board: Board, overlap: Overlap, place: Place) -> Text {

@@ -9,6 +9,11 @@ pub type Count = Int where 0 <= it <= max_length
 // A row holds exactly this many of a motif.
 pub data Tally { row: Index, motif: Motif, count: Count }
 
+// Gives a phrase such as "2 hearts" or "no moons".
+pub fn Tally.amount(self) -> Text {
+  if @count == 0 { "no {@motif.plural}" } else { @count.with_noun(@motif.name, @motif.plural) }
+}
+
 pub data Chart { width: Length, height: Length, given: Grid, bans: List<Ban>, tallies: List<Tally> }
 
 pub fn Chart.has(self, square: Square) -> Bool { square.row < @height and square.column < @width }
@@ -49,10 +54,13 @@ pub fn Chart.owed(self, grid: Grid, row: Index, motif: Motif) -> Int? {
   tally.count - @count(grid, row, motif)
 }
 
+pub fn Chart.gaps(self, grid: Grid, row: Index) -> Int {
+  @row(row).count(square => grid.at(square) is none)
+}
+
 // How many of a row's empty squares its tallies don't need.
 pub fn Chart.spare(self, grid: Grid, row: Index) -> Int {
-  gaps = @row(row).count(square => grid.at(square) is none)
-  gaps - Motif.all.sum(motif => @owed(grid, row, motif) else 0)
+  @gaps(grid, row) - Motif.all.sum(motif => @owed(grid, row, motif) else 0)
 }
 
 // A completion fills every square, keeps what was given, and obeys each ban and each tally.

@@ -1,6 +1,7 @@
 // A wedding is a puzzle with names and a story, which an address can name.
 import random
 import ./album { album }
+import ./grid { Index }
 import ./invent { Bed, invent, map_for }
 import ./pair { Pair, Place, Side }
 import ./puzzle { Puzzle, verify }
@@ -39,6 +40,8 @@ pub fn Wedding.family(self, side: Side) -> Str {
 
 // Gives a name such as "Hale B3".
 pub fn Wedding.name_of(self, place: Place) -> Text { "{@family(place.side)} {place.square.name()}" }
+
+pub fn Wedding.row_name(self, side: Side, row: Index) -> Text { "{@family(side)} row {row + 1}" }
 
 pub fn Wedding.title(self) -> Text { "{@left.name} & {@right.name}" }
 

@@ -50,11 +50,31 @@ h2 { margin: 0; color: var(--family); font-size: 1.25rem; font-style: italic; te
 
 .patch.pinned { outline-style: solid }
 
+.bad-seam {
+  position: absolute;
+  z-index: 4;
+  left: calc(var(--x) * 100% / var(--columns));
+  top: calc(var(--y) * 100% / var(--columns));
+  translate: -50% -50%;
+  width: 1.2rem;
+  border-radius: 50%;
+  background: var(--alarm);
+  color: #fff;
+  box-shadow: 0 0 0 2px #fff;
+  font: 700 1rem / 1.2rem var(--font-figures);
+  text-align: center;
+  pointer-events: none;
+}
+
 .tallies { grid-area: tallies; display: grid; grid-auto-rows: 1fr }
 .tallies > div { display: flex; align-items: center; gap: 0.15rem }
 
 .tally { display: flex; align-items: center; gap: 0.2rem; padding: 0.15rem 0.2rem; border-radius: 6px }
-.tally b { font-size: 0.95rem; line-height: 1 }
+.tally b { width: 0.65rem; font-size: 0.95rem; line-height: 1 }
+.tally[data-standing="met"] { color: var(--faint-ink) }
+.tally[data-standing="met"] b { font-weight: 400 }
+.tally[data-standing="met"] .sample { opacity: 0.5 }
+.tally:is([data-standing="too_many"], [data-standing="out_of_room"]) { background: var(--alarm); color: #fff }
 .sample { display: block; width: 1.35rem; border-radius: 3px }
 
 .bans { display: grid; justify-items: center; gap: 0.35rem; margin-top: 0.4rem }

@@ -1,6 +1,7 @@
 // One family's chart, with its row counts beside it and its bans below.
 import ../game
 import ../rules/chart { Ban, Tally }
+import ../rules/faults { Seam, bad_seams, standing }
 import ../rules/grid { column_letter }
 import ../rules/pair { Overlap, Place, Side }
 import ./block { Swatch }
@@ -27,13 +28,14 @@ pub view ChartCard(side: Side) {
         for square in chart.squares() key square.name() {
           <SquareButton place={Place { side, square }}/>
         }
+        for i, seam in bad_seams(game.board, side) key i { <SeamMark seam={seam}/> }
         if game.laid is some(overlap) { <PatchOutline side={side} overlap={overlap}/> }
       </div>
       <div class="tallies">
         for row in 0..chart.height {
           <div>
             for tally in chart.tallies if tally.row == row key tally.motif {
-              <TallyChip tally={tally}/>
+              <TallyChip side={side} tally={tally}/>
             }
           </div>
         }
@@ -62,10 +64,27 @@ view PatchOutline(side: Side, overlap: Overlap) {
   ></div>
 }
 
-view TallyChip(tally: Tally) {
-  label = "Row {tally.row + 1} takes {tally.count.with_noun(tally.motif.name, tally.motif.plural)}"
+view SeamMark(seam: Seam) {
+  <span
+    class="bad-seam"
+    aria-hidden="true"
+    style.--x={F64(seam.first.column + seam.second.column + 1) / 2.0}
+    style.--y={F64(seam.first.row + seam.second.row + 1) / 2.0}
+  >
+    "×"
+  </span>
+}
 
-  <span class="tally" role="img" aria-label={label} data-tip={label}>
+view TallyChip(side: Side, tally: Tally) {
+  label = "Row {tally.row + 1} takes {tally.amount()}"
+
+  <span
+    class="tally"
+    data-standing={standing(game.board, side, tally).name}
+    role="img"
+    aria-label={label}
+    data-tip={label}
+  >
     <b>"{tally.count}"</b>
     <span class="sample"><Swatch motif={tally.motif}/></span>
   </span>

@@ -1,0 +1,52 @@
+import test_tabs { BrowserTab, css, open_tab }
+import ../playing { advice, pin_rightly, sew }
+
+with test_tabs
+
+fn standing_of(tab: BrowserTab, side: Str, label: Str) -> Text? {
+  tab.attribute(css(".side-{side} [aria-label='{label}']"), "data-standing")
+}
+
+test "a broken ban is marked on its seam, until it's mended" {
+  tab = open_tab("/")
+  sew(tab, "moons", "left-B1")
+  expect advice(tab) == "The Hales won’t let the tree at Hale A1 touch the moon at Hale B1."
+  mark = tab.bounding_box(css(".bad-seam"))
+  square = tab.bounding_box(css("#left-B1"))
+  expect (mark.x + mark.width / 2.0 - square.x).abs() < 1.0
+  expect (mark.y + mark.height / 2.0 - (square.y + square.height / 2.0)).abs() < 1.0
+  sew(tab, "stars", "left-B1")
+  expect tab.count(css(".bad-seam")) == 0
+}
+
+test "each family is held to its own bans" {
+  tab = open_tab("/")
+  sew(tab, "stars", "left-B2")
+  sew(tab, "hearts", "right-C4")
+  expect tab.count(css(".bad-seam")) == 0
+  sew(tab, "hearts", "left-A2")
+  expect tab.count(css(".side-left .bad-seam")) == 2
+}
+
+test "a count shows whether it's met, exceeded or out of reach" {
+  tab = open_tab("/")
+  sew(tab, "hearts", "left-C1")
+  expect standing_of(tab, "left", "Row 1 takes 2 hearts") == "unmet"
+  sew(tab, "stars", "left-B1")
+  expect standing_of(tab, "left", "Row 1 takes 2 hearts") == "unmet"
+  sew(tab, "stars", "left-D1")
+  expect advice(tab) == "Hale row 1 takes 2 hearts, and has run out of room."
+  sew(tab, "hearts", "left-D1")
+  expect standing_of(tab, "left", "Row 1 takes 2 hearts") == "met"
+  sew(tab, "hearts", "left-D3")
+  expect advice(tab) == "Hale row 3 takes no hearts, and has too many."
+}
+
+test "a row's count stops at the edge of its own chart" {
+  tab = open_tab("/")
+  pin_rightly(tab)
+  sew(tab, "hearts", "right-D3")
+  expect standing_of(tab, "left", "Row 3 takes no hearts") == "met"
+  sew(tab, "hearts", "right-C3")
+  expect standing_of(tab, "left", "Row 3 takes no hearts") == "too_many"
+}
