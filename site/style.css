@@ -8,6 +8,8 @@
   --font-figures: system-ui, "Liberation Sans", sans-serif;
   --font-size: 17px;
 
+  --secondary: #fffaf0;
+
   --linen: #efe4d0;
   --paper: #fffaf0;
   --ink: #3a2a24;

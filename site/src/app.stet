@@ -2,6 +2,7 @@ import widgets/tooltips
 import ./game
 import ./rules/advice { advise }
 import ./views/chart_card { ChartCard }
+import ./views/finale { Finale }
 import ./views/overlap_map { OverlapMap }
 import ./views/toolbar { Toolbar }
 
@@ -15,7 +16,7 @@ view Page() {
         <h1>{game.wedding.title()}</h1>
         <p>{game.wedding.story}</p>
       </hgroup>
-      <Workbench/>
+      if game.is_finished { <Finale/> } else { <Workbench/> }
     </main>
     <tooltips.Tooltips/>
   </div>

@@ -14,6 +14,7 @@ var picked: Overlap? = none
 
 pub live pair = @wedding.puzzle.pair
 pub live board = @work.board(@pair)
+pub live is_finished = @work.is_finished(@wedding.puzzle)
 
 // The overlap that the player is trying. It's always open, and is never the last one.
 pub live trial: Overlap? = if @board.open.size > 1 {
@@ -41,5 +42,10 @@ pub fn pick(overlap: Overlap) {
 pub fn cross_off_trial() {
   overlap = @trial else return
   _ = @work.cross_off(@pair, overlap)
+  @picked = none
+}
+
+pub fn start_over() {
+  @work = Work {}
   @picked = none
 }

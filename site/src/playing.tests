@@ -25,6 +25,20 @@ pub fn pin_rightly(tab: BrowserTab) {
   cross_off(tab, ["2 columns, level"])
 }
 
+// Leaves the first wedding wanting only a star at Hale A4.
+pub fn nearly_finish(tab: BrowserTab) {
+  pin_rightly(tab)
+  sew(tab, "hearts", "left-C1 right-C1 right-D3 left-B4")
+  sew(tab, "stars", "left-A2 right-B2 left-D3")
+  sew(tab, "moons", "right-C2")
+  sew(tab, "trees", "right-D1")
+}
+
+pub fn finish(tab: BrowserTab) {
+  nearly_finish(tab)
+  sew(tab, "stars", "left-A4")
+}
+
 pub fn advice(tab: BrowserTab) -> Text { tab.texts(css(".advice")).join("") }
 
 // The initial of the block that's drawn inside an element, or a dot if there's none.

@@ -1,0 +1,61 @@
+import test_tabs { BrowserTab, css, open_tab }
+import ../playing { advice, block_in, drawn, finish, nearly_finish, pin_rightly, sew }
+import ../rules/grid { Grid }
+import ../rules/pair { Side }
+import ../rules/samples { first_puzzle }
+
+with test_tabs
+
+// Reads a finished chart of four by four from an <svg>, by where each block is drawn.
+fn patchwork(tab: BrowserTab, selector: Str) -> Text {
+  steps = [0, 60, 120, 180]
+  steps
+    .map(
+      y => steps.map(x => block_in(tab, "{selector} > [transform='translate({x} {y})']")).join("")
+    )
+    .join(" ")
+}
+
+test "the last square joins the quilt" {
+  tab = open_tab("/")
+  nearly_finish(tab)
+  expect not tab.is_visible("Two charts, one quilt")
+  sew(tab, "stars", "left-A4")
+  expect tab.is_visible("Two charts, one quilt")
+  expect tab.is_visible("It has 20 squares, and 12 of them belong to both families.")
+  expect patchwork(tab, ".side-left .half") == "TSHH SHSM TSMS SHMH"
+  expect patchwork(tab, ".side-right .half") == "SHHT HSMH SMSH HMHT"
+  expect tab.attribute(css(".placed.side-right"), "transform") == "translate(60 0)"
+}
+
+test "each chart is shown completed in two ways" {
+  tab = open_tab("/")
+  finish(tab)
+  for side in Side.all {
+    pictures = [1, 2].map(n => patchwork(tab, "figure.side-{side.name} svg:nth-child({n})"))
+    expect pictures.all(it => first_puzzle().pair.chart(side).is_completed_by(Grid.drawn(it)))
+    var differences = 0
+    for i, letter in pictures[0].bytes { differences += Int(letter != pictures[1][i]) }
+    expect differences > 0
+      and tab.count(css("figure.side-{side.name} .veil")) == 2 * (16 - differences)
+  }
+}
+
+test "a full quilt that breaks a rule isn't joined" {
+  tab = open_tab("/")
+  nearly_finish(tab)
+  sew(tab, "trees", "left-A4")
+  expect advice(tab) == "The Hales won’t let the tree at Hale A3 touch the tree at Hale A4."
+}
+
+test "two finished charts still need the map to be settled" {
+  tab = open_tab("/")
+  sew(tab, "hearts", "left-C1 left-D1 left-B2 left-B4 right-B1 right-C1 right-D3 right-A4 right-C4")
+  sew(tab, "stars", "left-B1 left-A2 left-C2 left-D3 left-A4 right-B2 right-A3 right-C3")
+  sew(tab, "moons", "left-D2 left-C3 right-C2 right-B4")
+  sew(tab, "trees", "right-D1")
+  expect advice(tab).starts_with("Every square is sewn.")
+  pin_rightly(tab)
+  tab.click("Unpick it all")
+  expect drawn(tab, "left") == "T... .... TS.. ..MH" and tab.is_visible("6 of 6 still open")
+}
