@@ -1,4 +1,5 @@
 // Motifs, squares, and grids that hold the one in the other.
+import json { Json }
 
 pub table Motif | letter: u8 | plural: Str {
   heart         | 'H'        | "hearts"
@@ -39,6 +40,7 @@ pub fn column_letter(column: Index) -> Str { ["A", "B", "C", "D", "E", "F"][colu
 
 // Every grid has room for the largest chart, so no square is ever out of range.
 pub type Grid { rows: [[Motif?; max_length]; max_length] }
+pub Grid is Json
 
 pub fn Grid.new() -> Grid { Grid { rows: [[none; max_length]; max_length] } }
 

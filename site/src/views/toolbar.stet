@@ -2,6 +2,7 @@
 import icons { Icon }
 import ../game
 import ../rules/grid { Motif }
+import ../rules/work { Work }
 import ./block { Swatch }
 
 pub view Toolbar() {
@@ -19,6 +20,17 @@ pub view Toolbar() {
       }
       <button class="plain tool" aria-pressed={game.chosen is none} on.click={game.choose(none)}>
         <Icon name={icons.scissors}/>"Unpick"
+      </button>
+    </div>
+    <div class="group">
+      <button class="plain tool" disabled={not game.history.can_undo()} on.click={game.undo_move()}>
+        <Icon name={icons.undo_2}/>"Undo"
+      </button>
+      <button class="plain tool" disabled={not game.history.can_redo()} on.click={game.redo_move()}>
+        <Icon name={icons.redo_2}/>"Redo"
+      </button>
+      <button class="plain tool" disabled={game.work == Work {}} on.click={game.start_over()}>
+        <Icon name={icons.rotate_ccw}/>"Restart"
       </button>
     </div>
   </div>
