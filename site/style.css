@@ -8,7 +8,7 @@
   --font-figures: system-ui, "Liberation Sans", sans-serif;
   --font-size: 17px;
 
-  --secondary: #fffaf0;
+  --secondary: light-dark(#fffaf0, #3a2a24);
 
   --linen: #efe4d0;
   --paper: #fffaf0;

@@ -63,3 +63,9 @@ pub fn Board.most(self, overlap: Overlap?, side: Side, tally: Tally) -> Int {
   row = @pair.chart(side).row(tally.row)
   row.count(square => @fits(overlap, Place { side, square }, tally.motif))
 }
+
+// The empty squares of a tally's row that its motif doesn't fit.
+pub fn Board.blocked(self, overlap: Overlap?, side: Side, tally: Tally) -> List<Place> {
+  gaps = @pair.row(side, tally.row).filter(place => @cloth.at(place) is none)
+  gaps.filter(place => not @fits(overlap, place, tally.motif))
+}

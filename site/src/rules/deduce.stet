@@ -37,7 +37,7 @@ fn find_flaw(board: Board, overlap: Overlap) -> Flaw? {
     if board.pair.clashes(board.cloth, overlap, place) { return :clash(place) }
   }
 
-  for place in patch {
+  for place in patch.sorted_by(it => board.carried(overlap, it) is none) {
     if not Motif.all.any(motif => board.fits(overlap, place, motif)) {
       prove every quilt: Quilt {
         if allows(board, quilt) { quilt.overlap != overlap }

@@ -1,6 +1,6 @@
 // Two charts, the ways that they might overlap, and what makes a joined quilt right.
 import ./chart { Chart, is_completion }
-import ./grid { Distance, Grid, Motif, Square }
+import ./grid { Distance, Grid, Index, Motif, Square }
 
 pub type Side = left | right
 
@@ -51,6 +51,10 @@ pub fn Pair.places(self) -> List<Place> {
 
   @left.squares().map(square => Place { side: :left, square })
     + @right.squares().map(square => Place { side: :right, square })
+}
+
+pub fn Pair.row(self, side: Side, row: Index) -> List<Place> {
+  @chart(side).row(row).map(square => Place { side, square })
 }
 
 // A square's twin is the square of the other chart that it lies on, if there is one.

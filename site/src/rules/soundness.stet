@@ -20,6 +20,24 @@ pub spec fn allows(board: Board, quilt: Quilt) -> Bool {
     and is_part_of(board.pair.right, board.cloth.right, quilt.cloth.right)
 }
 
+pub proof fn right_work_allows(board: Board, quilt: Quilt) {
+  require is_solution(board.pair, quilt), board.open.has(quilt.overlap)
+  require every place in board.pair.places() {
+    board.cloth.at(place) is none or board.cloth.at(place) == quilt.cloth.at(place)
+  }
+
+  claim allows(board, quilt)
+
+  prove every side: Side, square: Square {
+    if board.pair.chart(side).has(square) {
+      board.cloth.grid(side).at(square) is none
+        or board.cloth.grid(side).at(square) == quilt.cloth.grid(side).at(square)
+    }
+  } by {
+    prove board.pair.places().has(Place { side, square })
+  }
+}
+
 // A wider test counts at least as many squares, and if it counts no more then it's the same test.
 proof fn wider_count(squares: [Square], narrow: fn(Square) -> Bool, wide: fn(Square) -> Bool) {
   require every square in squares {

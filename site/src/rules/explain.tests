@@ -1,0 +1,51 @@
+import ./samples { hale, okafor, true_overlap }
+
+fn words_for(hint: Hint, sewn: [(Place, Motif)] = [], is_pinned: Bool = false) -> List<Text> {
+  wedding = Wedding(:from_album(1))
+  var board = Board.start(wedding.puzzle.pair)
+  for (place, motif) in sewn { board.cloth.put(place, motif) }
+  if is_pinned { board.open = [true_overlap] }
+  explanation = explain(wedding, board, hint)
+  [explanation.headline] + explanation.reasons
+}
+
+test "a square's last motif" {
+  expect words_for(:step(:sew(hale("B1"), :star, :nothing_else_fits))) == [
+    "Hale B1 has to be a star.",
+    "Not a heart: a heart can’t touch the tree at Hale A1.",
+    "Not a tree: a tree can’t touch the tree at Hale A1.",
+    "Not a moon: a moon can’t touch the tree at Hale A1.",
+  ]
+}
+
+test "a row's last square, by the other family's rule" {
+  moons = Tally { row: 1, motif: :moon, count: 1 }
+  hint = Hint.step(:sew(hale("D2"), :moon, :row_needs(moons)))
+  expect words_for(hint, sewn: [(okafor("B1"), :tree)], is_pinned: true) == [
+    "Hale D2 has to be a moon, for its row to reach 1 moon.",
+    "Not at A2: a moon can’t touch the tree at Hale A1.",
+    "Not at B2: the heart at Okafor A2 lies there.",
+    "Not at C2: it’s also Okafor B2, and a moon can’t touch the tree at Okafor B1.",
+  ]
+}
+
+test "a motif that can't be carried across" {
+  expect words_for(:step(:cross_off(Overlap { down: 1, across: 2 }, :nothing_fits(hale("C3")))))
+    == [
+      "This overlap would carry the heart at Okafor A2 to Hale C3.",
+      "But Hale row 3 takes no hearts.",
+    ]
+}
+
+test "a row that's overfilled, and one that's starved" {
+  none_wanted = Tally { row: 2, motif: :heart, count: 0 }
+  two_wanted = Tally { row: 3, motif: :heart, count: 2 }
+  expect words_for(:step(:cross_off(Overlap { down: 1, across: 2 }, :too_many(:left, none_wanted))))
+    == ["Hale row 3 takes no hearts, but this overlap would give it 1."]
+  starved = Hint.step(:cross_off(Overlap { down: 1, across: 1 }, :too_few(:left, two_wanted)))
+  expect words_for(starved, sewn: [(okafor("A3"), :star)]) == [
+    "This overlap would leave Hale row 4 no room for 2 hearts.",
+    "Not at A4: a heart can’t touch the tree at Hale A3.",
+    "Not at B4: the star at Okafor A3 lies there.",
+  ]
+}

@@ -1,0 +1,58 @@
+// Chooses what to tell a player who's stuck: a mistake if they've made one, or else an easy step.
+import ./board { Board }
+import ./deduce { Step, is_true_of, next_steps }
+import ./pair { Overlap, Pair, Place }
+import ./puzzle { Puzzle }
+import ./soundness { right_work_allows }
+import ./work { Work }
+
+pub type Hint = wrong_cross(Overlap) | wrong_square(Place) | step(Step)
+
+pub fn find_hint(puzzle: Puzzle, work: Work) -> Hint? {
+  // A hint never misleads.
+  claim match result {
+    some(:wrong_cross(overlap)) => overlap == puzzle.answer.overlap and work.crossed.has(overlap)
+    some(:wrong_square(place)) =>
+      work.shown(puzzle.pair, place) is some(motif) and puzzle.answer.cloth.at(place) != motif
+    some(:step(step)) => is_true_of(step, puzzle.answer)
+    none => true
+  }
+
+  // This comes first, since the wrong pins carry wrong motifs that the player never sewed.
+  if work.crossed.has(puzzle.answer.overlap) { return :wrong_cross(puzzle.answer.overlap) }
+
+  board = work.board(puzzle.pair)
+  for place in puzzle.pair.places() {
+    if board.cloth.at(place) is some(motif) and puzzle.answer.cloth.at(place) != motif {
+      return :wrong_square(place)
+    }
+  }
+
+  proof right_work_allows(board, puzzle.answer)
+  :step(try next_steps(board).min_by(step => difficulty(board, step)))
+}
+
+// Roughly how much a person has to look at to see a step.
+fn difficulty(board: Board, step: Step) -> Int {
+  match step {
+    :cross_off(_, :clash(_)) => 0
+    :sew(place, _, :row_needs(tally)) => 1 + board.blocked(board.pinned(), place.side, tally).size
+    :sew(_, _, :nothing_else_fits) => 3
+    :cross_off(_, :too_many(_, _)) => 6
+    :cross_off(overlap, :nothing_fits(place)) => if board.carried(overlap, place) is none {
+      8
+    } else {
+      5
+    }
+    :cross_off(_, :too_few(_, _)) => 7
+  }
+}
+
+pub fn follow(edit work: Work, pair: Pair, hint: Hint) {
+  match hint {
+    :wrong_cross(overlap) => work.restore(overlap)
+    :wrong_square(place) => work.sew(pair, place, none)
+    :step(:sew(place, motif, _)) => work.sew(pair, place, motif)
+    :step(:cross_off(overlap, _)) => _ = work.cross_off(pair, overlap)
+  }
+}
