@@ -17,6 +17,7 @@
   --ruling: #dccdb4;
   --gold: #f0bf52;
   --alarm: #d3201a;
+  --hint: #1668d9;
   --left-family: #7d3c6b;
   --right-family: #1f6f78;
 }

@@ -1,18 +1,20 @@
-.page { max-width: 76rem; margin: 0 auto; padding: 0.6rem 1rem 0; background: none; color: var(--ink) }
+.page { max-width: 78rem; margin: 0 auto; padding: 0.6rem 1rem 0; background: none; color: var(--ink) }
 
 header { display: flex; align-items: center; justify-content: space-between; gap: 0.5rem }
 .masthead { display: flex; align-items: center; gap: 0.5rem; margin: 0; font-size: 1.1rem; font-weight: 700 }
 .masthead img { width: 1.9rem }
 
-main { display: grid; grid-template-columns: minmax(0, 1fr); gap: 0.9rem }
+/* The spare height lets a hint open without moving the toolbar. */
+main { display: grid; grid-template: auto 1fr / minmax(0, 1fr); gap: 0.8rem; min-height: min(100dvh - 3.2rem, 46rem) }
 
 hgroup { text-align: center }
 h1 { margin: 0; font-size: 2.2rem; font-style: italic; font-weight: 400; line-height: 1.1 }
 hgroup p { margin: 0.15rem 0 0; color: var(--faint-ink); font-size: 1rem; text-wrap: balance }
 
 .bench {
+  --chart-width: clamp(25rem, 100dvh - 15rem, 30rem);
   display: grid;
-  grid-template-columns: minmax(0, 28rem) 14rem minmax(0, 28rem);
+  grid-template-columns: minmax(0, var(--chart-width)) 13rem minmax(0, var(--chart-width));
   align-items: start;
   justify-content: center;
   gap: 1.2rem;
@@ -20,8 +22,6 @@ hgroup p { margin: 0.15rem 0 0; color: var(--faint-ink); font-size: 1rem; text-w
 
 .dock { position: sticky; bottom: 0; z-index: 5; display: grid; justify-items: center; gap: 0.5rem; padding-bottom: 0.6rem; pointer-events: none }
 .dock > :global(*) { pointer-events: auto }
-
-.advice { margin: 0; padding: 0.3rem 1rem; border-radius: 10px; background: var(--paper); box-shadow: 0 1px 4px #4a2c1050; font-size: 1rem; line-height: 1.3; text-align: center }
 
 @media (width < 60rem) {
   .page { padding-inline: 0.5rem }

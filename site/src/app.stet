@@ -1,6 +1,6 @@
 import widgets/tooltips
 import ./game
-import ./rules/advice { advise }
+import ./views/advice_card { AdviceCard }
 import ./views/chart_card { ChartCard }
 import ./views/finale { Finale }
 import ./views/overlap_map { OverlapMap }
@@ -29,7 +29,7 @@ view Workbench() {
     <ChartCard side={:right}/>
   </div>
   <div class="dock">
-    <p class="advice" role="status">{advise(game.wedding, game.board, game.laid)}</p>
+    <AdviceCard/>
     <Toolbar/>
   </div>
 }

@@ -1,6 +1,8 @@
 // The state of the game, and every move that the player can make.
 import extra/undo { History }
+import ./rules/explain { explain }
 import ./rules/grid { Motif }
+import ./rules/hint { Hint, find_hint, follow }
 import ./rules/pair { Overlap, Place }
 import ./rules/wedding { Wedding }
 import ./rules/work { Work }
@@ -13,6 +15,7 @@ pub var history = History<Work>.new()
 pub var chosen: Motif? = Motif.heart
 
 var picked: Overlap? = none
+var wants_hint = false
 
 pub live pair = @wedding.puzzle.pair
 pub live work = shelf.work_for(@wedding.id)
@@ -22,6 +25,9 @@ pub live is_finished = @work.is_finished(@wedding.puzzle)
 // The overlap that the player is trying. It's always open, and is never the last one.
 pub live trial = @board.open.first_where(it => @picked == it and @board.pinned() is none)
 pub live laid = if @trial is none { @board.pinned() } else { @trial }
+
+pub live hint: Hint? = if @wants_hint { find_hint(@wedding.puzzle, @work) } else { none }
+pub live explanation = @hint.map(it => explain(@wedding, @board, it))
 
 pub fn choose(motif: Motif?) { @chosen = motif }
 
@@ -36,6 +42,7 @@ pub fn pick(overlap: Overlap) {
   if @trial == overlap { return cross_off_trial() }
   make_move(it => it.restore(overlap))
   @picked = overlap
+  dismiss_hint()
 }
 
 pub fn cross_off_trial() {
@@ -43,6 +50,17 @@ pub fn cross_off_trial() {
   make_move(it => { _ = it.cross_off(@pair, overlap) })
   @picked = none
 }
+
+pub fn ask_for_hint() {
+  @wants_hint = true
+  @picked = if @hint is some(:step(:cross_off(overlap, _))) { overlap } else { none }
+}
+
+pub fn follow_hint() {
+  if @hint is some(hint) { make_move(it => follow(edit it, @pair, hint)) }
+}
+
+pub fn dismiss_hint() { @wants_hint = false }
 
 pub fn start_over() {
   make_move(it => it = Work {})
@@ -59,7 +77,12 @@ pub fn redo_move() {
   if @history.redo(edit next) { save(next) }
 }
 
-pub fn forget_history() { @history.clear() }
+// Drops what was only true of the work that was on the table before.
+pub fn forget_history() {
+  @history.clear()
+  @picked = none
+  dismiss_hint()
+}
 
 fn make_move(change: fn(edit Work)) {
   var next = copy @work
@@ -70,5 +93,6 @@ fn make_move(change: fn(edit Work)) {
 }
 
 fn save(next: Work) {
+  dismiss_hint()
   shelf.keep(@wedding.id, next, next.is_finished(@wedding.puzzle))
 }

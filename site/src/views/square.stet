@@ -25,6 +25,7 @@ pub view SquareButton(place: Place) {
     class.heirloom={@is_heirloom}
     aria-label={label(place, @motif, @is_heirloom, @ghost)}
     class.clash={@motif is not none and @ghost is not none}
+    class.hinted={game.explanation is some(words) and words.focus.has(place)}
     class.echo={@twin is not none and @twin == @pointed_at}
     on.pointerenter={@pointed_at = place}
     on.pointerleave={@pointed_at = none}
@@ -44,6 +45,6 @@ fn label(place: Place, motif: Motif?, is_heirloom: Bool, ghost: Motif?) -> Text 
   text
 }
 
-fn id_of(place: Place) -> HtmlName {
+pub fn id_of(place: Place) -> HtmlName {
   if place.side == :left { "left-{place.square.name()}" } else { "right-{place.square.name()}" }
 }

@@ -23,6 +23,9 @@ pub view Toolbar() {
       </button>
     </div>
     <div class="group">
+      <button class="plain tool" on.click={game.ask_for_hint()}>
+        <Icon name={icons.lightbulb}/>"Hint"
+      </button>
       <button class="plain tool" disabled={not game.history.can_undo()} on.click={game.undo_move()}>
         <Icon name={icons.undo_2}/>"Undo"
       </button>
