@@ -2,10 +2,13 @@
 
 header { display: flex; align-items: center; justify-content: space-between; gap: 0.5rem }
 .masthead { display: flex; align-items: center; gap: 0.5rem; margin: 0; font-size: 1.1rem; font-weight: 700 }
+nav { display: flex }
 .masthead img { width: 1.9rem }
 
 /* The spare height lets a hint open without moving the toolbar. */
 main { display: grid; grid-template: auto 1fr / minmax(0, 1fr); gap: 0.8rem; min-height: min(100dvh - 3.2rem, 46rem) }
+
+.notice { margin: 30dvh 0 0; color: var(--faint-ink); font-size: 1.4rem; font-style: italic; text-align: center }
 
 hgroup { text-align: center }
 h1 { margin: 0; font-size: 2.2rem; font-style: italic; font-weight: 400; line-height: 1.1 }
@@ -26,4 +29,11 @@ hgroup p { margin: 0.15rem 0 0; color: var(--faint-ink); font-size: 1rem; text-w
 @media (width < 60rem) {
   .page { padding-inline: 0.5rem }
   .bench { grid-template-columns: minmax(0, 28rem); gap: 0.8rem }
+}
+
+@media (width < 30rem) {
+  .masthead { font-size: 0.92rem; line-height: 1.05 }
+  nav button { padding-inline: 0.45rem }
+  h1 { font-size: 1.8rem }
+  hgroup p { font-size: 0.92rem; line-height: 1.25 }
 }

@@ -1,25 +1,50 @@
+import icons { Icon }
+import site
 import widgets/tooltips
+import ./address
 import ./game
 import ./views/advice_card { AdviceCard }
+import ./views/album_dialog { AlbumDialog }
 import ./views/chart_card { ChartCard }
 import ./views/finale { Finale }
 import ./views/overlap_map { OverlapMap }
 import ./views/toolbar { Toolbar }
 
+const config = site.Config { base: "./" }
+
+var shows_album = false
+
 view Page() {
   <div class="page light">
     <header>
-      <p class="masthead"><img src="/icon.svg" alt=""/>"Two Quilts, One Wedding"</p>
+      <p class="masthead"><img src="icon.svg" alt=""/>"Two Quilts, One Wedding"</p>
+      <nav>
+        <button class="ghost" on.click={@shows_album = true}>
+          <Icon name={icons.book_heart}/>"Album"
+        </button>
+      </nav>
     </header>
     <main>
-      <hgroup>
-        <h1>{game.wedding.title()}</h1>
-        <p>{game.wedding.story}</p>
-      </hgroup>
-      if game.is_finished { <Finale/> } else { <Workbench/> }
+      match address.arrival {
+        :here => <Occasion key={game.wedding.id.key()}/>
+        :waiting => <Notice text="The families are fetching their charts from the attic…"/>
+        :unknown => <Notice text="There’s no such wedding. The album has some that are waiting."/>
+        :failed => <Notice text="The charts didn’t arrive. Check your connection, and reload."/>
+      }
     </main>
+    if @shows_album { <AlbumDialog on.close={@shows_album = false}/> }
     <tooltips.Tooltips/>
   </div>
+}
+
+view Notice(text: Str) { <p class="notice" role="status">{text}</p> }
+
+view Occasion() {
+  <hgroup>
+    <h1>{game.wedding.title()}</h1>
+    <p>{game.wedding.story}</p>
+  </hgroup>
+  if game.is_finished { <Finale/> } else { <Workbench/> }
 }
 
 view Workbench() {

@@ -29,6 +29,11 @@ pub live laid = if @trial is none { @board.pinned() } else { @trial }
 pub live hint: Hint? = if @wants_hint { find_hint(@wedding.puzzle, @work) } else { none }
 pub live explanation = @hint.map(it => explain(@wedding, @board, it))
 
+pub fn begin(take wedding: Wedding) {
+  @wedding = wedding
+  forget_history()
+}
+
 pub fn choose(motif: Motif?) { @chosen = motif }
 
 // Sewing a motif where it already is unpicks it.

@@ -23,6 +23,11 @@ pub fn WeddingId.parse(key: Str) -> WeddingId? {
   :invented(try Bed.from_name(first), try u32.of(try seed.to_int()))
 }
 
+pub fn WeddingId.next_in_album(self) -> WeddingId? {
+  :from_album(number) = self else return none
+  :from_album(try AlbumPage.of(number + 1))
+}
+
 pub data Person { name: Text, family: Text }
 
 pub data Wedding {

@@ -5,12 +5,13 @@
   justify-content: center;
   gap: 0.5rem 1.5rem;
   padding-bottom: 1.5rem;
+  outline: none;
   overflow-x: clip;
 }
 
 section { display: grid; gap: 0.8rem }
 h2, h3, p, figure { margin: 0 }
-h2 { outline: none; color: var(--primary-text); font-size: 2rem; font-style: italic; font-weight: 400 }
+h2 { color: var(--primary-text); font-size: 2rem; font-style: italic; font-weight: 400 }
 h3 { margin-top: 0.6rem; padding-top: 1rem; border-top: 2px dashed #b9a482; font-size: 1.1rem; font-style: italic }
 .summary { font-size: 1.15rem }
 

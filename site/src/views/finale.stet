@@ -1,4 +1,5 @@
 // What's shown in place of the workbench once the quilt is joined.
+import ../address { link_to, meet_new_couple }
 import ../game
 import ../rules/grid { Grid }
 import ../rules/pair { Side }
@@ -9,14 +10,28 @@ pub view Finale() {
   (width, height) = game.pair.patch_size(game.wedding.puzzle.answer.overlap)
   shared = width * height
 
-  <div class="finale">
+  <div
+    class="finale"
+    role="group"
+    aria-label="The quilt is joined"
+    tabindex="-1"
+    autofocus
+    on.mount={Window.scroll("html", 0, 0)}
+  >
     <JoinedQuilt wedding={game.wedding}/>
     <section>
-      <h2 tabindex="-1" autofocus>"Two charts, one quilt"</h2>
+      <h2>"Two charts, one quilt"</h2>
       <p class="summary">
         "It has {game.pair.places().size - shared} squares, and {shared} of them belong to both families."
       </p>
       <div class="row">
+        if game.wedding.id.next_in_album() is some(next) {
+          <a class="button primary" href={link_to(next)}>"The next wedding"</a>
+        } else {
+          <button class="primary" on.click={meet_new_couple(game.wedding.bed)}>
+            "A new couple"
+          </button>
+        }
         <button on.click={game.start_over()}>"Unpick it all"</button>
       </div>
       <h3>"Neither could have done it alone"</h3>

@@ -1,0 +1,56 @@
+import test_tabs { becomes_true, css, open_tab }
+import ./playing { drawn, finish, sew }
+
+with test_tabs
+
+test "each wedding has its own work, and Undo doesn't cross between them" {
+  tab = open_tab("/")
+  sew(tab, "hearts", "left-C1")
+  tab.click("Hint")
+  tab.click("Album")
+  tab.click(css("a", showing: "Mira & Owen"))
+  expect tab.texts(css("h1")) == ["Mira & Owen"] and tab.count(css("dialog, .hint, .patch")) == 0
+  expect tab.is_disabled("Undo") and tab.is_disabled("Restart")
+  tab.back()
+  expect drawn(tab, "left") == "T.H. .... TS.. ..MH"
+}
+
+test "the page opens at the wedding that was last worked on" {
+  tab = open_tab("/?wedding=4")
+  tab.double_click("2 columns, level")
+  expect open_tab("/").texts(css("h1")) == ["Elin & Samir"]
+}
+
+test "the album says which quilts are joined or begun, and shows only a joined one's answer" {
+  tab = open_tab("/")
+  finish(tab)
+  tab.click("The next wedding")
+  tab.double_click("2 columns, level")
+  tab.click("Album")
+  expect tab.texts(css("a small"))[..3] == ["Joined", "Begun", "Waiting"]
+  expect [1, 2].map(n => tab.count(css("a[href$='={n}'] .block"))) == [32, 10]
+}
+
+test "a new couple's link gives a friend the same puzzle" {
+  tab = open_tab("/")
+  tab.click("Album")
+  tab.click("A new couple, single size")
+  expect becomes_true(30s, () => tab.is_visible("10 of 10 still open"))
+  friend = open_tab(tab.address(), browser: "phone")
+  expect becomes_true(30s, () => friend.is_visible("10 of 10 still open"))
+  expect drawn(friend, "right", length: 5) == drawn(tab, "right", length: 5)
+}
+
+test "the browser invents what the rules' tests expect" {
+  tab = open_tab("/?wedding=cradle-0")
+  expect becomes_true(30s, () => tab.is_visible("Hint"))
+  expect drawn(tab, "left") == ".M.S H... S... .M.."
+}
+
+test "a link to no wedding says so, and the album still works" {
+  tab = open_tab("/?wedding=99")
+  expect tab.has_text(css("main"), "There’s no such wedding.")
+  tab.click("Album")
+  tab.click(css("a", showing: "Ada & Tunde"))
+  expect tab.is_visible("6 of 6 still open")
+}

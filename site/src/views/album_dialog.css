@@ -1,0 +1,33 @@
+.album { width: min(48rem, 100vw - 1rem); max-width: none; background: var(--linen) }
+
+header { display: flex; align-items: center; justify-content: space-between }
+h2 { margin: 0; font-size: 1.6rem; font-style: italic; font-weight: 400 }
+section { margin: 0 }
+h3 { margin: 0 0 0.35rem; font-size: 1.05rem }
+h3 small { margin-left: 0.4rem; font-weight: 400 }
+small { color: var(--faint-ink); font-size: 0.88rem; font-style: italic }
+.joined { color: var(--primary-text); font-weight: 700 }
+
+.cards { display: grid; grid-template-columns: repeat(auto-fit, minmax(8rem, 1fr)); gap: 0.6rem }
+
+.couple {
+  display: grid;
+  grid-template-columns: minmax(0, 1fr);
+  place-content: center;
+  justify-items: center;
+  padding: 0.7rem 0.7rem 0.4rem;
+  border-radius: 8px;
+  background: var(--paper);
+  color: var(--ink);
+  box-shadow: 0 1px 3px #4a2c1040;
+  line-height: 1.2;
+  text-decoration: none;
+}
+
+.couple:hover { box-shadow: 0 0 0 2px var(--faint-ink) }
+.couple[aria-current] { box-shadow: 0 0 0 2px var(--ink) }
+.new { gap: 0.4rem; border: 2px dashed #b9a482; background: none; box-shadow: none; cursor: pointer }
+.new :global(svg) { width: 1.8rem; height: 1.8rem }
+
+.snapshot { width: 100%; height: 4.2rem; margin-bottom: 0.45rem; overflow: visible }
+.snapshot > rect { fill: var(--paper); stroke: var(--family); stroke-width: 3px; vector-effect: non-scaling-stroke }

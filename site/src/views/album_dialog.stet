@@ -1,0 +1,77 @@
+// The list of weddings to choose from.
+import icons { Icon }
+import widgets/dialog
+import ../address { link_to, meet_new_couple }
+import ../game
+import ../rules/album { Entry, album }
+import ../rules/invent { Bed }
+import ../rules/wedding { Wedding, WeddingId }
+import ../shelf
+import ./block { Patchwork, block_size }
+
+// These are verified as the site is built.
+const weddings = List.filled_by(album.size, i => Wedding(:from_album(i + 1)))
+
+pub view AlbumDialog(on.close) {
+  <dialog.Dialog class="album" aria-label="The wedding album" on.close={on.close()}>
+    <header>
+      <h2>"The wedding album"</h2>
+      <button class="ghost icon" aria-label="Close" on.click={on.close()}>
+        <Icon name={icons.x}/>
+      </button>
+    </header>
+    for bed in Bed.all {
+      <section>
+        <h3>"{bed.label} quilts " <small>"charts of {bed.length} × {bed.length}"</small></h3>
+        <div class="cards">
+          for wedding in weddings if wedding.bed == bed key wedding.id.key() {
+            <Card wedding={wedding} on.open={on.close()}/>
+          }
+          <button
+            class="plain couple new"
+            aria-label="A new couple, {bed.name} size"
+            on.click={
+              meet_new_couple(bed)
+              on.close()
+            }
+          >
+            <Icon name={icons.dices}/>"A new couple"
+          </button>
+        </div>
+      </section>
+    }
+  </dialog.Dialog>
+}
+
+view Card(wedding: Wedding, on.open) {
+  is_joined = shelf.was_joined(wedding.id)
+
+  <a
+    class="couple"
+    href={link_to(wedding.id)}
+    aria-current={if wedding.id == game.wedding.id { "page" }}
+    on.click={on.open()}
+  >
+    <Snapshot wedding={wedding} is_joined={is_joined}/>
+    <span>{wedding.title()}</span>
+    <small class.joined={is_joined}>
+      if is_joined { "Joined" } else if shelf.was_begun(wedding.id) { "Begun" } else { "Waiting" }
+    </small>
+  </a>
+}
+
+// Shows the two charts apart, as they were given, until the player has joined them.
+view Snapshot(wedding: Wedding, is_joined: Bool) {
+  puzzle = wedding.puzzle
+  size = wedding.bed.length * block_size
+  cloth = if is_joined { puzzle.answer.cloth } else { puzzle.pair.given() }
+  x = if is_joined { puzzle.answer.overlap.across * block_size } else { size + block_size / 2 }
+  y = if is_joined { puzzle.answer.overlap.down * block_size } else { 0 }
+
+  <svg class="snapshot" viewBox="0 {min(y, 0)} {size + x} {size + y.abs()}" aria-hidden="true">
+    <rect class="side-left" width={size} height={size}/>
+    <rect class="side-right" x={x} y={y} width={size} height={size}/>
+    <Patchwork chart={puzzle.pair.left} grid={cloth.left}/>
+    <g transform="translate({x} {y})"><Patchwork chart={puzzle.pair.right} grid={cloth.right}/></g>
+  </svg>
+}
