@@ -20,6 +20,7 @@
   --hint: #1668d9;
   --left-family: #7d3c6b;
   --right-family: #1f6f78;
+  --strike: linear-gradient(135deg, transparent 42%, #fff 43% 46%, var(--ink) 47% 53%, #fff 54% 57%, transparent 58%);
 }
 
 html {

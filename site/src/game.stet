@@ -13,6 +13,7 @@ pub var history = History<Work>.new()
 
 // The motif in hand, or none for the scissors.
 pub var chosen: Motif? = Motif.heart
+pub var is_chalking = false
 
 var picked: Overlap? = none
 var wants_hint = false
@@ -34,12 +35,31 @@ pub fn begin(take wedding: Wedding) {
   forget_history()
 }
 
-pub fn choose(motif: Motif?) { @chosen = motif }
+// The scissors and the chalk are never in hand together.
+pub fn choose(motif: Motif?) {
+  @chosen = motif
+  if motif is none { @is_chalking = false }
+}
+
+pub fn toggle_chalking() {
+  @is_chalking = not @is_chalking
+  if @chosen is none { @chosen = :heart }
+}
 
 // Sewing a motif where it already is unpicks it.
 pub fn use_tool(place: Place) {
-  motif = if @board.cloth.at(place) == @chosen { none } else { @chosen }
-  make_move(it => it.sew(@pair, place, motif))
+  there = @board.cloth.at(place)
+  if @is_chalking {
+    chalk(place)
+  } else if there is none and @chosen is none {
+    make_move(it => it.rub_out(@pair, place, Motif.all))
+  } else {
+    make_move(it => it.sew(@pair, place, if there == @chosen { none } else { @chosen }))
+  }
+}
+
+pub fn chalk(place: Place) {
+  if @chosen is some(motif) { make_move(it => it.toggle_chalk(@pair, place, motif)) }
 }
 
 // The first press on an overlap tries it, the second crosses it off, and the third reopens it.

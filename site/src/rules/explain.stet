@@ -21,6 +21,10 @@ pub fn explain(wedding: Wedding, board: Board, hint: Hint) -> Explanation {
       headline: "The quilt can’t be finished with {motif_at(wedding, board, place)}.",
       focus: [place],
     }
+    :wrong_chalk(place, motif) => Explanation {
+      headline: "Your chalk rules out a {motif.name} at {wedding.name_of(place)}, but one can go there.",
+      focus: [place],
+    }
     :step(:sew(place, motif, reason)) => teller.sewing(place, motif, reason)
     :step(:cross_off(overlap, flaw)) => teller.flaw(overlap, flaw)
   }

@@ -1,12 +1,13 @@
 // Chooses what to tell a player who's stuck: a mistake if they've made one, or else an easy step.
 import ./board { Board }
 import ./deduce { Step, is_true_of, next_steps }
+import ./grid { Motif }
 import ./pair { Overlap, Pair, Place }
 import ./puzzle { Puzzle }
 import ./soundness { right_work_allows }
 import ./work { Work }
 
-pub type Hint = wrong_cross(Overlap) | wrong_square(Place) | step(Step)
+pub type Hint = wrong_cross(Overlap) | wrong_square(Place) | wrong_chalk(Place, Motif) | step(Step)
 
 pub fn find_hint(puzzle: Puzzle, work: Work) -> Hint? {
   // A hint never misleads.
@@ -14,6 +15,7 @@ pub fn find_hint(puzzle: Puzzle, work: Work) -> Hint? {
     some(:wrong_cross(overlap)) => overlap == puzzle.answer.overlap and work.crossed.has(overlap)
     some(:wrong_square(place)) =>
       work.shown(puzzle.pair, place) is some(motif) and puzzle.answer.cloth.at(place) != motif
+    some(:wrong_chalk(place, motif)) => puzzle.answer.cloth.at(place) == motif
     some(:step(step)) => is_true_of(step, puzzle.answer)
     none => true
   }
@@ -25,6 +27,12 @@ pub fn find_hint(puzzle: Puzzle, work: Work) -> Hint? {
   for place in puzzle.pair.places() {
     if board.cloth.at(place) is some(motif) and puzzle.answer.cloth.at(place) != motif {
       return :wrong_square(place)
+    }
+  }
+
+  for place in puzzle.pair.places() {
+    if board.cloth.at(place) is none and puzzle.answer.cloth.at(place) is some(motif) {
+      if work.is_chalked(puzzle.pair, place, motif) { return :wrong_chalk(place, motif) }
     }
   }
 
@@ -52,6 +60,7 @@ pub fn follow(edit work: Work, pair: Pair, hint: Hint) {
   match hint {
     :wrong_cross(overlap) => work.restore(overlap)
     :wrong_square(place) => work.sew(pair, place, none)
+    :wrong_chalk(place, motif) => work.rub_out(pair, place, [motif])
     :step(:sew(place, motif, _)) => work.sew(pair, place, motif)
     :step(:cross_off(overlap, _)) => _ = work.cross_off(pair, overlap)
   }

@@ -4,9 +4,12 @@ import ./grid { Motif }
 import ./pair { Cloth, Overlap, Pair, Place, Quilt, is_solution }
 import ./puzzle { Puzzle, is_same_quilt }
 
+// The player's note that a motif can't go on a square.
+pub data Chalk { place: Place, motif: Motif }
+
 // A motif is stored only on the chart where it was sewn. What the pins carry across is worked out
 // afresh, so pinning the wrong overlap leaves nothing behind once it's unpinned.
-pub data Work { sewn: Cloth = Cloth {}, crossed: List<Overlap> = [] }
+pub data Work { sewn: Cloth = Cloth {}, crossed: List<Overlap> = [], chalk: List<Chalk> = [] }
 
 pub fn Work.open(self, pair: Pair) -> List<Overlap> {
   pair.overlaps.filter(overlap => not @crossed.has(overlap))
@@ -73,6 +76,29 @@ pub fn Work.sew(edit self, pair: Pair, place: Place, motif: Motif?) {
   @sewn.put(place, motif)
   if @twin(pair, place) is some(other) {
     @sewn.put(if given(pair, other) is none { other } else { place }, none)
+  }
+}
+
+// The pins carry chalk across too.
+pub fn Work.is_chalked(self, pair: Pair, place: Place, motif: Motif) -> Bool {
+  twin = @twin(pair, place)
+  @chalk.any(mark => mark.motif == motif and (mark.place == place or twin == mark.place))
+}
+
+pub fn Work.rub_out(edit self, pair: Pair, place: Place, motifs: [Motif]) {
+  twin = @twin(pair, place)
+  @chalk.retain(
+    mark => not (motifs.has(mark.motif) and (mark.place == place or twin == mark.place))
+  )
+}
+
+// Only an empty square takes chalk.
+pub fn Work.toggle_chalk(edit self, pair: Pair, place: Place, motif: Motif) {
+  if @shown(pair, place) is not none { return }
+  if @is_chalked(pair, place, motif) {
+    @rub_out(pair, place, [motif])
+  } else {
+    @chalk.push(Chalk { place, motif })
   }
 }
 

@@ -33,6 +33,7 @@ pub view AdviceCard() {
 table offer(hint: Hint) -> Str {
   :wrong_cross(_)         => "Reopen it for me"
   :wrong_square(_)        => "Unpick it for me"
+  :wrong_chalk(_, _)      => "Rub it out for me"
   :step(:sew(_, _, _))    => "Sew it for me"
   :step(:cross_off(_, _)) => "Cross it off for me"
 }

@@ -23,6 +23,13 @@
 .square:not(.heirloom) .cloth { inset: 7%; border-radius: 4px; animation: sew 0.22s ease-out }
 .square:not(.heirloom) .cloth::after { inset: -2px; border: 1.5px dashed #8a7358; border-radius: 6px; box-shadow: none }
 
+.chalk { position: absolute; width: 33%; border-radius: 2px; opacity: 0.8 }
+.chalk::after { content: ""; position: absolute; inset: 0; background: var(--strike) }
+.no-heart { inset: 7% auto auto 7% }
+.no-star { inset: 7% 7% auto auto }
+.no-tree { inset: auto auto 7% 7% }
+.no-moon { inset: auto 7% 7% auto }
+
 /* A tracing is the other chart's motif. It's faint on an empty square, and a badge on a clash. */
 .tracing { position: absolute; inset: 21%; border-radius: 4px; opacity: 0.55; animation: appear 0.3s }
 .clash { z-index: 1 }

@@ -10,39 +10,46 @@ var pointed_at: Place? = none
 pub view SquareButton(place: Place) {
   live motif = game.board.cloth.at(place)
   live is_heirloom = game.work.is_heirloom(game.pair, place)
+  live chalked =
+    Motif.all.filter(it => @motif is none and game.work.is_chalked(game.pair, place, it))
   live twin = game.board.twin(game.laid, place)
 
   // The motif that the overlap would lay here, unless it's here already.
-  live ghost: Motif? = if @twin is some(twin) and game.board.cloth.at(twin) != @motif {
+  live tracing: Motif? = if @twin is some(twin) and game.board.cloth.at(twin) != @motif {
     game.board.cloth.at(twin)
   } else {
     none
+  }
+
+  fn label() -> Text {
+    var text = "{game.wedding.name_of(place)}: {@motif?.name else "empty"}"
+    if @is_heirloom { text.add(", given") }
+    for ruled_out in @chalked { text.add(", not a {ruled_out.name}") }
+    if @tracing is some(other) { text.add(", under a {other.name}") }
+    text
   }
 
   <button
     id={id_of(place)}
     class="plain square"
     class.heirloom={@is_heirloom}
-    aria-label={label(place, @motif, @is_heirloom, @ghost)}
-    class.clash={@motif is not none and @ghost is not none}
+    aria-label={label()}
+    class.clash={@motif is not none and @tracing is not none}
     class.hinted={game.explanation is some(words) and words.focus.has(place)}
     class.echo={@twin is not none and @twin == @pointed_at}
     on.pointerenter={@pointed_at = place}
     on.pointerleave={@pointed_at = none}
+    on.contextmenu.prevent={game.chalk(place)}
     on.click={game.use_tool(place)}
   >
     if @motif is some(motif) {
       <span class="cloth" key={motif}><Swatch motif={motif}/></span>
     }
-    if @ghost is some(ghost) { <span class="tracing"><Swatch motif={ghost}/></span> }
+    for ruled_out in @chalked {
+      <span class="chalk no-{ruled_out.name}"><Swatch motif={ruled_out}/></span>
+    }
+    if @tracing is some(tracing) { <span class="tracing"><Swatch motif={tracing}/></span> }
   </button>
-}
-
-fn label(place: Place, motif: Motif?, is_heirloom: Bool, ghost: Motif?) -> Text {
-  var text = "{game.wedding.name_of(place)}: {motif?.name else "empty"}"
-  if is_heirloom { text.add(", given") }
-  if ghost is some(other) { text.add(", under a {other.name}") }
-  text
 }
 
 pub fn id_of(place: Place) -> HtmlName {

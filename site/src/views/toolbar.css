@@ -12,9 +12,10 @@
 
 .group { display: flex; align-items: center; gap: 0.5rem }
 
-.fabric { width: 2.9rem; padding: 0; border-radius: 6px; transition: translate 0.12s, box-shadow 0.12s }
+.fabric { position: relative; width: 2.9rem; padding: 0; border-radius: 6px; transition: translate 0.12s, box-shadow 0.12s }
 .fabric:hover { translate: 0 -2px }
 .fabric[aria-pressed="true"] { translate: 0 -3px; box-shadow: 0 0 0 2px var(--ink), 0 0 0 5px var(--paper) }
+.chalking .fabric::after { content: ""; position: absolute; inset: 0; background: var(--strike) }
 
 .tool {
   display: grid;

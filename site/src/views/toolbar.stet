@@ -6,7 +6,7 @@ import ../rules/work { Work }
 import ./block { Swatch }
 
 pub view Toolbar() {
-  <div class="toolbar">
+  <div class="toolbar" class.chalking={game.is_chalking}>
     <div class="group" role="group" aria-label="Motif to sew">
       for motif in Motif.all {
         <button
@@ -23,6 +23,9 @@ pub view Toolbar() {
       </button>
     </div>
     <div class="group">
+      <button class="plain tool" aria-pressed={game.is_chalking} on.click={game.toggle_chalking()}>
+        <Icon name={icons.pencil}/>"Rule out"
+      </button>
       <button class="plain tool" on.click={game.ask_for_hint()}>
         <Icon name={icons.lightbulb}/>"Hint"
       </button>

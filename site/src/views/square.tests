@@ -1,0 +1,34 @@
+import test_tabs { css, open_tab }
+import ../playing { drawn, pin_rightly, sew }
+
+with test_tabs
+
+test "chalk rules a motif out without sewing it, and a second press rubs it out" {
+  tab = open_tab("/")
+  tab.click("Rule out")
+  sew(tab, "moons", "left-A1 left-B1 left-C1 left-C1")
+  expect drawn(tab, "left", layer: "chalk") == ".M.. .... .... ...."
+  expect drawn(tab, "left") == "T... .... TS.. ..MH"
+  tab.click("Unpick")
+  tab.click("Hale B1: empty, not a moon")
+  expect tab.count(css(".chalk")) == 0
+}
+
+test "a right click chalks, and the pins carry chalk across" {
+  tab = open_tab("/")
+  tab.click("Choose trees")
+  tab.right_click("Okafor B2: empty")
+  expect drawn(tab, "left", layer: "chalk") == ".... .... .... ...."
+  pin_rightly(tab)
+  tab.right_click("Hale C2: empty, not a tree")
+  expect tab.count(css(".chalk")) == 0
+}
+
+test "a hint points out chalk that rules out the right motif" {
+  tab = open_tab("/")
+  tab.right_click("Hale C1: empty")
+  tab.click("Hint")
+  expect tab.is_visible("Your chalk rules out a heart at Hale C1, but one can go there.")
+  tab.click("Rub it out for me")
+  expect tab.count(css(".chalk")) == 0
+}
