@@ -3,6 +3,7 @@ import site
 import widgets/tooltips
 import ./address
 import ./game
+import ./keys
 import ./views/advice_card { AdviceCard }
 import ./views/album_dialog { AlbumDialog }
 import ./views/chart_card { ChartCard }
@@ -15,7 +16,7 @@ const config = site.Config { base: "./" }
 var shows_album = false
 
 view Page() {
-  <div class="page light">
+  <div class="page light" on.keydown={if address.arrival == :here { keys.press(event) }}>
     <header>
       <p class="masthead"><img src="icon.svg" alt=""/>"Two Quilts, One Wedding"</p>
       <nav>

@@ -2,12 +2,15 @@
 import ../game
 import ../rules/chart { Ban, Tally }
 import ../rules/faults { Seam, bad_seams, standing }
-import ../rules/grid { column_letter }
+import ../rules/grid { Square, column_letter }
 import ../rules/pair { Overlap, Place, Side }
 import ./block { Swatch }
 import ./square { SquareButton }
 
 pub view ChartCard(side: Side) {
+  // The Tab key stops once in each chart, and the arrows go on from there.
+  var tab_stop = Square { row: 0, column: 0 }
+
   chart = game.pair.chart(side)
   family = game.wedding.family(side)
 
@@ -26,7 +29,11 @@ pub view ChartCard(side: Side) {
       </div>
       <div class="squares">
         for square in chart.squares() key square.name() {
-          <SquareButton place={Place { side, square }}/>
+          <SquareButton
+            place={Place { side, square }}
+            is_tab_stop={square == @tab_stop}
+            on.focus={@tab_stop = square}
+          />
         }
         for i, seam in bad_seams(game.board, side) key i { <SeamMark seam={seam}/> }
         if game.laid is some(overlap) { <PatchOutline side={side} overlap={overlap}/> }

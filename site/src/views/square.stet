@@ -1,13 +1,13 @@
 // One square of a chart.
 import ../game
-import ../rules/grid { Motif }
+import ../rules/grid { Distance, Motif }
 import ../rules/pair { Place }
 import ./block { Swatch }
 
 // The square under the pointer, whose twin is marked so that the eye can find it.
 var pointed_at: Place? = none
 
-pub view SquareButton(place: Place) {
+pub view SquareButton(place: Place, is_tab_stop: Bool, on.focus) {
   live motif = game.board.cloth.at(place)
   live is_heirloom = game.work.is_heirloom(game.pair, place)
   live chalked =
@@ -31,6 +31,7 @@ pub view SquareButton(place: Place) {
 
   <button
     id={id_of(place)}
+    tabindex={if is_tab_stop { 0 } else { -1 }}
     class="plain square"
     class.heirloom={@is_heirloom}
     aria-label={label()}
@@ -40,6 +41,11 @@ pub view SquareButton(place: Place) {
     on.pointerenter={@pointed_at = place}
     on.pointerleave={@pointed_at = none}
     on.contextmenu.prevent={game.chalk(place)}
+    on.focus={on.focus()}
+    on.keydown.up.prevent={move_focus(place, -1, 0)}
+    on.keydown.down.prevent={move_focus(place, 1, 0)}
+    on.keydown.left.prevent={move_focus(place, 0, -1)}
+    on.keydown.right.prevent={move_focus(place, 0, 1)}
     on.click={game.use_tool(place)}
   >
     if @motif is some(motif) {
@@ -50,6 +56,12 @@ pub view SquareButton(place: Place) {
     }
     if @tracing is some(tracing) { <span class="tracing"><Swatch motif={tracing}/></span> }
   </button>
+}
+
+fn move_focus(from: Place, down: Distance, across: Distance) {
+  square = from.square.moved(down, across) else return
+  to = Place { side: from.side, square }
+  if game.pair.has(to) { Window.focus(id_of(to)) }
 }
 
 pub fn id_of(place: Place) -> HtmlName {
