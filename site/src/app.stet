@@ -8,12 +8,14 @@ import ./views/advice_card { AdviceCard }
 import ./views/album_dialog { AlbumDialog }
 import ./views/chart_card { ChartCard }
 import ./views/finale { Finale }
+import ./views/help_dialog { HelpDialog }
 import ./views/overlap_map { OverlapMap }
 import ./views/toolbar { Toolbar }
 
 const config = site.Config { base: "./" }
 
 var shows_album = false
+var shows_help = false
 
 view Page() {
   <div class="page light" on.keydown={if address.arrival == :here { keys.press(event) }}>
@@ -22,6 +24,9 @@ view Page() {
       <nav>
         <button class="ghost" on.click={@shows_album = true}>
           <Icon name={icons.book_heart}/>"Album"
+        </button>
+        <button class="ghost" on.click={@shows_help = true}>
+          <Icon name={icons.scroll_text}/>"Rules"
         </button>
       </nav>
     </header>
@@ -34,6 +39,7 @@ view Page() {
       }
     </main>
     if @shows_album { <AlbumDialog on.close={@shows_album = false}/> }
+    if @shows_help { <HelpDialog on.close={@shows_help = false}/> }
     <tooltips.Tooltips/>
   </div>
 }

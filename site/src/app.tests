@@ -37,3 +37,11 @@ test "a family's own squares can't be changed" {
   sew(tab, "moons", "left-A1 left-C4")
   expect drawn(tab, "left") == "T... .... TS.. ..MH"
 }
+
+test "the rules open and close" {
+  tab = open_tab("/")
+  tab.click("Rules")
+  expect tab.is_visible("How to join two quilts")
+  tab.click("Thread the needle")
+  expect not tab.is_visible("How to join two quilts")
+}

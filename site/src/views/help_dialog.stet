@@ -1,0 +1,45 @@
+// The rules, in the order that a player needs them.
+import widgets/dialog
+import widgets/shortcuts
+import ../keys
+import ../rules/grid { Motif }
+import ./block { Swatch }
+
+pub view HelpDialog(on.close) {
+  <dialog.Dialog class="help" aria-label="How to play" on.close={on.close()}>
+    <div class="strip">
+      for i in 0..12 { <Swatch motif={Motif.all[i % 4]}/> }
+    </div>
+    <h2 tabindex="-1" autofocus>"How to join two quilts"</h2>
+    <p>
+      "Neither chart can be finished alone. Somewhere they share an identical patch, and together "
+      "they have just one answer. You never need to guess."
+    </p>
+    <ol>
+      <li>
+        <strong>"Sew what each family’s rules settle. "</strong>
+        "Choose a motif, and press a square. The numbers say exactly how many of a motif belong in "
+        "that row of that chart. A motif with no number may appear any number of times. The pairs "
+        "under a chart never share an edge in it, though corners may meet."
+      </li>
+      <li>
+        <strong>"Cross off the overlaps that can’t be. "</strong>
+        "Press one on the map, and each chart shows faintly through the other. If two motifs "
+        "clash, or a family’s rule would break, press it again to cross it off. A third press "
+        "reopens it."
+      </li>
+      <li>
+        <strong>"Carry what you learn across. "</strong>
+        "When one overlap is left, the charts are pinned together. A square inside the gold line "
+        "belongs to both, so each family’s rules help you with the other’s chart."
+      </li>
+    </ol>
+    <p>"To note that a motif can’t go on a square, use Rule out, or a right click."</p>
+    <details>
+      <summary>"Keys"</summary>
+      <p>"The arrows move about a chart, and Enter sews."</p>
+      <shortcuts.Sheet commands={keys.commands}/>
+    </details>
+    <footer><button class="primary" on.click={on.close()}>"Thread the needle"</button></footer>
+  </dialog.Dialog>
+}
