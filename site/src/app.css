@@ -6,7 +6,7 @@ nav { display: flex }
 .masthead img { width: 1.9rem }
 
 /* The spare height lets a hint open without moving the toolbar. */
-main { display: grid; grid-template: auto 1fr / minmax(0, 1fr); gap: 0.8rem; min-height: min(100dvh - 3.2rem, 46rem) }
+main { display: grid; grid-template: auto 1fr / minmax(0, 1fr); gap: 0.8rem; min-height: min(100dvh - 3.2rem, 48rem) }
 
 .notice { margin: 30dvh 0 0; color: var(--faint-ink); font-size: 1.4rem; font-style: italic; text-align: center }
 
@@ -15,7 +15,7 @@ h1 { margin: 0; font-size: 2.2rem; font-style: italic; font-weight: 400; line-he
 hgroup p { margin: 0.15rem 0 0; color: var(--faint-ink); font-size: 1rem; text-wrap: balance }
 
 .bench {
-  --chart-width: clamp(25rem, 100dvh - 15rem, 30rem);
+  --chart-width: clamp(25rem, 100dvh - 17.5rem, 30rem);
   display: grid;
   grid-template-columns: minmax(0, var(--chart-width)) 13rem minmax(0, var(--chart-width));
   align-items: start;
@@ -28,7 +28,12 @@ hgroup p { margin: 0.15rem 0 0; color: var(--faint-ink); font-size: 1rem; text-w
 
 @media (width < 60rem) {
   .page { padding-inline: 0.5rem }
-  .bench { grid-template-columns: minmax(0, 28rem); gap: 0.8rem }
+  main { margin-top: 0.5rem }
+  .bench { grid-template-columns: repeat(2, minmax(0, 28rem)); gap: 0.8rem }
+}
+
+@media (width < 44rem) {
+  .bench { grid-template-columns: minmax(0, 28rem) }
 }
 
 @media (width < 30rem) {

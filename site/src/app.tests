@@ -45,3 +45,12 @@ test "the rules open and close" {
   tab.click("Thread the needle")
   expect not tab.is_visible("How to join two quilts")
 }
+
+test "the largest charts fit a phone and a tablet" {
+  tab = open_tab("/?wedding=9")
+  for width in [340, 390, 768, 1000] {
+    tab.resize(width, 800)
+    expect not tab.overflows_horizontally(css("html"))
+    expect tab.bounding_box(css("#right-F6")).width >= 32.0
+  }
+}

@@ -14,7 +14,7 @@ pub fn advise(wedding: Wedding, board: Board, laid: Overlap?) -> Text {
   if board.pair.places().all(place => board.cloth.at(place) is not none) {
     "Every square is sewn. Now cross off all of the map but the one overlap that fits."
   } else if board.open == board.pair.overlaps {
-    "Neither chart can be finished alone, but somewhere they share a patch. Pick an overlap on the map to try it."
+    "Neither chart can be solved alone, but somewhere they share a patch. Pick an overlap on the map to try it."
   } else {
     "Pick an overlap on the map to try it, or sew a square that a family’s rules settle."
   }

@@ -2,7 +2,7 @@
 
 header { display: flex; align-items: center; justify-content: space-between }
 h2 { margin: 0; font-size: 1.6rem; font-style: italic; font-weight: 400 }
-section { margin: 0 }
+section { margin: 1rem 0 0 }
 h3 { margin: 0 0 0.35rem; font-size: 1.05rem }
 h3 small { margin-left: 0.4rem; font-weight: 400 }
 small { color: var(--faint-ink); font-size: 0.88rem; font-style: italic }

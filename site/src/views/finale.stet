@@ -22,7 +22,7 @@ pub view Finale() {
     <section>
       <h2>"Two charts, one quilt"</h2>
       <p class="summary">
-        "It has {game.pair.places().size - shared} squares, and {shared} of them belong to both families."
+        "It has {game.pair.places().size - shared} motifs, and {shared} of them belong to both families."
       </p>
       <div class="row">
         if game.wedding.id.next_in_album() is some(next) {

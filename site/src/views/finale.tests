@@ -22,7 +22,7 @@ test "the last square joins the quilt" {
   expect not tab.is_visible("Two charts, one quilt")
   sew(tab, "stars", "left-A4")
   expect tab.is_visible("Two charts, one quilt")
-  expect tab.is_visible("It has 20 squares, and 12 of them belong to both families.")
+  expect tab.is_visible("It has 20 motifs, and 12 of them belong to both families.")
   expect patchwork(tab, ".side-left .half") == "TSHH SHSM TSMS SHMH"
   expect patchwork(tab, ".side-right .half") == "SHHT HSMH SMSH HMHT"
   expect tab.attribute(css(".placed.side-right"), "transform") == "translate(60 0)"

@@ -12,7 +12,7 @@ pub view HelpDialog(on.close) {
     </div>
     <h2 tabindex="-1" autofocus>"How to join two quilts"</h2>
     <p>
-      "Neither chart can be finished alone. Somewhere they share an identical patch, and together "
+      "Neither chart can be solved alone. Somewhere they share an identical patch, and together "
       "they have just one answer. You never need to guess."
     </p>
     <ol>

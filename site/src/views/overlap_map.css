@@ -51,3 +51,8 @@ h2 { margin: 0; font-size: 1.1rem; font-style: italic }
   .map { grid-template-columns: 1fr 1fr; align-items: center }
   .tiles { grid-area: 1 / 2 / 4 / 3 }
 }
+
+/* On a tablet, the charts stay side by side and the map goes below them. */
+@media (44rem <= width < 60rem) {
+  .map { grid-area: 2 / 1 / 3 / 3; justify-self: center; width: 30rem }
+}

@@ -34,3 +34,11 @@
 .tool:disabled { opacity: 0.4 }
 
 button:focus-visible { outline: 2px solid var(--gold); outline-offset: 5px }
+
+@media (width < 40rem) {
+  .toolbar { padding: 0.6rem 0.4rem 0.25rem }
+  .fabric { width: 2.7rem }
+  .group + .group { gap: 0 }
+  .group + .group .tool { display: flex; gap: 0.2rem; padding-block: 0.35rem; white-space: nowrap }
+  .group + .group .tool :global(svg) { width: 0.95rem }
+}
