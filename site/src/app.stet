@@ -4,6 +4,7 @@ import widgets/tooltips
 import ./address
 import ./game
 import ./keys
+import ./rules/pair { Place }
 import ./views/advice_card { AdviceCard }
 import ./views/album_dialog { AlbumDialog }
 import ./views/chart_card { ChartCard }
@@ -55,10 +56,12 @@ view Occasion() {
 }
 
 view Workbench() {
+  var pointed_at: Place? = none
+
   <div class="bench">
-    <ChartCard side={:left}/>
+    <ChartCard side={:left} pointed_at={edit @pointed_at}/>
     <OverlapMap/>
-    <ChartCard side={:right}/>
+    <ChartCard side={:right} pointed_at={edit @pointed_at}/>
   </div>
   <div class="dock">
     <AdviceCard/>

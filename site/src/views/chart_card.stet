@@ -7,7 +7,7 @@ import ../rules/pair { Overlap, Place, Side }
 import ./block { Swatch }
 import ./square { SquareButton }
 
-pub view ChartCard(side: Side) {
+pub view ChartCard(side: Side, edit pointed_at: Place?) {
   // The Tab key stops once in each chart, and the arrows go on from there.
   var tab_stop = Square { row: 0, column: 0 }
 
@@ -32,6 +32,7 @@ pub view ChartCard(side: Side) {
           <SquareButton
             place={Place { side, square }}
             is_tab_stop={square == @tab_stop}
+            pointed_at={edit @pointed_at}
             on.focus={@tab_stop = square}
           />
         }

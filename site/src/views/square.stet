@@ -4,10 +4,8 @@ import ../rules/grid { Distance, Motif }
 import ../rules/pair { Place }
 import ./block { Swatch }
 
-// The square under the pointer, whose twin is marked so that the eye can find it.
-var pointed_at: Place? = none
-
-pub view SquareButton(place: Place, is_tab_stop: Bool, on.focus) {
+// `pointed_at` is the square under the pointer, whose twin is marked so that the eye can find it.
+pub view SquareButton(place: Place, is_tab_stop: Bool, edit pointed_at: Place?, on.focus) {
   live motif = game.board.cloth.at(place)
   live is_heirloom = game.work.is_heirloom(game.pair, place)
   live chalked =

@@ -32,3 +32,12 @@ test "a hint points out chalk that rules out the right motif" {
   tab.click("Rub it out for me")
   expect tab.count(css(".chalk")) == 0
 }
+
+test "pointing at a shared square marks its twin" {
+  tab = open_tab("/")
+  tab.click("2 columns, 1 row up")
+  tab.hover(css("#left-D1"))
+  expect tab.attribute(css(".echo"), "id") == "right-B2"
+  tab.hover(css("#left-A1"))
+  expect tab.count(css(".echo")) == 0
+}
