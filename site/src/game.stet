@@ -32,7 +32,7 @@ pub live explanation = @hint.map(it => explain(@wedding, @board, it))
 
 pub fn begin(take wedding: Wedding) {
   @wedding = wedding
-  forget_history()
+  clear_bench()
 }
 
 // The scissors and the chalk are never in hand together.
@@ -102,8 +102,8 @@ pub fn redo_move() {
   if @history.redo(edit next) { save(next) }
 }
 
-// Drops what was only true of the work that was on the table before.
-pub fn forget_history() {
+// Drops what was only true of the work that was on the bench before.
+pub fn clear_bench() {
   @history.clear()
   @picked = none
   dismiss_hint()

@@ -10,7 +10,7 @@ data Shelf { works: Map<Text, Work> = Map(), joined: List<Text> = [], latest: Te
 Shelf is Json
 
 // After another tab's change, Undo would erase that tab's work.
-live shelf = storage.slot("two-quilts", Shelf {}, on.outside_change: game.forget_history())
+live shelf = storage.slot("two-quilts", Shelf {}, on.outside_change: game.clear_bench())
 
 pub fn work_for(id: WeddingId) -> Work { @shelf.value.works.get(id.key()) else Work {} }
 
