@@ -1,4 +1,4 @@
-import test_tabs { becomes_true, css, open_tab }
+import test_tabs { becomes_true, css, open_tab, wait }
 import ./playing { drawn, finish, sew }
 
 with test_tabs
@@ -53,4 +53,13 @@ test "a link to no wedding says so, and the album still works" {
   tab.click("Album")
   tab.click(css("a", showing: "Ada & Tunde"))
   expect tab.is_visible("6 of 6 still open")
+}
+
+test "leaving while a couple is on their way keeps the wedding that was chosen since" {
+  tab = open_tab("/?wedding=2")
+  tab.click("Album")
+  tab.click("A new couple, double size")
+  tab.back()
+  wait(10s)
+  expect tab.texts(css("h1")) == ["Mira & Owen"]
 }

@@ -54,3 +54,10 @@ test "the largest charts fit a phone and a tablet" {
     expect tab.bounding_box(css("#right-F6")).width >= 32.0
   }
 }
+
+test "no run of random presses breaks the page" {
+  set_time_limit(120s)
+  tab = open_tab("/?wedding={each(1, 5, 8)}")
+  tab.run_random_steps(50)
+  expect tab.is_visible("Two Quilts, One Wedding")
+}

@@ -59,3 +59,17 @@ test "two finished charts still need the map to be settled" {
   tab.click("Unpick it all")
   expect drawn(tab, "left") == "T... .... TS.. ..MH" and tab.is_visible("6 of 6 still open")
 }
+
+test "a quilt whose right chart lies higher is drawn that way" {
+  tab = open_tab("/?wedding=3")
+  while tab.is_visible("Hint") {
+    tab.click("Hint")
+    tab.click(css(".hint .primary"))
+  }
+
+  expect tab.is_visible("It has 26 motifs, and 6 of them belong to both families.")
+  expect tab.attribute(css(".placed.side-left"), "transform") == "translate(0 60)"
+  expect tab.attribute(css(".placed.side-right"), "transform") == "translate(120 0)"
+  outline = ["x", "y", "width", "height"].map(name => tab.attribute(css(".shared"), name) else "")
+  expect outline == ["120", "60", "120", "180"]
+}

@@ -70,3 +70,13 @@ test "pinning the wrong overlap leaves nothing behind" {
   tab.click("3 columns, level, crossed off")
   expect drawn(tab, "left") == "T... .... TS.. ..MH"
 }
+
+test "the picture above the map slides the charts to the overlap" {
+  tab = open_tab("/")
+  tab.click("2 columns, 1 row up")
+  wait(1s)
+  left = tab.bounding_box(css(".side-left .backing"))
+  right = tab.bounding_box(css(".side-right .backing"))
+  square = left.width / 4.0
+  expect (right.x - left.x - 2.0 * square).abs() < 1.0 and (left.y - right.y - square).abs() < 1.0
+}
