@@ -9,8 +9,7 @@ import ../rules/wedding { Wedding, WeddingId }
 import ../shelf
 import ./block { Patchwork, block_size }
 
-// These are verified as the site is built.
-const weddings = List.filled_by(album.size, i => Wedding(:from_album(i + 1)))
+live weddings = List.filled_by(album.size, i => Wedding(:from_album(i + 1)))
 
 pub view AlbumDialog(on.close) {
   <dialog.Dialog class="album" aria-label="The wedding album" on.close={on.close()}>
@@ -24,7 +23,7 @@ pub view AlbumDialog(on.close) {
       <section>
         <h3>"{bed.label} quilts " <small>"charts of {bed.length} × {bed.length}"</small></h3>
         <div class="cards">
-          for wedding in weddings if wedding.bed == bed key wedding.id.key() {
+          for wedding in @weddings if wedding.bed == bed key wedding.id.key() {
             <Card wedding={wedding} on.open={on.close()}/>
           }
           <button
