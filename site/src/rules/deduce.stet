@@ -43,7 +43,6 @@ fn find_flaw(board: Board, overlap: Overlap) -> Flaw? {
         if allows(board, quilt) { quilt.overlap != overlap }
       } by {
         solution_fits(board, quilt, quilt.overlap)
-        prove quilt.cloth.at(place) is some(motif) and board.fits(quilt.overlap, place, motif)
       }
 
       return :nothing_fits(place)
@@ -86,7 +85,6 @@ fn square_step(board: Board, place: Place) -> Step? {
     if allows(board, quilt) { quilt.cloth.at(place) == motif }
   } by {
     solution_fits(board, quilt, overlap)
-    prove quilt.cloth.at(place) is some(right) and board.fits(overlap, place, right)
   }
 
   :sew(place, motif, :nothing_else_fits)

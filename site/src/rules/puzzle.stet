@@ -41,6 +41,9 @@ pub fn solve(pair: Pair) -> Quilt? {
   }
 
   var board = Board.start(pair)
+
+  // The board starts with every solution possible, and deduction loses none. So if it ends up full,
+  // there was only one.
   prove every quilt: Quilt {
     if is_solution(pair, quilt) { allows(board, quilt) }
   }

@@ -27,15 +27,6 @@ pub proof fn right_work_allows(board: Board, quilt: Quilt) {
   }
 
   claim allows(board, quilt)
-
-  prove every side: Side, square: Square {
-    if board.pair.chart(side).has(square) {
-      board.cloth.grid(side).at(square) is none
-        or board.cloth.grid(side).at(square) == quilt.cloth.grid(side).at(square)
-    }
-  } by {
-    prove board.pair.places().has(Place { side, square })
-  }
 }
 
 // A wider test counts at least as many squares, and if it counts no more then it's the same test.
@@ -57,8 +48,6 @@ proof fn row_has_room(chart: Chart, partial: Grid, whole: Grid, empty: Square, m
   require is_part_of(chart, partial, whole), chart.has(empty)
   require partial.at(empty) is none, whole.at(empty) == motif
   claim chart.count(partial, empty.row, motif) < chart.count(whole, empty.row, motif)
-
-  prove chart.row(empty.row).has(empty)
 
   wider_count(
     chart.row(empty.row),
@@ -99,7 +88,6 @@ proof fn solution_has_no_obstacle(board: Board, quilt: Quilt, place: Place, moti
 
   chart = board.pair.chart(place.side)
   partial = board.cloth.grid(place.side)
-  prove chart.banned_neighbor(partial, place.square, motif) is none
   if board.cloth.at(place) is none {
     whole = quilt.cloth.grid(place.side)
     row_has_room(chart, partial, whole, place.square, motif)
