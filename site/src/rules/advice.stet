@@ -37,7 +37,7 @@ fn describe_fault(wedding: Wedding, board: Board, side: Side) -> Text? {
   if bad_seams(board, side).first() is some(seam) {
     first = motif_at(wedding, board, Place { side, square: seam.first })
     second = motif_at(wedding, board, Place { side, square: seam.second })
-    return "The {wedding.family(side)}s won’t let {first} touch {second}."
+    return "The {wedding.family(side)} family won’t let {first} touch {second}."
   }
 
   for tally in board.pair.chart(side).tallies {

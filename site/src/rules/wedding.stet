@@ -78,7 +78,6 @@ fn person_called(full_name: Str) -> Person {
 
 const names = "Amara Ben Cleo Dev Esme Finn Greta Hugo Ines Jude Kai Lena Milo Nell Omar Pia Ravi Sana Tom Vera Yuki Zara"
 
-// Each of these takes a plain "s" in the plural, as the hints suppose.
 const families = "Archer Bauer Costa Dunn Eze Frost Gill Holm Ito Khan Lind Mori Nolan Osei Park Rao Silva Vega Webb Young"
 
 fn invented_wedding(bed: Bed, seed: u32) -> Wedding {

@@ -10,7 +10,7 @@ fn standing_of(tab: BrowserTab, side: Str, label: Str) -> Text? {
 test "a broken ban is marked on its seam, until it's mended" {
   tab = open_tab("/")
   sew(tab, "moons", "left-B1")
-  expect advice(tab) == "The Hales won’t let the tree at Hale A1 touch the moon at Hale B1."
+  expect advice(tab) == "The Hale family won’t let the tree at Hale A1 touch the moon at Hale B1."
   mark = tab.bounding_box(css(".bad-seam"))
   square = tab.bounding_box(css("#left-B1"))
   expect (mark.x + mark.width / 2.0 - square.x).abs() < 1.0

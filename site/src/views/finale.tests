@@ -45,7 +45,7 @@ test "a full quilt that breaks a rule isn't joined" {
   tab = open_tab("/")
   nearly_finish(tab)
   sew(tab, "trees", "left-A4")
-  expect advice(tab) == "The Hales won’t let the tree at Hale A3 touch the tree at Hale A4."
+  expect advice(tab) == "The Hale family won’t let the tree at Hale A3 touch the tree at Hale A4."
 }
 
 test "two finished charts still need the map to be settled" {
