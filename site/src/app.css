@@ -34,6 +34,7 @@ hgroup p { margin: 0.15rem 0 0; color: var(--faint-ink); font-size: 1rem; text-w
 
 @media (width < 44rem) {
   .bench { grid-template-columns: minmax(0, 28rem) }
+  .dock { margin-inline: -0.5rem; padding: 0.8rem 0.5rem 0.5rem; background: linear-gradient(transparent, var(--linen) 1.2rem) }
 }
 
 @media (width < 30rem) {
