@@ -1,5 +1,5 @@
 import test_tabs { becomes_true, css, open_tab, wait }
-import ./playing { drawn, finish, sew }
+import ./playing { drawn, finish, patchwork, sew }
 
 with test_tabs
 
@@ -29,6 +29,7 @@ test "the album says which quilts are joined or begun, and shows only a joined o
   tab.click("Album")
   expect tab.texts(css("a small"))[..3] == ["Joined", "Begun", "Waiting"]
   expect [1, 2].map(n => tab.count(css("a[href$='={n}'] .block"))) == [32, 10]
+  expect patchwork(tab, "a[href$='=1'] svg > g:last-child") == "SHHT HSMH SMSH HMHT"
 }
 
 test "a new couple's link gives a friend the same puzzle" {

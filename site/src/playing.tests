@@ -59,3 +59,13 @@ pub fn drawn(tab: BrowserTab, side: Str, layer: Str = "cloth", length: Int = 4) 
 
   rows.join(" ")
 }
+
+// Reads a chart of four by four from an <svg>, by where each block is drawn.
+pub fn patchwork(tab: BrowserTab, selector: Str) -> Text {
+  steps = [0, 60, 120, 180]
+  steps
+    .map(
+      y => steps.map(x => block_in(tab, "{selector} > [transform='translate({x} {y})']")).join("")
+    )
+    .join(" ")
+}

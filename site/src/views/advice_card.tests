@@ -13,6 +13,18 @@ test "a hint about an overlap lays it out, and changes nothing until it's follow
   expect tab.is_visible("3 columns, 1 row down, crossed off") and tab.count(css(".hint")) == 0
 }
 
+test "a hint about a square gives its reasons" {
+  tab = open_tab("/")
+  cross_off(tab, ["3 columns, 1 row down", "2 columns, 1 row down"])
+  tab.click("Hint")
+  expect tab.texts(css(".hint p")) == [
+    "Hale C1 has to be a heart, for its row to reach 2 hearts.",
+    "Not at B1: a heart can’t touch the tree at Hale A1.",
+  ]
+  tab.click("Sew it for me")
+  expect drawn(tab, "left") == "T.H. .... TS.. ..MH"
+}
+
 test "a hint points out a wrong cross, and then a wrong square" {
   tab = open_tab("/")
   sew(tab, "stars", "left-D1")

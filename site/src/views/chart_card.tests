@@ -49,4 +49,6 @@ test "a row's count stops at the edge of its own chart" {
   expect standing_of(tab, "left", "Row 3 takes no hearts") == "met"
   sew(tab, "hearts", "right-C3")
   expect standing_of(tab, "left", "Row 3 takes no hearts") == "too_many"
+  expect standing_of(tab, "right", "Row 3 takes no trees") == "met"
+  expect standing_of(tab, "right", "Row 3 takes 2 stars") == "out_of_room"
 }

@@ -1,20 +1,10 @@
-import test_tabs { BrowserTab, css, open_tab }
-import ../playing { advice, block_in, drawn, finish, nearly_finish, pin_rightly, sew }
+import test_tabs { css, open_tab }
+import ../playing { advice, drawn, finish, nearly_finish, patchwork, pin_rightly, sew }
 import ../rules/grid { Grid }
 import ../rules/pair { Side }
 import ../rules/samples { first_puzzle }
 
 with test_tabs
-
-// Reads a finished chart of four by four from an <svg>, by where each block is drawn.
-fn patchwork(tab: BrowserTab, selector: Str) -> Text {
-  steps = [0, 60, 120, 180]
-  steps
-    .map(
-      y => steps.map(x => block_in(tab, "{selector} > [transform='translate({x} {y})']")).join("")
-    )
-    .join(" ")
-}
 
 test "the last square joins the quilt" {
   tab = open_tab("/")

@@ -1,5 +1,5 @@
 import test_tabs { css, open_tab, wait }
-import ../playing { advice, cross_off, cross_off_slipped, drawn, pin_rightly, sew }
+import ../playing { advice, cross_off, cross_off_slipped, drawn, patchwork, pin_rightly, sew }
 
 with test_tabs
 
@@ -79,4 +79,11 @@ test "the picture above the map slides the charts to the overlap" {
   right = tab.bounding_box(css(".side-right .backing"))
   square = left.width / 4.0
   expect (right.x - left.x - 2.0 * square).abs() < 1.0 and (left.y - right.y - square).abs() < 1.0
+}
+
+test "the picture above the map shows the work so far" {
+  tab = open_tab("/")
+  sew(tab, "moons", "right-C1")
+  expect patchwork(tab, ".layer.side-left") == "T... .... TS.. ..MH"
+  expect patchwork(tab, ".layer.side-right") == "S.M. H..H .M.. ...T"
 }
