@@ -42,10 +42,29 @@ test "a new couple's link gives a friend the same puzzle" {
   expect drawn(friend, "right", length: 5) == drawn(tab, "right", length: 5)
 }
 
+// The page's numbers are JavaScript's, so it's held to the same seeds as rules/links.tests.
 test "the browser invents what the rules' tests expect" {
-  tab = open_tab("/?wedding=cradle-0")
+  (name, length, title, left, right) = each(
+    ("cradle-0", 4, "Nell & Ravi", ".M.S H... S... .M..", "..HS ..M. ..T. ...S"),
+    (
+      "single-4294967295",
+      5,
+      "Hugo & Amara",
+      ".H.HM .S..H ...HS T.... .....",
+      "....M ...T. ....T T.T.. T.S.M",
+    ),
+    (
+      "double-4821",
+      6,
+      "Finn & Kai",
+      "H..... ...... MMH... M....H .S..M. M....S",
+      "...H.. .....T ..TH.S ..M.T. ...... ..STS.",
+    ),
+  )
+  tab = open_tab("/?wedding={name}")
   expect becomes_true(30s, () => tab.is_visible("Hint"))
-  expect drawn(tab, "left") == ".M.S H... S... .M.."
+  expect tab.texts(css("h1")) == [title]
+  expect drawn(tab, "left", length: length) == left and drawn(tab, "right", length: length) == right
 }
 
 test "a link to no wedding says so, and the album still works" {

@@ -1,4 +1,4 @@
-import test_tabs { open_tab }
+import test_tabs { becomes_true, css, open_tab }
 import ./playing { cross_off, drawn, sew }
 
 with test_tabs
@@ -27,4 +27,28 @@ test "saved work that can't be read gives a fresh start" {
   tab.reload()
   sew(tab, "hearts", "left-C1")
   expect drawn(tab, "left") == "T.H. .... TS.. ..MH" and tab.is_visible("6 of 6 still open")
+}
+
+test "work that the first version saved still opens" {
+  blank = "[null,null,null,null,null,null]"
+  rest = ",{blank}".repeat(4)
+  saved = `{"works":{"cradle-0":{"sewn":{`
+    + `"left":{"rows":[[null,null,"heart",null,null,null],`
+    + blank
+    + rest
+    + `]},"right":{"rows":[`
+    + blank
+    + `,["moon",null,null,null,null,null]`
+    + rest
+    + `]}},"crossed":[{"down":-1,"across":2}],`
+    + `"chalk":[{"place":{"side":"right","square":{"row":2,"column":1}},"motif":"moon"}]}},`
+    + `"joined":["2"],"latest":"cradle-0"}`
+  tab = test_tabs.open_blank_tab()
+  tab.store(:local, "two-quilts", saved)
+  tab.visit("/")
+  expect becomes_true(30s, () => tab.is_visible("Costa C1: heart"))
+  expect tab.is_visible("Ito A2: moon") and tab.is_visible("Ito B3: empty, not a moon")
+  expect tab.is_visible("2 columns, 1 row up, crossed off")
+  tab.click("Album")
+  expect tab.texts(css("a small"))[..2] == ["Waiting", "Joined"]
 }

@@ -21,10 +21,3 @@ test "every overlap on a map shares a patch of at least two by three" {
 }
 
 expect Bed.all.map(bed => map_for(bed).size) == [6, 10, 15]
-
-// Links and saved work name a puzzle by its seed, so a change that fails this would spoil them.
-test "a seed gives the puzzle that it gave before" {
-  pair = invent(:cradle, 0).pair
-  expect pair.left.given == Grid.drawn(".M.S H... S... .M..")
-  expect pair.right.given == Grid.drawn("..HS ..M. ..T. ...S")
-}

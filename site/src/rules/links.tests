@@ -1,0 +1,76 @@
+// Links and saved work name a wedding by its key alone, so a change that fails these would spoil
+// them. To invent in a new way, give the new puzzles a new kind of key.
+import codec
+import sha256 { sha256 }
+import ./grid { Motif }
+import ./pair { Side }
+import ./wedding { Wedding, WeddingId }
+
+fn letter(motif: Motif?) -> Text { "{Char(motif?.letter else '.')}" }
+
+// Gives the family, its squares, its bans, and each counted motif's rows from the top down.
+fn chart_line(wedding: Wedding, side: Side) -> Text {
+  chart = wedding.puzzle.pair.chart(side)
+  rows = List.filled_by(
+    chart.height,
+    row => chart.row(row).map(it => letter(chart.given.at(it))).join(""),
+  )
+  bans = chart.bans.map(ban => letter(ban.one) + letter(ban.other))
+  var counts = List<Text>()
+  for motif in Motif.all {
+    tallies = chart.tallies.filter(it => it.motif == motif).sorted_by(it => it.row)
+    if tallies.is_empty() { continue }
+    counts.push(letter(motif) + tallies.map(it => "{it.count}").join(""))
+  }
+
+  "{wedding.family(side)}: {rows.join(" ")} | {bans.join(" ")} | {counts.join(" ")}"
+}
+
+fn meaning_of(key: Str) -> List<Text> {
+  wedding = Wedding(WeddingId.parse(key) else panic("no such wedding"))
+  overlap = wedding.puzzle.pair.name_of(wedding.puzzle.answer.overlap)
+  ["{wedding.title()}: {overlap}", chart_line(wedding, :left), chart_line(wedding, :right)]
+}
+
+test "a cradle's seed means what it did" {
+  expect meaning_of("cradle-0") == [
+    "Nell & Ravi: 2 columns, level",
+    "Costa: .M.S H... S... .M.. | HH TT MM | S1011 T2111",
+    "Ito: ..HS ..M. ..T. ...S | HH HT SS | H1100 M0221",
+  ]
+}
+
+test "a single's seed means what it did, even the largest" {
+  expect meaning_of("single-4294967295") == [
+    "Hugo & Amara: 3 columns, 1 row down",
+    "Lind: .H.HM .S..H ...HS T.... ..... | HH HT ST MM | T00124 M21121",
+    "Costa: ....M ...T. ....T T.T.. T.S.M | HH HM SS MM | H21010 S22201",
+  ]
+}
+
+test "a double's seed means what it did" {
+  expect meaning_of("double-4821") == [
+    "Finn & Kai: 4 columns, 1 row down",
+    "Frost: H..... ...... MMH... M....H .S..M. M....S | HH HS SS TT | S220011 T022232",
+    "Silva: ...H.. .....T ..TH.S ..M.T. ...... ..STS. | HS HM SM MM | H321020 M011201",
+  ]
+}
+
+fn fingerprint(keys: [Text]) -> Text {
+  codec.hex(sha256(keys.flat_map(key => meaning_of(key)).join("\n"))[..8])
+}
+
+// A small change to the deductions alters only a few seeds, so three aren't enough to notice it.
+test "the first forty seeds of each size mean what they did" {
+  set_time_limit(120s)
+  (bed, expected) = each(
+    ("cradle", "14f35efe68212595"),
+    ("single", "6065f2384398177e"),
+    ("double", "06eeac169f9d06d4"),
+  )
+  expect fingerprint(List.filled_by(40, seed => "{bed}-{seed}")) == expected
+}
+
+test "the album's pages mean what they did" {
+  expect fingerprint(List.filled_by(9, i => "{i + 1}")) == "edc162b144e2f46d"
+}
