@@ -12,6 +12,10 @@ pub data Chalk { place: Place, motif: Motif }
 pub data Work { sewn: Cloth = Cloth {}, crossed: List<Overlap> = [], chalk: List<Chalk> = [] }
 
 pub fn Work.open(self, pair: Pair) -> List<Overlap> {
+  claim every overlap: Overlap {
+    result.has(overlap) == (pair.overlaps.has(overlap) and not @crossed.has(overlap))
+  }
+
   pair.overlaps.filter(overlap => not @crossed.has(overlap))
 }
 
@@ -30,6 +34,9 @@ fn Work.own(self, pair: Pair, place: Place) -> Motif? {
 pub fn Work.shown(self, pair: Pair, place: Place) -> Motif? {
   // Nothing that the player does can hide a square that a family gave.
   claim if pair.given().at(place) is some(motif) { result == motif }
+
+  // Once the charts are unpinned, each shows only what was given or sewn on it.
+  claim if @open(pair).size != 1 and pair.given().at(place) is none { result == @sewn.at(place) }
 
   if @own(pair, place) is some(motif) { return motif }
   @own(pair, try @twin(pair, place))
@@ -70,7 +77,14 @@ pub fn Work.sew(edit self, pair: Pair, place: Place, motif: Motif?) {
     other == place or twin == other or @shown(pair, other) == (old self).shown(pair, other)
   }
 
-  claim @crossed == old @crossed
+  // Nothing is stored on the twin, where it would outlast the pins.
+  claim every other: Place {
+    other == place
+      or @sewn.at(other) == (old self).sewn.at(other)
+      or (twin == other and @sewn.at(other) is none)
+  }
+
+  claim identical(self, Work { ..old self, sewn: @sewn })
 
   if given(pair, place) is not none { return }
   @sewn.put(place, motif)
@@ -81,19 +95,51 @@ pub fn Work.sew(edit self, pair: Pair, place: Place, motif: Motif?) {
 
 // The pins carry chalk across too.
 pub fn Work.is_chalked(self, pair: Pair, place: Place, motif: Motif) -> Bool {
+  claim result
+    == (@chalk.has(Chalk { place, motif })
+      or (@twin(pair, place) is some(other) and @chalk.has(Chalk { place: other, motif })))
+
   twin = @twin(pair, place)
   @chalk.any(mark => mark.motif == motif and (mark.place == place or twin == mark.place))
 }
 
+pub proof fn twins_share_chalk(work: Work, pair: Pair, place: Place, motif: Motif) {
+  claim if work.twin(pair, place) is some(twin) {
+    work.is_chalked(pair, twin, motif) == work.is_chalked(pair, place, motif)
+  }
+}
+
+// Whether these are one square of the quilt, as the charts are pinned now.
+spec fn Work.is_same_square(self, pair: Pair, place: Place, other: Place) -> Bool {
+  other == place or @twin(pair, place) == other
+}
+
 pub fn Work.rub_out(edit self, pair: Pair, place: Place, motifs: [Motif]) {
+  // Those marks go from both charts, and every other mark stays.
+  claim every other: Place, motif: Motif {
+    is_meant = motifs.has(motif) and @is_same_square(pair, place, other)
+    @is_chalked(pair, other, motif) == ((old self).is_chalked(pair, other, motif) and not is_meant)
+  }
+
+  claim identical(self, Work { ..old self, chalk: @chalk })
+
   twin = @twin(pair, place)
   @chalk.retain(
     mark => not (motifs.has(mark.motif) and (mark.place == place or twin == mark.place))
   )
 }
 
-// Only an empty square takes chalk.
 pub fn Work.toggle_chalk(edit self, pair: Pair, place: Place, motif: Motif) {
+  // Only an empty square takes chalk. There, this one mark comes or goes, on both charts.
+  spec is_empty = (old self).shown(pair, place) is none
+  claim every other: Place, ruled_out: Motif {
+    is_meant = is_empty and ruled_out == motif and @is_same_square(pair, place, other)
+    (@is_chalked(pair, other, ruled_out) != (old self).is_chalked(pair, other, ruled_out))
+      == is_meant
+  }
+
+  claim identical(self, Work { ..old self, chalk: @chalk })
+
   if @shown(pair, place) is not none { return }
   if @is_chalked(pair, place, motif) {
     @rub_out(pair, place, [motif])
@@ -111,12 +157,26 @@ pub fn Work.cross_off(edit self, pair: Pair, overlap: Overlap) -> Bool {
     identical(self, old self)
   }
 
+  claim differs_only_at(overlap, self, old self)
+
   if @open(pair).all(other => other == overlap) { return false }
   if not @crossed.has(overlap) { @crossed.push(overlap) }
   true
 }
 
-pub fn Work.restore(edit self, overlap: Overlap) { @crossed.retain(other => other != overlap) }
+pub fn Work.restore(edit self, overlap: Overlap) {
+  claim not @crossed.has(overlap)
+  claim differs_only_at(overlap, self, old self)
+
+  @crossed.retain(other => other != overlap)
+}
+
+// The sewing, the chalk and the rest of the map are the same in both.
+spec fn differs_only_at(overlap: Overlap, a: Work, b: Work) -> Bool {
+  identical(a, Work { ..b, crossed: a.crossed }) and every other: Overlap {
+    other == overlap or a.crossed.has(other) == b.crossed.has(other)
+  }
+}
 
 pub fn Work.is_finished(self, puzzle: Puzzle) -> Bool {
   claim if result {
