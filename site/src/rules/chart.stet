@@ -40,6 +40,8 @@ pub fn Ban.is_between(self, a: Motif, b: Motif) -> Bool {
 }
 
 pub fn Chart.keeps_apart(self, a: Motif, b: Motif) -> Bool {
+  claim result == (@bans.has(Ban { one: a, other: b }) or @bans.has(Ban { one: b, other: a }))
+
   @bans.any(ban => ban.is_between(a, b))
 }
 

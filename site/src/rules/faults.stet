@@ -1,18 +1,38 @@
 // The rules that a board visibly breaks. None of this looks at the answer, so it gives nothing
 // away.
 import ./board { Board }
-import ./chart { Tally }
-import ./grid { Square }
+import ./chart { Tally, is_completion }
+import ./grid { Index, Square }
 import ./pair { Quilt, Side }
-import ./soundness { allows }
+import ./soundness { allows, count_is_in_reach }
 
 // Two squares that touch, in reading order.
 pub data Seam { first: Square, second: Square }
 
 pub type Standing = unmet | met | too_many | out_of_room
 
+spec fn breaks_ban(board: Board, side: Side, a: Square, b: Square) -> Bool {
+  chart = board.pair.chart(side)
+  grid = board.cloth.grid(side)
+  chart.has(a)
+    and chart.has(b)
+    and a.touches(b)
+    and grid.at(a) is some(one)
+    and grid.at(b) is some(other)
+    and chart.keeps_apart(one, other)
+}
+
 // Lists the seams where two motifs touch that the family keeps apart.
 pub fn bad_seams(board: Board, side: Side) -> List<Seam> {
+  // Every broken ban is marked, and nothing else is.
+  claim every a: Square, b: Square {
+    if breaks_ban(board, side, a, b) {
+      result.has(Seam { first: a, second: b }) or result.has(Seam { first: b, second: a })
+    }
+  }
+
+  claim every seam in result { breaks_ban(board, side, seam.first, seam.second) }
+
   // Work that's right so far is never marked.
   claim every quilt: Quilt {
     if allows(board, quilt) { result.is_empty() }
@@ -21,7 +41,16 @@ pub fn bad_seams(board: Board, side: Side) -> List<Seam> {
   chart = board.pair.chart(side)
   grid = board.cloth.grid(side)
   var seams = List<Seam>()
-  for first in chart.squares() {
+  squares = chart.squares()
+  for done, first in squares {
+    invariant every a in squares[..done] {
+      every b: Square {
+        if breaks_ban(board, side, a, b) and a.row <= b.row and a.column <= b.column {
+          seams.has(Seam { first: a, second: b })
+        }
+      }
+    }
+
     for next in [first.moved(0, 1), first.moved(1, 0)] {
       second = next else continue
       (some(one), some(other)) = (grid.at(first), grid.at(second)) else continue
@@ -33,10 +62,60 @@ pub fn bad_seams(board: Board, side: Side) -> List<Seam> {
 }
 
 pub fn standing(board: Board, side: Side, tally: Tally) -> Standing {
+  spec row = board.pair.chart(side).row(tally.row)
+  spec held = row.count(square => board.cloth.grid(side).at(square) == tally.motif)
+  spec empty = row.count(square => board.cloth.grid(side).at(square) is none)
+  claim match result {
+    :too_many => held > tally.count
+    :met => held == tally.count
+    :unmet => held < tally.count <= held + empty
+    :out_of_room => held + empty < tally.count
+  }
+
+  // Work that's right so far never has a count marked as broken.
+  claim every quilt: Quilt {
+    if allows(board, quilt) and board.pair.chart(side).tallies.has(tally) {
+      result is :met | :unmet
+    }
+  } by {
+    count_is_in_reach(row, board.cloth.grid(side), quilt.cloth.grid(side), tally.motif)
+  }
+
   chart = board.pair.chart(side)
   grid = board.cloth.grid(side)
   sewn = chart.count(grid, tally.row, tally.motif)
   if sewn > tally.count { return :too_many }
   if sewn == tally.count { return :met }
   if sewn + chart.gaps(grid, tally.row) < tally.count { :out_of_room } else { :unmet }
+}
+
+// A player who has filled a chart wrongly always sees a mark on it.
+pub proof fn wrong_chart_is_marked(board: Board, side: Side) {
+  require every square: Square {
+    if board.pair.chart(side).has(square) {
+      board.cloth.grid(side).at(square) is some(motif)
+        and (board.pair.chart(side).given.at(square) else motif) == motif
+    }
+  }
+
+  claim is_completion(board.pair.chart(side), board.cloth.grid(side))
+    or not bad_seams(board, side).is_empty()
+    or any tally in board.pair.chart(side).tallies {
+      standing(board, side, tally) is :too_many | :out_of_room
+    }
+
+  chart = board.pair.chart(side)
+  grid = board.cloth.grid(side)
+  prove every row: Index { chart.gaps(grid, row) == 0 } by {
+    prove every square in chart.row(row) { grid.at(square) is not none }
+  }
+
+  prove every tally in chart.tallies {
+    chart.count(grid, tally.row, tally.motif) == tally.count
+      or standing(board, side, tally) is :too_many | :out_of_room
+  }
+
+  prove if bad_seams(board, side).is_empty() {
+    every a: Square, b: Square { not breaks_ban(board, side, a, b) }
+  }
 }

@@ -82,6 +82,20 @@ proof fn row_has_spare(chart: Chart, partial: Grid, whole: Grid, empty: Square, 
   }
 }
 
+// Filling a row's gaps takes no motif away, and adds no more of one than there were gaps.
+pub proof fn count_is_in_reach(row: [Square], partial: Grid, whole: Grid, motif: Motif) {
+  require every square in row {
+    partial.at(square) is none or partial.at(square) == whole.at(square)
+  }
+
+  spec added = row.count(it => whole.at(it) == motif) - row.count(it => partial.at(it) == motif)
+  claim 0 <= added <= row.count(it => partial.at(it) is none)
+
+  if row.size > 0 {
+    count_is_in_reach(row[..row.size - 1], partial, whole, motif)
+  }
+}
+
 proof fn solution_has_no_obstacle(board: Board, quilt: Quilt, place: Place, motif: Motif) {
   require allows(board, quilt), board.pair.has(place), quilt.cloth.at(place) == motif
   claim board.obstacle(place, motif) is none
