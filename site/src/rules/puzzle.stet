@@ -3,7 +3,7 @@
 import ./board { Board }
 import ./chart { Chart, is_completion }
 import ./deduce { deduce }
-import ./grid { Grid, Motif, Square }
+import ./grid { Grid, Index, Motif, Square }
 import ./pair { Cloth, Pair, Place, Quilt, Side, is_solution }
 import ./soundness { allows }
 
@@ -30,6 +30,31 @@ pub spec fn is_same_quilt(pair: Pair, a: Quilt, b: Quilt) -> Bool {
   a.overlap == b.overlap
     and is_same_grid(pair.left, a.cloth.left, b.cloth.left)
     and is_same_grid(pair.right, a.cloth.right, b.cloth.right)
+}
+
+// What a grid holds beyond its chart's edge makes no difference.
+pub proof fn same_quilt_solves(pair: Pair, quilt: Quilt, answer: Quilt) {
+  require is_solution(pair, answer)
+
+  spec is_same = quilt.overlap == answer.overlap
+    and every place in pair.places() { quilt.cloth.at(place) == answer.cloth.at(place) }
+  claim if is_same { is_solution(pair, quilt) }
+
+  if is_same {
+    same_grid_completes(pair.left, quilt.cloth.left, answer.cloth.left)
+    same_grid_completes(pair.right, quilt.cloth.right, answer.cloth.right)
+  }
+}
+
+proof fn same_grid_completes(chart: Chart, grid: Grid, known: Grid) {
+  require is_completion(chart, known), is_same_grid(chart, grid, known)
+  claim is_completion(chart, grid)
+
+  prove every row: Index, motif: Motif {
+    chart.count(grid, row, motif) == chart.count(known, row, motif)
+  } by {
+    count_same(chart.row(row), it => grid.at(it) == motif, it => known.at(it) == motif)
+  }
 }
 
 // Returns the joined quilt, if deduction alone settles the overlap and every square.

@@ -1,8 +1,8 @@
 // What the player has done to a pair of charts, and what shows as a result.
 import ./board { Board }
 import ./grid { Motif }
-import ./pair { Cloth, Overlap, Pair, Place, Quilt, is_solution }
-import ./puzzle { Puzzle, is_same_quilt }
+import ./pair { Cloth, Overlap, Pair, Place, Quilt }
+import ./puzzle { Puzzle, same_quilt_solves }
 
 // The player's note that a motif can't go on a square.
 pub data Chalk { place: Place, motif: Motif }
@@ -178,14 +178,19 @@ spec fn differs_only_at(overlap: Overlap, a: Work, b: Work) -> Bool {
   }
 }
 
-pub fn Work.is_finished(self, puzzle: Puzzle) -> Bool {
-  claim if result {
-    @open(puzzle.pair) == [puzzle.answer.overlap] and every place: Place {
-      if puzzle.pair.has(place) { @shown(puzzle.pair, place) == puzzle.answer.cloth.at(place) }
-    }
+// Whether the charts are pinned at the answer's overlap, and every square shows the answer's motif.
+pub spec fn Work.shows_answer(self, puzzle: Puzzle) -> Bool {
+  @open(puzzle.pair) == [puzzle.answer.overlap] and every place: Place {
+    if puzzle.pair.has(place) { @shown(puzzle.pair, place) == puzzle.answer.cloth.at(place) }
   }
+}
+
+pub fn Work.is_finished(self, puzzle: Puzzle) -> Bool {
+  claim result == @shows_answer(puzzle)
 
   board = @board(puzzle.pair)
   overlap = board.pinned() else return false
-  puzzle.pair.is_solved_by(Quilt { cloth: board.cloth, overlap })
+  quilt = Quilt { cloth: board.cloth, overlap }
+  proof same_quilt_solves(puzzle.pair, quilt, puzzle.answer)
+  puzzle.pair.is_solved_by(quilt)
 }
