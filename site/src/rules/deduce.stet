@@ -28,15 +28,74 @@ pub spec fn is_forced(board: Board, step: Step) -> Bool {
   }
 }
 
+// Whether a step is still to be taken, and the reason that it gives is true of the board.
+pub spec fn follows(board: Board, step: Step) -> Bool {
+  match step {
+    :sew(place, motif, reason) => board.pair.has(place)
+      and board.cloth.at(place) is none
+      and board.fits(board.pinned(), place, motif)
+      and is_reason_to_sew(board, place, motif, reason)
+    :cross_off(overlap, flaw) => board.open.has(overlap) and has_flaw(board, overlap, flaw)
+  }
+}
+
+spec fn is_reason_to_sew(board: Board, place: Place, motif: Motif, reason: Reason) -> Bool {
+  match reason {
+    :nothing_else_fits => every other: Motif {
+      other == motif or not board.fits(board.pinned(), place, other)
+    }
+    :row_needs(tally) => board.pair.chart(place.side).tallies.has(tally)
+      and tally.row == place.square.row
+      and tally.motif == motif
+      and board.most(board.pinned(), place.side, tally) == tally.count
+  }
+}
+
+pub spec fn has_flaw(board: Board, overlap: Overlap, flaw: Flaw) -> Bool {
+  match flaw {
+    :clash(place) => board.pair.clashes(board.cloth, overlap, place)
+    :nothing_fits(place) => board.twin(overlap, place) is not none
+      and every motif: Motif { not board.fits(overlap, place, motif) }
+    :too_many(side, tally) =>
+      board.pair.chart(side).tallies.has(tally) and board.fewest(overlap, side, tally) > tally.count
+    :too_few(side, tally) =>
+      board.pair.chart(side).tallies.has(tally) and board.most(overlap, side, tally) < tally.count
+  }
+}
+
+// A true reason is enough by itself to settle its step.
+pub proof fn reason_is_enough(board: Board, step: Step, quilt: Quilt) {
+  require follows(board, step), allows(board, quilt)
+  claim is_true_of(step, quilt)
+
+  match step {
+    :sew(_, _, :nothing_else_fits) => solution_fits(board, quilt, board.pinned())
+    :sew(place, _, :row_needs(tally)) =>
+      tally_is_bounded(board, quilt, board.pinned(), place.side, tally)
+    :cross_off(_, :clash(_) | :nothing_fits(_)) => solution_fits(board, quilt, quilt.overlap)
+    :cross_off(_, :too_many(side, tally) | :too_few(side, tally)) =>
+      tally_is_bounded(board, quilt, quilt.overlap, side, tally)
+  }
+}
+
+pub spec fn is_stuck(board: Board) -> Bool {
+  every step: Step { not follows(board, step) }
+}
+
 // Finds the flaw that's easiest to see.
 fn find_flaw(board: Board, overlap: Overlap) -> Flaw? {
   claim if result is some(flaw) { is_forced(board, :cross_off(overlap, flaw)) }
+  claim if result is some(flaw) { has_flaw(board, overlap, flaw) }
+  claim if result is none {
+    every flaw: Flaw { not has_flaw(board, overlap, flaw) }
+  }
 
   patch = board.pair.places().filter(place => board.twin(overlap, place) is not none)
   for place in patch {
     if board.pair.clashes(board.cloth, overlap, place) { return :clash(place) }
   }
 
+  spec shared = patch
   for place in patch.sorted_by(it => board.carried(overlap, it) is none) {
     if not Motif.all.any(motif => board.fits(overlap, place, motif)) {
       prove every quilt: Quilt {
@@ -49,13 +108,26 @@ fn find_flaw(board: Board, overlap: Overlap) -> Flaw? {
     }
   }
 
+  prove every place: Place { board.twin(overlap, place) is none or shared.has(place) }
+  prove every place: Place { not has_flaw(board, overlap, :clash(place)) }
+  prove every place in shared { Motif.all.any(motif => board.fits(overlap, place, motif)) }
+  prove every place: Place { not has_flaw(board, overlap, :nothing_fits(place)) }
   for side in Side.all {
     for tally in board.pair.chart(side).tallies {
       if tally_flaw(board, overlap, side, tally) is some(flaw) { return flaw }
     }
   }
 
+  prove every side in Side.all {
+    every tally in board.pair.chart(side).tallies { can_be_met(board, overlap, side, tally) }
+  }
+
   none
+}
+
+spec fn can_be_met(board: Board, overlap: Overlap, side: Side, tally: Tally) -> Bool {
+  opaque
+  board.fewest(overlap, side, tally) <= tally.count <= board.most(overlap, side, tally)
 }
 
 fn tally_flaw(board: Board, overlap: Overlap, side: Side, tally: Tally) -> Flaw? {
@@ -66,6 +138,8 @@ fn tally_flaw(board: Board, overlap: Overlap, side: Side, tally: Tally) -> Flaw?
     tally_is_bounded(board, quilt, overlap, side, tally)
   }
 
+  claim if result is none { can_be_met(board, overlap, side, tally) }
+
   if board.fewest(overlap, side, tally) > tally.count { return :too_many(side, tally) }
   if board.most(overlap, side, tally) < tally.count { return :too_few(side, tally) }
   none
@@ -75,6 +149,8 @@ fn tally_flaw(board: Board, overlap: Overlap, side: Side, tally: Tally) -> Flaw?
 fn square_step(board: Board, place: Place) -> Step? {
   proved require board.pair.has(place)
   claim if result is some(step) { is_forced(board, step) }
+  claim if result is some(step) { follows(board, step) }
+  claim if result is none { square_is_stuck(board, place) }
 
   if board.cloth.at(place) is not none { return none }
   overlap = board.pinned()
@@ -90,6 +166,11 @@ fn square_step(board: Board, place: Place) -> Step? {
   :sew(place, motif, :nothing_else_fits)
 }
 
+spec fn square_is_stuck(board: Board, place: Place) -> Bool {
+  opaque
+  every motif: Motif { not follows(board, :sew(place, motif, :nothing_else_fits)) }
+}
+
 // Fills a row's squares with a motif if its tally needs every one that it fits.
 fn row_steps(board: Board, side: Side, tally: Tally) -> List<Step> {
   proved require board.pair.chart(side).tallies.has(tally)
@@ -101,6 +182,9 @@ fn row_steps(board: Board, side: Side, tally: Tally) -> List<Step> {
     tally_is_bounded(board, quilt, board.pinned(), side, tally)
   }
 
+  claim every step in result { follows(board, step) }
+  claim if result.is_empty() { row_is_stuck(board, side, tally) }
+
   overlap = board.pinned()
   if board.most(overlap, side, tally) != tally.count { return [] }
   board.pair.chart(side)
@@ -110,9 +194,18 @@ fn row_steps(board: Board, side: Side, tally: Tally) -> List<Step> {
     .map(place => Step.sew(place, tally.motif, :row_needs(tally)))
 }
 
+spec fn row_is_stuck(board: Board, side: Side, tally: Tally) -> Bool {
+  opaque
+  every place: Place, motif: Motif {
+    place.side != side or not follows(board, :sew(place, motif, :row_needs(tally)))
+  }
+}
+
 // Lists every step that can be taken now.
 pub fn next_steps(board: Board) -> List<Step> {
   claim every step in result { is_forced(board, step) }
+  claim every step in result { follows(board, step) }
+  claim if result.is_empty() { is_stuck(board) }
 
   var steps = List<Step>()
   for overlap in board.open {
@@ -125,6 +218,17 @@ pub fn next_steps(board: Board) -> List<Step> {
 
   for side in Side.all {
     for tally in board.pair.chart(side).tallies { steps.append(row_steps(board, side, tally)) }
+  }
+
+  prove if steps.is_empty() { is_stuck(board) } by {
+    prove every overlap in board.open {
+      every flaw: Flaw { not has_flaw(board, overlap, flaw) }
+    }
+
+    prove every place in board.pair.places() { square_is_stuck(board, place) }
+    prove every side in Side.all {
+      every tally in board.pair.chart(side).tallies { row_is_stuck(board, side, tally) }
+    }
   }
 
   steps

@@ -1,6 +1,6 @@
 // Chooses what to tell a player who's stuck: a mistake if they've made one, or else an easy step.
 import ./board { Board }
-import ./deduce { Step, is_true_of, next_steps }
+import ./deduce { Step, follows, is_true_of, next_steps }
 import ./grid { Motif }
 import ./pair { Overlap, Pair, Place }
 import ./puzzle { Puzzle }
@@ -16,7 +16,7 @@ pub fn find_hint(puzzle: Puzzle, work: Work) -> Hint? {
     some(:wrong_square(place)) =>
       work.shown(puzzle.pair, place) is some(motif) and puzzle.answer.cloth.at(place) != motif
     some(:wrong_chalk(place, motif)) => puzzle.answer.cloth.at(place) == motif
-    some(:step(step)) => is_true_of(step, puzzle.answer)
+    some(:step(step)) => is_true_of(step, puzzle.answer) and follows(work.board(puzzle.pair), step)
     none => true
   }
 
