@@ -4,6 +4,7 @@ import ./board { Board }
 import ./chart { Tally }
 import ./grid { Motif }
 import ./pair { Overlap, Place, Quilt, Side }
+import ./progress { has_taken, is_at_rest, knows_as_much, step_was_taken }
 import ./soundness { allows, solution_fits, tally_is_bounded }
 
 pub type Step = sew(Place, Motif, Reason) | cross_off(Overlap, Flaw)
@@ -240,6 +241,10 @@ pub fn apply(edit board: Board, step: Step) {
     if allows(old board, quilt) and is_true_of(step, quilt) { allows(board, quilt) }
   }
 
+  claim every later: Board {
+    if knows_as_much(later, old board) and has_taken(later, step) { knows_as_much(later, board) }
+  }
+
   match step {
     :sew(place, motif, _) => board.cloth.put(place, motif)
     :cross_off(overlap, _) => board.open.retain(other => other != overlap)
@@ -253,11 +258,24 @@ pub fn deduce(edit board: Board) {
     if allows(old board, quilt) { allows(board, quilt) }
   }
 
+  // A player who makes no mistake gets at least as far, in whatever order they work.
+  claim every later: Board, answer: Quilt {
+    if is_at_rest(later, answer) and knows_as_much(later, old board) { knows_as_much(later, board) }
+  }
+
   claim identical(board.pair, old board.pair)
 
   loop {
     steps = next_steps(board)
     if steps.is_empty() { return }
+    prove every later: Board, answer: Quilt, step: Step {
+      if is_at_rest(later, answer) and knows_as_much(later, board) and steps.has(step) {
+        has_taken(later, step)
+      }
+    } by {
+      step_was_taken(board, later, answer, step)
+    }
+
     for step in steps { apply(edit board, step) }
   }
 }

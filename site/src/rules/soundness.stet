@@ -4,7 +4,7 @@ import ./chart { Chart, Tally, is_completion }
 import ./grid { Grid, Motif, Square }
 import ./pair { Overlap, Place, Quilt, Side, is_solution }
 
-spec fn is_part_of(chart: Chart, partial: Grid, whole: Grid) -> Bool {
+pub spec fn is_part_of(chart: Chart, partial: Grid, whole: Grid) -> Bool {
   every square: Square {
     if chart.has(square) {
       partial.at(square) is none or partial.at(square) == whole.at(square)
@@ -30,7 +30,7 @@ pub proof fn right_work_allows(board: Board, quilt: Quilt) {
 }
 
 // A wider test counts at least as many squares, and if it counts no more then it's the same test.
-proof fn wider_count(squares: [Square], narrow: fn(Square) -> Bool, wide: fn(Square) -> Bool) {
+pub proof fn wider_count(squares: [Square], narrow: fn(Square) -> Bool, wide: fn(Square) -> Bool) {
   require every square in squares {
     if narrow(square) { wide(square) }
   }
@@ -56,7 +56,7 @@ proof fn row_has_room(chart: Chart, partial: Grid, whole: Grid, empty: Square, m
   )
 }
 
-proof fn counts_add_up(squares: [Square], grid: Grid) {
+pub proof fn counts_add_up(squares: [Square], grid: Grid) {
   claim squares.size
     == squares.count(square => grid.at(square) is none)
       + Motif.all.sum(motif => squares.count(square => grid.at(square) == motif))

@@ -1,0 +1,180 @@
+// Lemmas that show why the order of a player's steps doesn't matter. Right work only ever rules
+// more out, so a step that the solver took stays open to a player who knows more. None of this is
+// compiled.
+import ./board { Board }
+import ./chart { Chart, Tally }
+import ./deduce { Flaw, Reason, Step, follows, has_flaw, is_stuck, reason_is_enough }
+import ./grid { Grid, Index, Motif }
+import ./pair { Overlap, Place, Quilt, Side }
+import ./soundness {
+  allows, count_is_in_reach, counts_add_up, is_part_of, solution_fits, tally_is_bounded,
+  wider_count,
+}
+
+// Whether everything that's sewn or crossed off on `earlier` is on `later` too.
+pub spec fn knows_as_much(later: Board, earlier: Board) -> Bool {
+  identical(later.pair, earlier.pair)
+    and is_part_of(later.pair.left, earlier.cloth.left, later.cloth.left)
+    and is_part_of(later.pair.right, earlier.cloth.right, later.cloth.right)
+    and every overlap in later.open { earlier.open.has(overlap) }
+}
+
+// Whether the board has no mistake, and no step left to take.
+pub spec fn is_at_rest(board: Board, answer: Quilt) -> Bool {
+  opaque
+  allows(board, answer) and board.open.all_distinct(it => it) and is_stuck(board)
+}
+
+pub spec fn has_taken(board: Board, step: Step) -> Bool {
+  match step {
+    :sew(place, motif, _) => board.cloth.at(place) == motif
+    :cross_off(overlap, _) => not board.open.has(overlap)
+  }
+}
+
+proof fn row_only_fills(chart: Chart, earlier: Grid, later: Grid, row: Index) {
+  require is_part_of(chart, earlier, later)
+  claim every motif: Motif {
+    chart.count(earlier, row, motif) <= chart.count(later, row, motif)
+  }
+
+  claim chart.spare(later, row) <= chart.spare(earlier, row)
+
+  prove every motif: Motif {
+    chart.count(earlier, row, motif) <= chart.count(later, row, motif)
+  } by {
+    count_is_in_reach(chart.row(row), earlier, later, motif)
+  }
+
+  counts_add_up(chart.row(row), earlier)
+  counts_add_up(chart.row(row), later)
+  prove every motif: Motif {
+    (chart.owed(earlier, row, motif) else 0) + chart.count(earlier, row, motif)
+      <= (chart.owed(later, row, motif) else 0) + chart.count(later, row, motif)
+  }
+}
+
+proof fn obstacle_stays(earlier: Board, later: Board, answer: Quilt, place: Place, motif: Motif) {
+  require allows(later, answer), knows_as_much(later, earlier)
+  require later.pair.has(place), earlier.obstacle(place, motif) is not none
+  claim later.obstacle(place, motif) is not none
+
+  if later.cloth.at(place) is none {
+    row_only_fills(
+      later.pair.chart(place.side),
+      earlier.cloth.grid(place.side),
+      later.cloth.grid(place.side),
+      place.square.row,
+    )
+  } else {
+    solution_fits(earlier, answer, none)
+    prove not earlier.fits(none, place, motif)
+  }
+}
+
+// The later board may have been pinned since, so each is given the overlap that it supposes.
+proof fn less_fits(earlier: Board, later: Board, answer: Quilt, before: Overlap?, now: Overlap?) {
+  require allows(later, answer), knows_as_much(later, earlier), before is none or before == now
+  claim every place: Place, motif: Motif {
+    if later.pair.has(place) and later.fits(now, place, motif) {
+      earlier.fits(before, place, motif)
+    }
+  }
+
+  prove every place: Place, motif: Motif {
+    if later.pair.has(place) and earlier.obstacle(place, motif) is not none {
+      later.obstacle(place, motif) is not none
+    }
+  } by {
+    obstacle_stays(earlier, later, answer, place, motif)
+  }
+}
+
+// An overfilled row may turn into a clash, as squares are sewn that the overlap would have filled.
+proof fn flaw_stays(earlier: Board, later: Board, answer: Quilt, overlap: Overlap, flaw: Flaw) {
+  require allows(later, answer), knows_as_much(later, earlier), has_flaw(earlier, overlap, flaw)
+  require every place: Place { not has_flaw(later, overlap, :clash(place)) }
+  claim has_flaw(later, overlap, flaw)
+
+  match flaw {
+    :clash(_) => {}
+    :nothing_fits(_) => less_fits(earlier, later, answer, overlap, overlap)
+    :too_many(side, tally) => {
+      row = later.pair.chart(side).row(tally.row)
+      prove every square in row { not has_flaw(later, overlap, :clash(Place { side, square })) }
+      wider_count(
+        row,
+        square => earlier.carried(overlap, Place { side, square }) == tally.motif,
+        square => later.carried(overlap, Place { side, square }) == tally.motif,
+      )
+    }
+    :too_few(side, tally) => {
+      less_fits(earlier, later, answer, overlap, overlap)
+      wider_count(
+        later.pair.chart(side).row(tally.row),
+        square => later.fits(overlap, Place { side, square }, tally.motif),
+        square => earlier.fits(overlap, Place { side, square }, tally.motif),
+      )
+    }
+  }
+}
+
+proof fn sewing_stays(
+  earlier: Board,
+  later: Board,
+  answer: Quilt,
+  place: Place,
+  motif: Motif,
+  reason: Reason,
+) {
+  require allows(later, answer), knows_as_much(later, earlier)
+  require earlier.pinned() is none or earlier.pinned() == later.pinned()
+  require follows(earlier, :sew(place, motif, reason)), answer.cloth.at(place) == motif
+  require later.cloth.at(place) is none
+  claim follows(later, :sew(place, motif, reason))
+
+  solution_fits(later, answer, later.pinned())
+  less_fits(earlier, later, answer, earlier.pinned(), later.pinned())
+  if reason is :row_needs(tally) {
+    side = place.side
+    tally_is_bounded(later, answer, later.pinned(), side, tally)
+    wider_count(
+      later.pair.chart(side).row(tally.row),
+      square => later.fits(later.pinned(), Place { side, square }, tally.motif),
+      square => earlier.fits(earlier.pinned(), Place { side, square }, tally.motif),
+    )
+  }
+}
+
+proof fn pins_stay(earlier: Board, later: Board) {
+  require every overlap in later.open { earlier.open.has(overlap) }
+  require later.open.all_distinct(it => it), not later.open.is_empty()
+  claim earlier.pinned() is none or earlier.pinned() == later.pinned()
+
+  prove if later.open.size > 1 { later.open[0] != later.open[1] }
+}
+
+// A board can't come to rest without a step that followed from less than it knows.
+pub proof fn step_was_taken(earlier: Board, later: Board, answer: Quilt, step: Step) {
+  require is_at_rest(later, answer), knows_as_much(later, earlier), follows(earlier, step)
+  claim has_taken(later, step)
+
+  prove not follows(later, step)
+
+  match step {
+    :sew(place, motif, reason) => {
+      reason_is_enough(earlier, step, answer)
+      pins_stay(earlier, later)
+      if later.cloth.at(place) is none {
+        sewing_stays(earlier, later, answer, place, motif, reason)
+      }
+    }
+    :cross_off(overlap, flaw) => if later.open.has(overlap) {
+      prove every other: Flaw { not has_flaw(later, overlap, other) } by {
+        prove not follows(later, :cross_off(overlap, other))
+      }
+
+      flaw_stays(earlier, later, answer, overlap, flaw)
+    }
+  }
+}
