@@ -1,10 +1,11 @@
 // Chooses what to tell a player who's stuck: a mistake if they've made one, or else an easy step.
 import ./board { Board }
-import ./deduce { Step, follows, is_true_of, next_steps }
+import ./deduce { Step, follows, is_stuck, is_true_of, next_steps, reason_is_enough }
 import ./grid { Motif }
 import ./pair { Overlap, Pair, Place }
+import ./progress { is_at_rest, knows_answer, knows_as_much }
 import ./puzzle { Puzzle }
-import ./soundness { right_work_allows }
+import ./soundness { allows, right_work_allows }
 import ./work { Work }
 
 pub type Hint = wrong_cross(Overlap) | wrong_square(Place) | wrong_chalk(Place, Motif) | step(Step)
@@ -19,6 +20,9 @@ pub fn find_hint(puzzle: Puzzle, work: Work) -> Hint? {
     some(:step(step)) => is_true_of(step, puzzle.answer) and follows(work.board(puzzle.pair), step)
     none => true
   }
+
+  // There's a hint until the quilt is joined, whatever the player has done.
+  claim (result is none) == work.shows_answer(puzzle)
 
   // This comes first, since the wrong pins carry wrong motifs that the player never sewed.
   if work.crossed.has(puzzle.answer.overlap) { return :wrong_cross(puzzle.answer.overlap) }
@@ -37,7 +41,31 @@ pub fn find_hint(puzzle: Puzzle, work: Work) -> Hint? {
   }
 
   proof right_work_allows(board, puzzle.answer)
+  proof stuck_only_at_the_end(puzzle, work, board)
   :step(try next_steps(board).min_by(step => difficulty(board, step)))
+}
+
+proof fn stuck_only_at_the_end(puzzle: Puzzle, work: Work, board: Board) {
+  require identical(board, work.board(puzzle.pair)), allows(board, puzzle.answer)
+  claim is_stuck(board) == work.shows_answer(puzzle)
+
+  pair = puzzle.pair
+  if is_stuck(board) {
+    prove board.open.all_distinct(it => it)
+    prove is_at_rest(board, puzzle.answer)
+    prove every place in pair.places() {
+      pair.given().at(place) is none or pair.given().at(place) == board.cloth.at(place)
+    }
+
+    prove knows_as_much(board, Board { pair, cloth: pair.given(), open: pair.overlaps })
+    prove knows_answer(board, puzzle.answer)
+  }
+
+  prove every step: Step {
+    if follows(board, step) { not work.shows_answer(puzzle) }
+  } by {
+    reason_is_enough(board, step, puzzle.answer)
+  }
 }
 
 // Roughly how much a person has to look at to see a step.

@@ -178,3 +178,17 @@ pub proof fn step_was_taken(earlier: Board, later: Board, answer: Quilt, step: S
     }
   }
 }
+
+pub spec fn knows_answer(board: Board, answer: Quilt) -> Bool {
+  board.pinned() == answer.overlap and every place: Place {
+    if board.pair.has(place) { board.cloth.at(place) == answer.cloth.at(place) }
+  }
+}
+
+pub proof fn solved_stays(solved: Board, later: Board, answer: Quilt) {
+  require solved.pinned() == answer.overlap, identical(solved.cloth, answer.cloth)
+  require is_at_rest(later, answer), knows_as_much(later, solved)
+  claim knows_answer(later, answer)
+
+  pins_stay(solved, later)
+}

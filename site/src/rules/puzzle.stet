@@ -5,6 +5,7 @@ import ./chart { Chart, is_completion }
 import ./deduce { deduce }
 import ./grid { Grid, Index, Motif, Square }
 import ./pair { Cloth, Pair, Place, Quilt, Side, is_solution }
+import ./progress { is_at_rest, knows_answer, knows_as_much, solved_stays }
 import ./soundness { allows }
 
 // `rival` has another completion of each chart, which would do if that chart stood alone.
@@ -15,10 +16,21 @@ pub type Puzzle { pub readonly pair: Pair, pub readonly answer: Quilt, pub reado
     if is_solution(@pair, quilt) { is_same_quilt(@pair, quilt, @answer) }
   }
   claim any place: Place { @pair.twin(@answer.overlap, place) is not none }
+  // The map has no overlap twice, and nobody has to guess.
+  claim @pair.overlaps.all_distinct(it => it)
+  claim needs_no_guess(@pair, @answer)
   // Alone, each chart has at least two completions.
   claim is_completion(@pair.left, @rival.left) and is_completion(@pair.right, @rival.right)
   claim not is_same_grid(@pair.left, @rival.left, @answer.cloth.left)
   claim not is_same_grid(@pair.right, @rival.right, @answer.cloth.right)
+
+// However right work was done, it has a next step until it knows the whole answer.
+pub spec fn needs_no_guess(pair: Pair, answer: Quilt) -> Bool {
+  start = Board { pair, cloth: pair.given(), open: pair.overlaps }
+  every board: Board {
+    if is_at_rest(board, answer) and knows_as_much(board, start) { knows_answer(board, answer) }
+  }
+}
 
 spec fn is_same_grid(chart: Chart, a: Grid, b: Grid) -> Bool {
   every square: Square {
@@ -65,6 +77,8 @@ pub fn solve(pair: Pair) -> Quilt? {
     }
   }
 
+  claim if result is some(answer) { needs_no_guess(pair, answer) }
+
   var board = Board.start(pair)
 
   // The board starts with every solution possible, and deduction loses none. So if it ends up full,
@@ -75,11 +89,23 @@ pub fn solve(pair: Pair) -> Quilt? {
 
   deduce(edit board)
   answer = Quilt { cloth: board.cloth, overlap: try board.pinned() }
-  if pair.is_solved_by(answer) { answer } else { none }
+  if not pair.is_solved_by(answer) { return none }
+
+  prove every later: Board {
+    if is_at_rest(later, answer) and knows_as_much(later, board) { knows_answer(later, answer) }
+  } by {
+    solved_stays(board, later, answer)
+  }
+
+  answer
 }
 
 pub fn verify(pair: Pair) -> Puzzle? {
   claim if result is some(puzzle) { puzzle.pair == pair }
+
+  for i, overlap in pair.overlaps {
+    if pair.overlaps[..i].has(overlap) { return none }
+  }
 
   answer = try solve(pair)
   if not pair.places().any(place => pair.twin(answer.overlap, place) is not none) { return none }

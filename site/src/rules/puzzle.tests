@@ -35,3 +35,7 @@ test "a pair is refused if it has two solutions, or none" {
   expect verify(Pair { ..smallest, right: strip("..H", :tree, :star) }) is none
   expect verify(Pair { ..smallest, overlaps: [by_two] }) is none
 }
+
+test "a pair is refused if its map has an overlap twice" {
+  expect verify(Pair { ..smallest, overlaps: [by_one, by_two, each(by_one, by_two)] }) is none
+}
