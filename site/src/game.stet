@@ -82,7 +82,7 @@ pub fn ask_for_hint() {
 }
 
 pub fn follow_hint() {
-  if @hint is some(hint) { make_move(it => follow(edit it, @pair, hint)) }
+  if @hint is some(hint) { make_move(it => follow(edit it, @wedding.puzzle, hint)) }
 }
 
 pub fn dismiss_hint() { @wants_hint = false }

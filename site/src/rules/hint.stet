@@ -2,23 +2,37 @@
 import ./board { Board }
 import ./deduce { Step, follows, is_stuck, is_true_of, next_steps, reason_is_enough }
 import ./grid { Motif }
-import ./pair { Overlap, Pair, Place }
+import ./pair { Overlap, Place }
 import ./progress { is_at_rest, knows_answer, knows_as_much }
 import ./puzzle { Puzzle }
-import ./soundness { allows, right_work_allows }
+import ./soundness { allows, right_work_allows, wider_count }
 import ./work { Work }
 
 pub type Hint = wrong_cross(Overlap) | wrong_square(Place) | wrong_chalk(Place, Motif) | step(Step)
 
+// Whether what a hint calls a mistake is one, or the step that it offers is right, for its reason.
+spec fn is_apt(puzzle: Puzzle, work: Work, hint: Hint) -> Bool {
+  (pair, answer) = (puzzle.pair, puzzle.answer)
+  if work.crossed.has(answer.overlap) { return hint == :wrong_cross(answer.overlap) }
+  match hint {
+    :wrong_cross(_) => false
+    :wrong_square(place) =>
+      pair.has(place) and work.shown(pair, place) is some(motif) and answer.cloth.at(place) != motif
+    :wrong_chalk(place, motif) => pair.has(place)
+      and work.shown(pair, place) is none
+      and work.is_chalked(pair, place, motif)
+      and answer.cloth.at(place) == motif
+    :step(step) => is_true_of(step, answer) and follows(work.board(pair), step)
+  }
+}
+
 pub fn find_hint(puzzle: Puzzle, work: Work) -> Hint? {
   // A hint never misleads.
-  claim match result {
-    some(:wrong_cross(overlap)) => overlap == puzzle.answer.overlap and work.crossed.has(overlap)
-    some(:wrong_square(place)) =>
-      work.shown(puzzle.pair, place) is some(motif) and puzzle.answer.cloth.at(place) != motif
-    some(:wrong_chalk(place, motif)) => puzzle.answer.cloth.at(place) == motif
-    some(:step(step)) => is_true_of(step, puzzle.answer) and follows(work.board(puzzle.pair), step)
-    none => true
+  claim if result is some(hint) { is_apt(puzzle, work, hint) }
+
+  // It offers a step only if there's no mistake to point out.
+  claim if result is some(:step(_)) {
+    every hint: Hint { hint is :step(_) or not is_apt(puzzle, work, hint) }
   }
 
   // There's a hint until the quilt is joined, whatever the player has done.
@@ -84,7 +98,58 @@ fn difficulty(board: Board, step: Step) -> Int {
   }
 }
 
-pub fn follow(edit work: Work, pair: Pair, hint: Hint) {
+// The squares that the player sewed wrongly, whatever the pins now show.
+spec fn is_missewn(puzzle: Puzzle, work: Work, place: Place) -> Bool {
+  work.sewn.at(place) is some(motif) and puzzle.answer.cloth.at(place) != motif
+}
+
+// What a hint might have to take back. Hints add no chalk, so all of it can be counted.
+spec fn left_to_undo(puzzle: Puzzle, work: Work) -> Int {
+  claim result >= 0
+
+  puzzle.pair.places().count(place => is_missewn(puzzle, work, place))
+    + Int(work.crossed.has(puzzle.answer.overlap))
+    + work.chalk.size
+}
+
+spec fn left_to_do(puzzle: Puzzle, work: Work) -> Int {
+  claim result >= 0
+
+  puzzle.pair.places().count(place => work.sewn.at(place) is none)
+    + puzzle.pair.overlaps.count(overlap => not work.crossed.has(overlap))
+}
+
+spec fn is_nearer(puzzle: Puzzle, after: Work, before: Work) -> Bool {
+  left_to_undo(puzzle, after) < left_to_undo(puzzle, before)
+    or (left_to_undo(puzzle, after) == left_to_undo(puzzle, before)
+      and left_to_do(puzzle, after) < left_to_do(puzzle, before))
+}
+
+pub fn follow(edit work: Work, puzzle: Puzzle, hint: Hint) {
+  // Work can't get nearer forever, so hints never go round in a circle.
+  claim if is_apt(puzzle, old work, hint) { is_nearer(puzzle, work, old work) } by {
+    places = puzzle.pair.places()
+    wider_count(places, it => is_missewn(puzzle, work, it), it => is_missewn(puzzle, old work, it))
+    if hint is :step(_) {
+      wider_count(places, it => work.sewn.at(it) is none, it => (old work).sewn.at(it) is none)
+      wider_count(
+        puzzle.pair.overlaps,
+        it => not work.crossed.has(it),
+        it => not (old work).crossed.has(it),
+      )
+    }
+  }
+
+  // It does what the hint offered.
+  claim if is_apt(puzzle, old work, hint) {
+    match hint {
+      :step(:sew(place, motif, _)) => work.shown(puzzle.pair, place) == motif
+      :step(:cross_off(overlap, _)) => work.crossed.has(overlap)
+      else => not is_apt(puzzle, work, hint)
+    }
+  }
+
+  pair = puzzle.pair
   match hint {
     :wrong_cross(overlap) => work.restore(overlap)
     :wrong_square(place) => work.sew(pair, place, none)
@@ -92,4 +157,21 @@ pub fn follow(edit work: Work, pair: Pair, hint: Hint) {
     :step(:sew(place, motif, _)) => work.sew(pair, place, motif)
     :step(:cross_off(overlap, _)) => _ = work.cross_off(pair, overlap)
   }
+}
+
+// The page doesn't call this. It has the prover put the claims above together: from any work at
+// all, following hints comes to an end, and the quilt is then joined.
+pub fn hints_finish(puzzle: Puzzle, start: Work) -> Bool {
+  claim result
+  claim terminates
+  claim never panics
+
+  var work = copy start
+  while find_hint(puzzle, work) is some(hint) {
+    decreases (left_to_undo(puzzle, work), left_to_do(puzzle, work))
+
+    follow(edit work, puzzle, hint)
+  }
+
+  work.is_finished(puzzle)
 }

@@ -1,6 +1,7 @@
 import random
 import ./explain { explain }
 import ./grid { Motif }
+import ./invent { Bed }
 import ./wedding { AlbumPage, Wedding }
 
 test "hints lead to the joined quilt from any muddle, and each can be put in words" (
@@ -8,7 +9,15 @@ test "hints lead to the joined quilt from any muddle, and each can be put in wor
   seed: Int,
 ) {
   set_time_limit(120s)
-  wedding = Wedding(:from_album(number))
+  play_by_hints(Wedding(:from_album(number)), seed)
+}
+
+test "hints lead a new couple to their quilt too" (bed: Bed, couple: u32, seed: Int) {
+  set_time_limit(120s)
+  play_by_hints(Wedding(:invented(bed, couple)), seed)
+}
+
+fn play_by_hints(wedding: Wedding, seed: Int) {
   puzzle = wedding.puzzle
   var work = muddle(puzzle, seed), hints = 0
 
@@ -16,7 +25,7 @@ test "hints lead to the joined quilt from any muddle, and each can be put in wor
   most = 2 * puzzle.pair.places().size + puzzle.pair.overlaps.size + work.chalk.size
   while find_hint(puzzle, work) is some(hint) {
     expect not explain(wedding, work.board(puzzle.pair), hint).headline.is_empty()
-    follow(edit work, puzzle.pair, hint)
+    follow(edit work, puzzle, hint)
     hints += 1
     expect hints <= most
   }

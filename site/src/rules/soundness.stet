@@ -29,18 +29,18 @@ pub proof fn right_work_allows(board: Board, quilt: Quilt) {
   claim allows(board, quilt)
 }
 
-// A wider test counts at least as many squares, and if it counts no more then it's the same test.
-pub proof fn wider_count(squares: [Square], narrow: fn(Square) -> Bool, wide: fn(Square) -> Bool) {
-  require every square in squares {
-    if narrow(square) { wide(square) }
+// A wider test counts at least as many items, and if it counts no more then it's the same test.
+pub proof fn wider_count<T: Exact>(items: [T], narrow: fn(T) -> Bool, wide: fn(T) -> Bool) {
+  require every item in items {
+    if narrow(item) { wide(item) }
   }
 
-  claim squares.count(narrow) <= squares.count(wide)
-  claim if squares.count(narrow) == squares.count(wide) {
-    every square in squares { narrow(square) == wide(square) }
+  claim items.count(narrow) <= items.count(wide)
+  claim if items.count(narrow) == items.count(wide) {
+    every item in items { narrow(item) == wide(item) }
   }
 
-  if squares.size > 0 { wider_count(squares[..squares.size - 1], narrow, wide) }
+  if items.size > 0 { wider_count(items[..items.size - 1], narrow, wide) }
 }
 
 // A row isn't yet full of a motif that a solution has on one of its empty squares.
