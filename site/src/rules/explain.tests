@@ -49,3 +49,30 @@ test "a row that's overfilled, and one that's starved" {
     "Not at B4: the star at Okafor A3 lies there.",
   ]
 }
+
+test "a row that has all of a motif, and one whose gaps are spoken for" {
+  sewn = [(hale("A2"), Motif.star), (hale("B2"), Motif.heart), (hale("C2"), Motif.star)]
+  expect words_for(:step(:sew(hale("D2"), :moon, :nothing_else_fits)), sewn: sewn) == [
+    "Hale D2 has to be a moon.",
+    "Not a heart: Hale row 2 takes no more hearts.",
+    "Not a star: Hale row 2 needs all its gaps to meet its counts.",
+    "Not a tree: Hale row 2 needs all its gaps to meet its counts.",
+  ]
+}
+
+test "two empty squares that no motif suits" {
+  sewn = [
+    (hale("A2"), Motif.star),
+    (hale("B2"), Motif.heart),
+    (hale("C2"), Motif.star),
+    (okafor("D1"), Motif.tree),
+  ]
+  hint = Hint.step(:cross_off(Overlap { down: 1, across: 1 }, :nothing_fits(hale("D2"))))
+  expect words_for(hint, sewn: sewn) == [
+    "This overlap lays Okafor C1 on Hale D2, and no motif suits both.",
+    "Not a heart: Hale row 2 takes no more hearts.",
+    "Not a star: Hale row 2 needs all its gaps to meet its counts.",
+    "Not a tree: Hale row 2 needs all its gaps to meet its counts.",
+    "Not a moon: it’s also Okafor C1, and a moon can’t touch the tree at Okafor D1.",
+  ]
+}
