@@ -6,6 +6,8 @@ import ./wedding { Wedding }
 
 // `laid` is the overlap that's being tried, or that's pinned.
 pub fn advise(wedding: Wedding, board: Board, laid: Overlap?) -> Text {
+  claim never panics
+
   for side in Side.all {
     if describe_fault(wedding, board, side) is some(fault) { return fault }
   }

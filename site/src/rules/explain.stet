@@ -4,9 +4,10 @@ import ./board { Board, Obstacle }
 import ./chart { Tally }
 import ./deduce { Flaw, Reason }
 import ./grid { Motif }
-import ./hint { Hint }
+import ./hint { Hint, find_hint }
 import ./pair { Overlap, Place, Side }
 import ./wedding { Wedding }
+import ./work { Work }
 
 // `focus` has the squares to light up.
 pub data Explanation { headline: Text, reasons: List<Text> = [], focus: List<Place> = [] }
@@ -119,4 +120,12 @@ fn Teller.obstacle(self, place: Place, motif: Motif, obstacle: Obstacle) -> Text
     }
     :row_is_spoken_for => "{row} needs all its gaps to meet its counts"
   }
+}
+
+// The page doesn't call this. It has the prover show that no hint reaches one of the panics above.
+pub fn hint_has_words(wedding: Wedding, work: Work) {
+  claim never panics
+
+  hint = find_hint(wedding.puzzle, work) else return
+  _ = explain(wedding, work.board(wedding.puzzle.pair), hint)
 }
