@@ -1,0 +1,275 @@
+// A plain model of the workbench, which calls none of the game's moves. The page and the model take
+// the same presses, and after each one every square, tile and tool has to read as the model says.
+import random { Rng }
+import test_tabs { BrowserTab, css, open_tab }
+import ./rules/grid { Motif, Square }
+import ./rules/pair { Overlap, Pair, Place }
+import ./rules/wedding { Wedding }
+
+with test_tabs
+
+data Marks {
+  sewn: Map<Place, Motif> = Map(),
+  chalk: Set<(Place, Motif)> = Set(),
+  crossed: Set<Overlap> = Set(),
+}
+
+type Model {
+  pair: Pair,
+  marks: Marks = Marks {},
+  past: List<Marks> = [],
+  future: List<Marks> = [],
+  in_hand: Motif? = Motif.heart,
+  has_chalk: Bool = false,
+  last_tile: Overlap? = none,
+}
+
+type Press =
+  | square(Place)
+  | right_click(Place)
+  | tile(Overlap)
+  | fabric(Motif)
+  | scissors
+  | chalk
+  | undo
+  | redo
+  | restart
+
+fn Model.pinned(self) -> Overlap? {
+  open = @pair.overlaps.filter(it => not @marks.crossed.has(it))
+  if open.size == 1 { open[0] } else { none }
+}
+
+fn Model.tried(self) -> Overlap? {
+  tile = try @last_tile
+  if @pinned() is none and not @marks.crossed.has(tile) { tile } else { none }
+}
+
+fn Model.laid(self) -> Overlap? {
+  if @pinned() is none { @tried() } else { @pinned() }
+}
+
+fn Model.under(self, laid: Overlap?, place: Place) -> Place? {
+  overlap = try laid
+  @pair.places().first_where(other => {
+    (left, right) = if place.side == :left {
+      (place.square, other.square)
+    } else {
+      (other.square, place.square)
+    }
+
+    other.side != place.side
+      and left.row == right.row + overlap.down
+      and left.column == right.column + overlap.across
+  })
+}
+
+// The square itself, and then any that it's pinned to.
+fn Model.layers(self, place: Place) -> List<Place> {
+  if @under(@pinned(), place) is some(twin) { [place, twin] } else { [place] }
+}
+
+// The motif that shows, and whether a family gave it.
+fn Model.top(self, place: Place) -> (Motif?, Bool) {
+  for layer in @layers(place) {
+    if @pair.given().at(layer) is some(motif) { return (motif, true) }
+    if @marks.sewn.get(layer) is some(motif) { return (motif, false) }
+  }
+
+  (none, false)
+}
+
+fn Model.ruled_out(self, place: Place) -> List<Motif> {
+  if @top(place).0 is not none { return [] }
+  Motif.all.filter(motif => @layers(place).any(layer => @marks.chalk.has((layer, motif))))
+}
+
+fn Model.use_chalk(edit self, place: Place) {
+  motif = @in_hand else return
+  if @ruled_out(place).has(motif) {
+    for layer in @layers(place) { _ = @marks.chalk.swap_remove((layer, motif)) }
+  } else if @top(place).0 is none {
+    _ = @marks.chalk.add((place, motif))
+  }
+}
+
+fn Model.use_needle(edit self, place: Place) {
+  there = @top(place).0
+  layers = @layers(place)
+  if @pair.given().at(place) is not none { return }
+  for layer in layers { _ = @marks.sewn.swap_remove(layer) }
+  match @in_hand {
+    some(motif) => if there != motif and layers.all(it => @pair.given().at(it) is none) {
+      @marks.sewn[place] = motif
+    }
+    none => if there is none { @marks.chalk.retain(mark => not layers.has(mark.0)) }
+  }
+}
+
+fn Model.press(edit self, press: Press) {
+  before = copy @marks
+  match press {
+    :square(place) => if @has_chalk { @use_chalk(place) } else { @use_needle(place) }
+    :right_click(place) => @use_chalk(place)
+    :tile(overlap) if @tried() == overlap => {
+      _ = @marks.crossed.add(overlap)
+      @last_tile = none
+    }
+    :tile(overlap) => {
+      _ = @marks.crossed.swap_remove(overlap)
+      @last_tile = overlap
+    }
+    :fabric(motif) => @in_hand = motif
+    :scissors => (@in_hand, @has_chalk) = (none, false)
+    :chalk => (@in_hand, @has_chalk) = (some(@in_hand else :heart), not @has_chalk)
+    :restart => if @marks != Marks {} { (@marks, @last_tile) = (Marks {}, none) }
+    :undo => {
+      @marks = @past.pop() else return
+      return @future.push(before)
+    }
+    :redo => {
+      @marks = @future.pop() else return
+      return @past.push(before)
+    }
+  }
+
+  if @marks == before { return }
+  @past.push(before)
+  @future.clear()
+}
+
+fn square_id(place: Place) -> Text { "#{place.side.name}-{place.square.name()}" }
+
+fn Model.tile_id(self, overlap: Overlap) -> Text {
+  ".tile:nth-child({(@pair.overlaps.find(overlap) else panic("not on the map")) + 1})"
+}
+
+fn Model.press_page(self, tab: BrowserTab, press: Press) {
+  match press {
+    :square(place) => tab.click(css(square_id(place)))
+    :right_click(place) => tab.right_click(css(square_id(place)))
+    :tile(overlap) => tab.click(css(@tile_id(overlap)))
+    :fabric(motif) => tab.click("Choose {motif.plural}")
+    :scissors => tab.click("Unpick")
+    :chalk => tab.click("Rule out")
+    :undo => if tab.is_enabled("Undo") { tab.click("Undo") }
+    :redo => if tab.is_enabled("Redo") { tab.click("Redo") }
+    :restart => if tab.is_enabled("Restart") { tab.click("Restart") }
+  }
+}
+
+fn when(condition: Bool, words: Str) -> Text {
+  if condition { words } else { "" }
+}
+
+// Each control, as `screen` writes it.
+fn Model.controls(self, wedding: Wedding) -> List<Text> {
+  squares = @pair.places().map(place => {
+    (motif, is_given) = @top(place)
+    notes = @ruled_out(place).map(it => ", not a {it.name}").join("")
+    traced = @tracing(place).map(it => ", under a {it.name}") else ""
+    "[{wedding.name_of(place)}: {motif?.name else "empty"}{when(is_given, ", given")}{notes}{traced}]"
+  })
+
+  tiles = @pair.overlaps.map(it => {
+    "[{@pair.name_of(it)}{when(@marks.crossed.has(it), ", crossed off")}{when(@laid() == it, ", on")}]"
+  })
+
+  fabrics = Motif.all.map(it => "[Choose {it.plural}{when(@in_hand == it, ", on")}]")
+  squares + tiles + fabrics + [
+    "[Cross it off{when(@tried() is none, ", disabled")}]",
+    "[Unpick{when(@in_hand is none, ", on")}]",
+    "[Rule out{when(@has_chalk, ", on")}]",
+    "[Undo{when(@past.is_empty(), ", disabled")}]",
+    "[Redo{when(@future.is_empty(), ", disabled")}]",
+    "[Restart{when(@marks == Marks {}, ", disabled")}]",
+  ]
+}
+
+fn Model.tracing(self, place: Place) -> Motif? {
+  other = @top(try @under(@laid(), place)).0
+  if other == @top(place).0 { none } else { other }
+}
+
+// Each selector of something that's drawn, with just the elements that should match it.
+fn Model.drawings(self) -> List<(Text, List<Text>)> {
+  var blocks = List<Text>(), heirlooms = List<Text>(), clashes = List<Text>()
+  for place in @pair.places() {
+    id = square_id(place)
+    (shown, is_given) = @top(place)
+    if is_given { heirlooms.push("{id}.heirloom") }
+    if shown is some(motif) { blocks.push("{id} .cloth [data-motif={motif.name}]") }
+    for motif in @ruled_out(place) {
+      blocks.push("{id} .chalk.no-{motif.name} [data-motif={motif.name}]")
+    }
+
+    traced = @tracing(place) else continue
+    blocks.push("{id} .tracing [data-motif={traced.name}]")
+    if shown is not none { clashes.push("{id}.clash") }
+  }
+
+  crossed = @pair.overlaps.filter(it => @marks.crossed.has(it)).map(it => @tile_id(it))
+  var pins = List<Text>(), chalking = List<Text>()
+  if @pinned() is some(only) {
+    pins = ["{@tile_id(only)}.pinned", ".side-left .patch.pinned", ".side-right .patch.pinned"]
+  }
+
+  if @has_chalk { chalking.push(".toolbar.chalking") }
+  [
+    (".square .block", blocks),
+    (".heirloom", heirlooms),
+    (".clash", clashes),
+    (".crossed, .cross", crossed.flat_map(tile => ["{tile}.crossed", "{tile} .cross"])),
+    (".pinned", pins),
+    (".chalking", chalking),
+  ]
+}
+
+// Presses keep to two pairs of squares that one overlap would pin together, and one more, so that
+// they often meet. Halfway through, all the other overlaps are crossed off.
+fn random_presses(model: Model, edit rng: Rng) -> List<Press> {
+  pair = model.pair
+  last = rng.sample(pair.overlaps, 1)[0]
+  shared = rng.sample(pair.places().filter(it => model.under(last, it) is not none), 2)
+  places = shared + shared.filter_map(it => model.under(last, it)) + rng.sample(pair.places(), 1)
+  var presses = List<Press>()
+  for turn in 0..40 {
+    if turn == 20 {
+      for other in pair.overlaps.filter(it => it != last) {
+        presses.extend([:tile(other), :tile(other)])
+      }
+    }
+
+    presses.push(match rng.below(30) {
+      0..=10 => :square(rng.sample(places, 1)[0])
+      11..=14 => :right_click(rng.sample(places, 1)[0])
+      15..=18 => :fabric(rng.sample(Motif.all, 1)[0])
+      19 | 20 => :tile(rng.sample(pair.overlaps, 1)[0])
+      21 | 22 => :scissors
+      23 | 24 => :chalk
+      25 | 26 => :undo
+      27 | 28 => :redo
+      else => :restart
+    })
+  }
+
+  presses
+}
+
+test "the workbench agrees with a plain model after every press" {
+  set_time_limit(240s)
+  number = each(1..=9)
+  wedding = Wedding(:from_album(number))
+  tab = open_tab("/?wedding={number}")
+  var model = Model { pair: wedding.puzzle.pair }, rng = random.new(number)
+  for press in random_presses(model, edit rng) {
+    model.press_page(tab, press)
+    model.press(press)
+    screen = tab.screen()
+    expect model.controls(wedding).filter(control => not screen.contains(control)) == []
+    for (selector, wanted) in model.drawings() {
+      expect tab.count(css(selector)) == wanted.size
+      expect wanted.is_empty() or tab.count(css(wanted.join(", "))) == wanted.size
+    }
+  }
+}
