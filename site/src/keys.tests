@@ -34,3 +34,44 @@ test "keys do nothing while the album is open" {
   tab.press("escape")
   expect tab.is_visible("6 of 6 still open")
 }
+
+test "each arrow goes its own way" {
+  tab = open_tab("/")
+  tab.focus(css("#right-B2"))
+  for (key, square) in [
+    ("left", "A2"), ("left", "A2"), ("up", "A1"), ("right", "B1"), ("down", "B2"),
+  ] {
+    tab.press(key)
+    expect tab.is_focused(css("#right-{square}"))
+  }
+}
+
+test "each digit picks up the tool in its place" {
+  tab = open_tab("/")
+  for (key, tool) in [
+    ("5", "Unpick"), ("4", "Choose moons"), ("3", "Choose trees"), ("2", "Choose stars"),
+    ("1", "Choose hearts"),
+  ] {
+    tab.press(key)
+    expect tab.attribute(tool, "aria-pressed") == "true"
+  }
+}
+
+test "keys don't change a wedding that's out of sight" {
+  tab = open_tab("/?wedding=99")
+  tab.click("Album")
+  tab.click(css("a", showing: "Ada & Tunde"))
+  tab.click("Hale C1: empty")
+  tab.back()
+  tab.press("ctrl+z")
+  tab.forward()
+  expect drawn(tab, "left") == "T.H. .... TS.. ..MH"
+}
+
+test "Tab still reaches a chart that's smaller than the last" {
+  tab = open_tab("/?wedding=9")
+  tab.focus(css("#left-F6"))
+  tab.click("Album")
+  tab.click(css("a", showing: "Ada & Tunde"))
+  expect tab.attribute(css(".side-left .square[tabindex='0']"), "id") == "left-A1"
+}

@@ -69,3 +69,13 @@ pub fn patchwork(tab: BrowserTab, selector: Str) -> Text {
     )
     .join(" ")
 }
+
+pub fn middle(tab: BrowserTab, selector: Str) -> (F64, F64) {
+  box = tab.bounding_box(css(selector))
+  (box.x + box.width / 2.0, box.y + box.height / 2.0)
+}
+
+// Reads an SVG <rect> as "x y width height".
+pub fn rectangle(tab: BrowserTab, selector: Str) -> Text {
+  ["x", "y", "width", "height"].map(name => tab.attribute(css(selector), name) else "0").join(" ")
+}

@@ -1,5 +1,5 @@
 import test_tabs { BrowserTab, css, open_tab }
-import ../playing { advice, pin_rightly, sew }
+import ../playing { advice, middle, pin_rightly, sew }
 
 with test_tabs
 
@@ -51,4 +51,27 @@ test "a row's count stops at the edge of its own chart" {
   expect standing_of(tab, "left", "Row 3 takes no hearts") == "too_many"
   expect standing_of(tab, "right", "Row 3 takes no trees") == "met"
   expect standing_of(tab, "right", "Row 3 takes 2 stars") == "out_of_room"
+}
+
+test "each square lies by the family, letter, number and counts that a hint names it by" {
+  tab = open_tab("/?wedding=4")
+  expect tab.texts(css(".chart h2")) == ["The Berg chart", "The Haddad chart"]
+  expect tab.texts(css(".letters span")).join("") == "ABCDEABCDE"
+  expect tab.texts(css(".numbers span")).join("") == "1234512345"
+  for (side, name, column, row) in [("left", "E2", 5, 2), ("right", "B5", 2, 5)] {
+    (x, y) = middle(tab, "#{side}-{name}")
+    expect (middle(tab, ".side-{side} .letters > :nth-child({column})").0 - x).abs() < 1.0
+    expect (middle(tab, ".side-{side} .numbers > :nth-child({row})").1 - y).abs() < 1.0
+    expect (middle(tab, ".side-{side} .tallies > :nth-child({row})").1 - y).abs() < 1.0
+  }
+}
+
+test "a ban that's broken down a column of the right chart is marked there" {
+  tab = open_tab("/")
+  sew(tab, "moons", "right-D3")
+  expect advice(tab)
+    == "The Okafor family won’t let the moon at Okafor D3 touch the tree at Okafor D4."
+  (x, y) = middle(tab, ".bad-seam")
+  expect (x - middle(tab, "#right-D4").0).abs() < 1.0
+  expect (y - tab.bounding_box(css("#right-D4")).y).abs() < 1.0
 }

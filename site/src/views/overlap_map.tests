@@ -1,5 +1,7 @@
 import test_tabs { css, open_tab, wait }
-import ../playing { advice, cross_off, cross_off_slipped, drawn, patchwork, pin_rightly, sew }
+import ../playing {
+  advice, cross_off, cross_off_slipped, drawn, middle, patchwork, pin_rightly, rectangle, sew,
+}
 
 with test_tabs
 
@@ -38,6 +40,20 @@ test "a tile sketches the overlap that it names" {
     name => tab.attribute(css("{tile} .shared"), name) else ""
   ) == ["2", "0", "2", "3"]
   expect tab.attribute(css("{tile} .side-right"), "y") == "-1"
+}
+
+test "a tile sketches an overlap that slips down" {
+  tab = open_tab("/")
+  tile = "[aria-label='3 columns, 1 row down']"
+  expect ["side-left", "side-right", "shared"].map(part => rectangle(tab, "{tile} .{part}"))
+    == ["0 0 4 4", "1 1 4 4", "1 1 3 3"]
+}
+
+test "the map has a row for each slip, and a column for each width" {
+  tab = open_tab("/?wedding=7")
+  (x, y) = middle(tab, "[aria-label='4 columns, level']")
+  expect (middle(tab, "[aria-label='4 columns, 1 row up']").0 - x).abs() < 1.0
+  expect (middle(tab, "[aria-label='2 columns, level']").1 - y).abs() < 1.0
 }
 
 test "presses on a tile try it, cross it off and reopen it" {
@@ -86,4 +102,13 @@ test "the picture above the map shows the work so far" {
   sew(tab, "moons", "right-C1")
   expect patchwork(tab, ".layer.side-left") == "T... .... TS.. ..MH"
   expect patchwork(tab, ".layer.side-right") == "S.M. H..H .M.. ...T"
+}
+
+test "the picture above the map keeps pinned charts together" {
+  tab = open_tab("/")
+  pin_rightly(tab)
+  wait(1s)
+  left = tab.bounding_box(css(".side-left .backing"))
+  right = tab.bounding_box(css(".side-right .backing"))
+  expect (right.x - left.x - left.width / 4.0).abs() < 1.0 and (left.y - right.y).abs() < 1.0
 }

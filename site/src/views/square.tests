@@ -41,3 +41,12 @@ test "pointing at a shared square marks its twin" {
   tab.hover(css("#left-A1"))
   expect tab.count(css(".echo")) == 0
 }
+
+test "a twin's mark goes when the pointer leaves the chart" {
+  tab = open_tab("/")
+  tab.click("2 columns, 1 row up")
+  tab.hover(css("#right-B2"))
+  expect tab.attribute(css(".echo"), "id") == "left-D1"
+  tab.hover("Hint")
+  expect tab.count(css(".echo")) == 0
+}
