@@ -83,3 +83,11 @@ test "leaving while a couple is on their way keeps the wedding that was chosen s
   wait(10s)
   expect tab.texts(css("h1")) == ["Mira & Owen"]
 }
+
+test "Back isn't trapped by an address that names no wedding" {
+  tab = open_tab("/?wedding=2")
+  tab.visit("/")
+  expect tab.address() == "/?wedding=1"
+  tab.back()
+  expect tab.address() == "/?wedding=2"
+}

@@ -39,6 +39,13 @@ pub fn finish(tab: BrowserTab) {
   sew(tab, "stars", "left-A4")
 }
 
+pub fn finish_by_hints(tab: BrowserTab) {
+  while tab.is_visible("Hint") {
+    tab.click("Hint")
+    tab.click(css(".hint .primary"))
+  }
+}
+
 pub fn advice(tab: BrowserTab) -> Text { tab.texts(css(".advice")).join("") }
 
 // The initial of the block that's drawn inside an element, or a dot if there's none.

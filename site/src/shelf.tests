@@ -1,5 +1,5 @@
-import test_tabs { becomes_true, css, open_tab }
-import ./playing { cross_off, drawn, sew }
+import test_tabs { becomes_true, css, open_blank_tab, open_tab, role }
+import ./playing { cross_off, drawn, finish, sew }
 
 with test_tabs
 
@@ -43,7 +43,7 @@ test "work that the first version saved still opens" {
     + `]}},"crossed":[{"down":-1,"across":2}],`
     + `"chalk":[{"place":{"side":"right","square":{"row":2,"column":1}},"motif":"moon"}]}},`
     + `"joined":["2"],"latest":"cradle-0"}`
-  tab = test_tabs.open_blank_tab()
+  tab = open_blank_tab()
   tab.store(:local, "two-quilts", saved)
   tab.visit("/")
   expect becomes_true(30s, () => tab.is_visible("Costa C1: heart"))
@@ -51,4 +51,12 @@ test "work that the first version saved still opens" {
   expect tab.is_visible("2 columns, 1 row up, crossed off")
   tab.click("Album")
   expect tab.texts(css("a small"))[..2] == ["Waiting", "Joined"]
+}
+
+test "a quilt can be finished when nothing can be saved, and the player is told" {
+  tab = open_tab("/")
+  tab.set_storage_full(true)
+  finish(tab)
+  expect tab.is_visible("Two charts, one quilt")
+  expect tab.has_text(role(:alert), "couldn't be saved")
 }

@@ -1,5 +1,5 @@
-import test_tabs { css, open_tab }
-import ../playing { cross_off, drawn, sew }
+import test_tabs { css, open_tab, wait }
+import ../playing { advice, cross_off, drawn, finish_by_hints, nearly_finish, pin_rightly, sew }
 
 with test_tabs
 
@@ -50,10 +50,64 @@ test "a hint goes when it's waved away, or when the player moves on" {
 
 test "hints alone join the quilt" {
   tab = open_tab("/")
-  while tab.is_visible("Hint") {
-    tab.click("Hint")
-    tab.click(css(".hint .primary"))
-  }
-
+  finish_by_hints(tab)
   expect tab.is_visible("Two charts, one quilt")
+}
+
+test "a hint lights up both squares of a clash" {
+  tab = open_tab("/")
+  tab.click("Hint")
+  expect tab.count(css(".hinted")) == 2 and tab.count(css("#left-B3.hinted, #right-A2.hinted")) == 2
+}
+
+test "a hint about a square puts away the overlap that was being tried" {
+  tab = open_tab("/")
+  cross_off(tab, ["3 columns, 1 row down", "2 columns, 1 row down"])
+  tab.click("2 columns, level")
+  expect tab.count(css(".patch")) == 2
+  tab.click("Hint")
+  expect tab.is_visible("Sew it for me") and tab.count(css(".patch")) == 0
+}
+
+test "a hint shows every one of its reasons" {
+  tab = open_tab("/")
+  nearly_finish(tab)
+  tab.click("Hint")
+  expect tab.texts(css(".hint p")) == [
+    "Hale A4 has to be a star.",
+    "Not a heart: a heart can’t touch the tree at Hale A3.",
+    "Not a tree: a tree can’t touch the tree at Hale A3.",
+    "Not a moon: a moon can’t touch the tree at Hale A3.",
+  ]
+}
+
+test "on a phone, a hint brings its square into sight" {
+  tab = open_tab("/")
+  tab.resize(390, 700)
+  tab.scroll_by(css("#left-A1"), 0.0, 2000.0)
+  expect tab.bounding_box(css("#left-B3")).y < 0.0
+  tab.click("Hint")
+  wait(1s)
+  square = tab.bounding_box(css("#left-B3"))
+  expect 0.0 <= square.y <= tab.bounding_box(css(".advice")).y - square.height
+}
+
+test "the advice follows the map, from the first try to the pins" {
+  tab = open_tab("/")
+  expect advice(tab).starts_with("Neither chart can be solved alone")
+  tab.click("2 columns, level")
+  expect advice(tab).starts_with("No clash yet.")
+  tab.click("Cross it off")
+  expect advice(tab).starts_with("Pick an overlap on the map")
+  tab.click("Undo")
+  pin_rightly(tab)
+  expect advice(tab).starts_with("Pinned!")
+}
+
+test "a clash under the pins says how to get out of it" {
+  tab = open_tab("/")
+  sew(tab, "stars", "left-B2")
+  pin_rightly(tab)
+  expect advice(tab)
+    == "This overlap lays the heart at Okafor A2 on the star at Hale B2. Unpick a square, or reopen an overlap."
 }

@@ -1,5 +1,7 @@
-import test_tabs { css, open_tab }
-import ../playing { advice, drawn, finish, nearly_finish, patchwork, pin_rightly, sew }
+import test_tabs { becomes_true, css, open_tab }
+import ../playing {
+  advice, drawn, finish, finish_by_hints, nearly_finish, patchwork, pin_rightly, rectangle, sew,
+}
 import ../rules/grid { Grid }
 import ../rules/pair { Side }
 import ../rules/samples { first_puzzle }
@@ -31,6 +33,20 @@ test "each chart is shown completed in two ways" {
   }
 }
 
+test "each family's two completions are named, and veiled just where they agree" {
+  tab = open_tab("/")
+  finish(tab)
+  for (side, family) in [("left", "Hale"), ("right", "Okafor")] {
+    figure = "figure.side-{side}"
+    expect tab.has_text(css(figure), "The {family} rules allow both of these.")
+    pictures = [1, 2].map(n => patchwork(tab, "{figure} svg:nth-child({n})").replace(" ", ""))
+    for i in 0..16 {
+      veils = tab.count(css("{figure} .veil[x='{i % 4 * 60}'][y='{i / 4 * 60}']"))
+      expect veils == if pictures[0][i] == pictures[1][i] { 2 } else { 0 }
+    }
+  }
+}
+
 test "a full quilt that breaks a rule isn't joined" {
   tab = open_tab("/")
   nearly_finish(tab)
@@ -52,14 +68,26 @@ test "two finished charts still need the map to be settled" {
 
 test "a quilt whose right chart lies higher is drawn that way" {
   tab = open_tab("/?wedding=3")
-  while tab.is_visible("Hint") {
-    tab.click("Hint")
-    tab.click(css(".hint .primary"))
-  }
-
+  finish_by_hints(tab)
   expect tab.is_visible("It has 26 motifs, and 6 of them belong to both families.")
   expect tab.attribute(css(".placed.side-left"), "transform") == "translate(0 60)"
   expect tab.attribute(css(".placed.side-right"), "transform") == "translate(120 0)"
   outline = ["x", "y", "width", "height"].map(name => tab.attribute(css(".shared"), name) else "")
   expect outline == ["120", "60", "120", "180"]
+  expect rectangle(tab, ".finishing > :first-child") == "0 0 360 300"
+}
+
+test "a new couple's quilt is joined with its right chart lower, and another of its size follows" {
+  set_time_limit(120s)
+  tab = open_tab("/?wedding=single-4294967295")
+  expect becomes_true(30s, () => tab.is_visible("Hint"))
+  finish_by_hints(tab)
+  expect tab.is_visible("It has 38 motifs, and 12 of them belong to both families.")
+  expect tab.attribute(css(".placed.side-left"), "transform") == "translate(0 0)"
+  expect tab.attribute(css(".placed.side-right"), "transform") == "translate(120 60)"
+  expect rectangle(tab, ".shared") == "120 60 180 240"
+  expect rectangle(tab, ".finishing > :first-child") == "0 0 420 360"
+  expect tab.texts(css(".quilt text")) == ["Hugo ♥︎ Amara"]
+  tab.click("A new couple")
+  expect becomes_true(30s, () => tab.is_visible("10 of 10 still open"))
 }
