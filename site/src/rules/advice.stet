@@ -14,7 +14,7 @@ pub fn advise(wedding: Wedding, board: Board, laid: Overlap?) -> Text {
 
   if laid is some(overlap) { return advise_on_overlap(wedding, board, overlap) }
   if board.pair.places().all(place => board.cloth.at(place) is not none) {
-    "Every square is sewn. Now cross off all of the map but the one overlap that fits."
+    "Every square is sewn. Now cross off the overlaps that don’t fit. If none fits, ask for a hint."
   } else if board.open == board.pair.overlaps {
     "Neither chart can be solved alone, but somewhere they share a patch. Pick an overlap on the map to try it."
   } else {
