@@ -1,6 +1,7 @@
 // A slow model that tries every completion and every overlap. It calls none of the rules' code, so
 // it would catch a slip in a helper that the code and its claims share.
 import ./pair { Overlap }
+import ./puzzle { Puzzle }
 import ./wedding { Wedding }
 
 type Rows = List<List<Motif>>
@@ -70,9 +71,19 @@ fn as_grid(rows: Rows) -> Grid {
 
 test "each chart has several completions, and exactly one pair of them overlaps" {
   set_time_limit(120s)
-  puzzle = Wedding(:from_album(each(1..=9))).puzzle
+  check_by_brute_force(Wedding(:from_album(each(1..=9))).puzzle)
+}
+
+test "so it is for new couples of each size" {
+  set_time_limit(120s)
+  check_by_brute_force(Wedding(:invented(each(Bed.all), u32(each(0..8)))).puzzle)
+}
+
+fn check_by_brute_force(puzzle: Puzzle) {
   (lefts, rights) = (completions(puzzle.pair.left), completions(puzzle.pair.right))
   expect lefts.size >= 2 and rights.size >= 2
+  expect lefts.any(it => as_grid(it) == puzzle.rival.left)
+    and rights.any(it => as_grid(it) == puzzle.rival.right)
 
   var joined = List<(Overlap, Grid, Grid)>()
   for overlap in puzzle.pair.overlaps {

@@ -31,3 +31,18 @@ test "an invented couple come from two families" {
   wedding = Wedding(:invented(:cradle, each(1, 2, 3)))
   expect wedding.family(:left) != wedding.family(:right)
 }
+
+test "each family has its bans, and counts the same two motifs in every row" (id: WeddingId) {
+  set_time_limit(120s)
+  wedding = Wedding(id)
+  for side in Side.all {
+    chart = wedding.puzzle.pair.chart(side)
+    counted = List.filled_by(
+      chart.height,
+      row => chart.tallies.filter(it => it.row == row).map(it => it.motif),
+    )
+    expect chart.bans.size == wedding.bed.bans
+    expect counted[0] is [one, other] and one != other
+    expect counted.all(motifs => motifs == counted[0])
+  }
+}
