@@ -109,10 +109,10 @@ fn find_flaw(board: Board, overlap: Overlap) -> Flaw? {
     }
   }
 
+  // No square has a flaw, so only a row can.
   prove every place: Place { board.twin(overlap, place) is none or shared.has(place) }
   prove every place: Place { not has_flaw(board, overlap, :clash(place)) }
   prove every place in shared { Motif.all.any(motif => board.fits(overlap, place, motif)) }
-  prove every place: Place { not has_flaw(board, overlap, :nothing_fits(place)) }
   for side in Side.all {
     for tally in board.pair.chart(side).tallies {
       if tally_flaw(board, overlap, side, tally) is some(flaw) { return flaw }

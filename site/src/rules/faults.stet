@@ -109,13 +109,4 @@ pub proof fn wrong_chart_is_marked(board: Board, side: Side) {
   prove every row: Index { chart.gaps(grid, row) == 0 } by {
     prove every square in chart.row(row) { grid.at(square) is not none }
   }
-
-  prove every tally in chart.tallies {
-    chart.count(grid, tally.row, tally.motif) == tally.count
-      or standing(board, side, tally) is :too_many | :out_of_room
-  }
-
-  prove if bad_seams(board, side).is_empty() {
-    every a: Square, b: Square { not breaks_ban(board, side, a, b) }
-  }
 }

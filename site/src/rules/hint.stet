@@ -13,6 +13,8 @@ pub type Hint = wrong_cross(Overlap) | wrong_square(Place) | wrong_chalk(Place, 
 // Whether what a hint calls a mistake is one, or the step that it offers is right, for its reason.
 spec fn is_apt(puzzle: Puzzle, work: Work, hint: Hint) -> Bool {
   (pair, answer) = (puzzle.pair, puzzle.answer)
+
+  // Until the right overlap is open, a wrong square may be one that the player can't unpick.
   if work.crossed.has(answer.overlap) { return hint == :wrong_cross(answer.overlap) }
   match hint {
     :wrong_cross(_) => false
@@ -98,7 +100,7 @@ fn difficulty(board: Board, step: Step) -> Int {
   }
 }
 
-// The squares that the player sewed wrongly, whatever the pins now show.
+// Whether the player sewed this square wrongly, whatever the pins now show.
 spec fn is_missewn(puzzle: Puzzle, work: Work, place: Place) -> Bool {
   work.sewn.at(place) is some(motif) and puzzle.answer.cloth.at(place) != motif
 }

@@ -68,7 +68,6 @@ proof fn obstacle_stays(earlier: Board, later: Board, answer: Quilt, place: Plac
     )
   } else {
     solution_fits(earlier, answer, none)
-    prove not earlier.fits(none, place, motif)
   }
 }
 
@@ -101,7 +100,6 @@ proof fn flaw_stays(earlier: Board, later: Board, answer: Quilt, overlap: Overla
     :nothing_fits(_) => less_fits(earlier, later, answer, overlap, overlap)
     :too_many(side, tally) => {
       row = later.pair.chart(side).row(tally.row)
-      prove every square in row { not has_flaw(later, overlap, :clash(Place { side, square })) }
       wider_count(
         row,
         square => earlier.carried(overlap, Place { side, square }) == tally.motif,
@@ -109,6 +107,7 @@ proof fn flaw_stays(earlier: Board, later: Board, answer: Quilt, overlap: Overla
       )
     }
     :too_few(side, tally) => {
+      // A starved row stays starved, since its motif fits no more squares than it did.
       less_fits(earlier, later, answer, overlap, overlap)
       wider_count(
         later.pair.chart(side).row(tally.row),
@@ -146,25 +145,14 @@ proof fn sewing_stays(
   }
 }
 
-proof fn pins_stay(earlier: Board, later: Board) {
-  require every overlap in later.open { earlier.open.has(overlap) }
-  require later.open.all_distinct(it => it), not later.open.is_empty()
-  claim earlier.pinned() is none or earlier.pinned() == later.pinned()
-
-  prove if later.open.size > 1 { later.open[0] != later.open[1] }
-}
-
 // A board can't come to rest without a step that followed from less than it knows.
 pub proof fn step_was_taken(earlier: Board, later: Board, answer: Quilt, step: Step) {
   require is_at_rest(later, answer), knows_as_much(later, earlier), follows(earlier, step)
   claim has_taken(later, step)
 
-  prove not follows(later, step)
-
   match step {
     :sew(place, motif, reason) => {
       reason_is_enough(earlier, step, answer)
-      pins_stay(earlier, later)
       if later.cloth.at(place) is none {
         sewing_stays(earlier, later, answer, place, motif, reason)
       }
@@ -189,6 +177,4 @@ pub proof fn solved_stays(solved: Board, later: Board, answer: Quilt) {
   require solved.pinned() == answer.overlap, identical(solved.cloth, answer.cloth)
   require is_at_rest(later, answer), knows_as_much(later, solved)
   claim knows_answer(later, answer)
-
-  pins_stay(solved, later)
 }

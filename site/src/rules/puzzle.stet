@@ -91,6 +91,7 @@ pub fn solve(pair: Pair) -> Quilt? {
   answer = Quilt { cloth: board.cloth, overlap: try board.pinned() }
   if not pair.is_solved_by(answer) { return none }
 
+  // A player who has run out of steps knows all that this board does, which is everything.
   prove every later: Board {
     if is_at_rest(later, answer) and knows_as_much(later, board) { knows_answer(later, answer) }
   } by {
