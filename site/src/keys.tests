@@ -75,3 +75,18 @@ test "Tab still reaches a chart that's smaller than the last" {
   tab.click(css("a", showing: "Ada & Tunde"))
   expect tab.attribute(css(".side-left .square[tabindex='0']"), "id") == "left-A1"
 }
+
+test "Tab comes back to the square that it left" {
+  tab = open_tab("/")
+  tab.focus(css("#left-B2"))
+  tab.press("tab")
+  tab.press("shift+tab")
+  expect tab.is_focused(css("#left-B2"))
+}
+
+test "the rules list every key" {
+  tab = open_tab("/")
+  tab.click("Rules")
+  tab.click("Keys")
+  expect commands.all(command => tab.has_text(css("details"), command.label))
+}

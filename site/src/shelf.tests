@@ -60,3 +60,14 @@ test "a quilt can be finished when nothing can be saved, and the player is told"
   expect tab.is_visible("Two charts, one quilt")
   expect tab.has_text(role(:alert), "couldn't be saved")
 }
+
+test "two tabs work on two weddings, and each is kept" {
+  (one, other) = (open_tab("/?wedding=1"), open_tab("/?wedding=2"))
+  sew(one, "hearts", "left-C1")
+  sew(other, "moons", "left-B1")
+  sew(one, "hearts", "left-D1")
+  one.reload()
+  other.reload()
+  expect drawn(one, "left") == "T.HH .... TS.. ..MH"
+  expect drawn(other, "left") == "SM.H H... .S.. H..."
+}

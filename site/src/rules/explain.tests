@@ -76,3 +76,10 @@ test "two empty squares that no motif suits" {
     "Not a moon: it’s also Okafor C1, and a moon can’t touch the tree at Okafor D1.",
   ]
 }
+
+test "an overfilled row is told how many it would get" {
+  none_wanted = Tally { row: 2, motif: :heart, count: 0 }
+  hint = Hint.step(:cross_off(Overlap { down: 1, across: 2 }, :too_many(:left, none_wanted)))
+  expect words_for(hint, sewn: [(okafor("B2"), :heart)])
+    == ["Hale row 3 takes no hearts, but this overlap would give it 2."]
+}

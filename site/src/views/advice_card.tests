@@ -1,4 +1,4 @@
-import test_tabs { css, open_tab, wait }
+import test_tabs { css, open_tab, role, wait }
 import ../playing { advice, cross_off, drawn, finish_by_hints, nearly_finish, pin_rightly, sew }
 
 with test_tabs
@@ -7,6 +7,7 @@ test "a hint about an overlap lays it out, and changes nothing until it's follow
   tab = open_tab("/")
   tab.click("Hint")
   expect tab.is_visible("This overlap lays the heart at Okafor A2 on the star at Hale B3.")
+  expect tab.has_text(role(:status), "This overlap lays")
   expect tab.attribute("3 columns, 1 row down", "aria-pressed") == "true"
   expect tab.is_disabled("Undo")
   tab.click("Cross it off for me")

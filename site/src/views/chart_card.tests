@@ -75,3 +75,11 @@ test "a ban that's broken down a column of the right chart is marked there" {
   expect (x - middle(tab, "#right-D4").0).abs() < 1.0
   expect (y - tab.bounding_box(css("#right-D4")).y).abs() < 1.0
 }
+
+test "a count and a ban each have a tip that says it in words" {
+  tab = open_tab("/")
+  expect tab.attribute(css(".side-left .tallies > :first-child > :last-child"), "data-tip")
+    == "Row 1 takes 2 hearts"
+  expect tab.attribute(css(".side-left .ban:first-child"), "data-tip")
+    == "A heart never touches a tree"
+}

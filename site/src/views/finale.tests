@@ -14,6 +14,7 @@ test "the last square joins the quilt" {
   expect not tab.is_visible("Two charts, one quilt")
   sew(tab, "stars", "left-A4")
   expect tab.is_visible("Two charts, one quilt")
+  expect tab.is_focused(css(".finale"))
   expect tab.is_visible("It has 20 motifs, and 12 of them belong to both families.")
   expect patchwork(tab, ".side-left .half") == "TSHH SHSM TSMS SHMH"
   expect patchwork(tab, ".side-right .half") == "SHHT HSMH SMSH HMHT"
@@ -87,6 +88,7 @@ test "a new couple's quilt is joined with its right chart lower, and another of 
   expect tab.attribute(css(".placed.side-right"), "transform") == "translate(120 60)"
   expect rectangle(tab, ".shared") == "120 60 180 240"
   expect rectangle(tab, ".finishing > :first-child") == "0 0 420 360"
+  expect tab.attribute(css(".quilt"), "viewBox") == "-66 -66 552 492"
   expect tab.texts(css(".quilt text")) == ["Hugo ♥︎ Amara"]
   tab.click("A new couple")
   expect becomes_true(30s, () => tab.is_visible("10 of 10 still open"))

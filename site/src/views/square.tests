@@ -50,3 +50,12 @@ test "a twin's mark goes when the pointer leaves the chart" {
   tab.hover("Hint")
   expect tab.count(css(".echo")) == 0
 }
+
+test "the scissors rub out all of a square's chalk, and no other square's" {
+  tab = open_tab("/")
+  tab.click("Rule out")
+  for motifs in ["hearts", "stars", "trees", "moons"] { sew(tab, motifs, "left-B1 left-C1") }
+  tab.click("Unpick")
+  tab.click(css("#left-B1"))
+  expect tab.count(css("#left-B1 .chalk")) == 0 and tab.count(css("#left-C1 .chalk")) == 4
+}
