@@ -236,6 +236,7 @@ pub fn next_steps(board: Board) -> List<Step> {
 }
 
 pub fn apply(edit board: Board, step: Step) {
+  claim has_taken(board, step)
   claim identical(board.pair, old board.pair)
   claim every quilt: Quilt {
     if allows(old board, quilt) and is_true_of(step, quilt) { allows(board, quilt) }
@@ -253,6 +254,8 @@ pub fn apply(edit board: Board, step: Step) {
 
 // Takes steps until there are none left.
 pub fn deduce(edit board: Board) {
+  claim is_stuck(board)
+
   // No solution is ever lost.
   claim every quilt: Quilt {
     if allows(old board, quilt) { allows(board, quilt) }
