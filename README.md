@@ -35,41 +35,81 @@ charts slide but don't turn, and that the overlap is one of the 6, 10 or 15 on t
 
 ## What's proved
 
-These hold for calls that return. The rules themselves are `is_completion` and `is_solution`.
+The rules themselves are `is_completion` and `is_solution`. The proofs cover site/src/rules, and stop
+where the page calls it. They hold for calls that return, unless a line says more.
 
-- **Every puzzle has exactly one solution** among its map's overlaps, the charts share a patch in it,
-  and **each chart has a second completion.** These are claims on the type `Puzzle`. Each puzzle is
-  checked as it's made, and what's proved is that the check passes no bad one. That it passes any,
-  and that the inventor finds one, are only tested.
-- **No deduction loses a solution.** That deduction gets all the way is checked for each puzzle as
-  it's made.
-- **The move that a hint offers is right,** and what it calls a mistake is one. Its words are only
-  tested, and so is there always being a hint until the quilt is joined.
-- **Only the answer counts as finished.** That the answer does count is only tested.
+**Puzzles.** These are claims on the type `Puzzle`. Each puzzle is checked at run time, as it's made,
+and what's proved is that the check passes no bad one.
+
+- Every puzzle has exactly one solution among its map's overlaps, and the charts share a patch in it.
+- Each chart has a second completion.
+- Nobody has to guess. Work with no mistake, done in any order, has a next deduction until the overlap
+  and every square are settled. No deduction loses a solution.
+
+**Finishing and hints**
+
+- The work counts as finished exactly when it shows the answer, pinned at the answer's overlap.
+- Until then there's always a hint, and following hints joins the quilt, from any work at all. That
+  comes to an end and never panics (`hints_finish`).
+- What a hint calls a mistake is one. It offers a step only if no wrong cross, square or chalk shows.
+- That step is right, and following the hint makes it. The solver's reason for it, such as that no
+  other motif fits, holds on the board and is enough to settle it.
+- Putting a hint or the advice into words never panics. What the words say is only tested.
+
+**Marks**
+
+- Every broken ban is found, and nothing else is. A count is called met, exceeded or out of room
+  exactly when its row's squares and gaps make it so.
+- Work that's right so far is never found to break a ban or a count. A full chart that breaks its
+  family's rules always is.
+
+**Moves**
+
 - Sewing never hides a given square, and changes no square but one and its pinned twin. Unless the
-  square was given, those two then match. The last overlap can't be crossed off.
-- Work that's right so far is never found to break a ban. Finding those that are broken is only tested.
+  square was given, those two then match. It leaves the map and the chalk alone, and nothing that the
+  pins carried across outlasts them.
+- Chalking an empty square adds or removes just that mark, on both pinned charts, and chalking a full
+  one changes no mark. Rubbing out removes just the marks that were meant. Neither touches the sewing
+  or the map.
+- Crossing off or reopening an overlap does so, and leaves the other overlaps, and what was sewn and
+  chalked, alone. The last overlap can't be crossed off.
 
 ## What's only tested
 
-- The claims share small helpers with the code, such as counting a row. So a brute-force model, which
-  uses none of them, tries every completion and overlap of the album's nine puzzles.
-- Page tests cover what's drawn, the controls and keys, Undo, saving, two tabs at once, links, and
-  the fit on a phone.
+- **That the check passes any puzzle, and that the inventor finds one.** Tests try generated seeds,
+  and see every overlap of every map come out as an answer. They also see that each family has its
+  bans, and counts two motifs in each row.
+- **Small helpers that the claims share with the code,** such as counting a row, which squares touch,
+  and what the pins show. A brute-force model, which uses none of them, tries every completion and
+  overlap of the album and of 24 invented puzzles (rules/album.tests). The model of the workbench,
+  below, has pins of its own.
+- **A hint's words.** A doubting reader, who knows neither the answer nor the solver, checks that each
+  sentence is true of the board, that together they settle the step, and that the right squares are
+  lit. They read every step on offer in random plays of the album and of invented puzzles
+  (rules/doubter.tests). The words for mistakes, and the advice, are tested by examples.
+- **What a link means.** The names, squares, bans, counts and overlap are pinned for the album and for
+  at least forty seeds of each size (rules/links.tests). For one seed of each size, the browser is
+  held to the same couple and squares. Work that the first version saved has to open.
+- **The page.** After each of some 500 random presses, its squares, tiles and tools are compared with
+  a plain model (model.tests). Other tests read back the labels, marks, hints, album and last screen,
+  and cover the keys, saving, full storage, two tabs at once, links, and the fit on a phone.
+
+Nothing checks the style sheets' colors, the animations, or the notice for a worker that fails.
 
 ## The code
 
 | In site/src | What it has |
 |-|-|
 | rules/grid, chart, pair | The rules of the game |
-| rules/board, deduce, soundness, puzzle | Deduction, its proof, and the check of a puzzle |
+| rules/board, deduce, puzzle | Deduction, and the check of a puzzle |
+| rules/soundness, progress | Lemmas: deduction loses no solution, and works in any order |
 | rules/invent, album, wedding | Where puzzles come from |
 | rules/work, faults, advice, hint, explain | The player's moves, and what the page says of them |
 | game, shelf, address, keys | The page's state |
 | app, views/ | What's drawn |
 
 Links and saved work name an invented puzzle by its seed, so a change to the inventor or to the
-deductions can spoil them. A test pins one seed to give warning.
+deductions can spoil them. rules/links.tests gives warning.
 
 The page uses Stet's look, icons, dialog, tooltips, shortcuts and extra/undo. It leaves out
 extra/data_table, since a chart is a board with nothing to sort or filter; widgets/list_keys, which
