@@ -53,3 +53,14 @@ test "the work is finished only when every square is sewn and the map is settled
   work.sew(puzzle.pair, hale("A2"), none)
   expect not work.is_finished(puzzle)
 }
+
+test "sewing a square to match its twin leaves the twin sewn once the pins are out" {
+  pair = first_puzzle().pair
+  var work = Work {}
+  work.sew(pair, hale("C1"), :star)
+  work.sew(pair, okafor("B1"), :heart)
+  work.crossed = pinned_at(true_overlap).crossed
+  work.sew(pair, hale("C1"), :heart)
+  work.restore(pair.overlaps[0])
+  expect work.shown(pair, hale("C1")) == :heart and work.shown(pair, okafor("B1")) == :heart
+}

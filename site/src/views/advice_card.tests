@@ -112,3 +112,15 @@ test "a clash under the pins says how to get out of it" {
   expect advice(tab)
     == "This overlap lays the heart at Okafor A2 on the star at Hale B2. Unpick a square, or reopen an overlap."
 }
+
+test "unpicking the wrong side of a pinned clash leaves the right side sewn" {
+  tab = open_tab("/")
+  sew(tab, "stars", "left-C1")
+  sew(tab, "hearts", "right-B1")
+  pin_rightly(tab)
+  for target in each(["Hint", "Unpick it for me"], ["Unpick", css("#left-C1")]) {
+    tab.click(target)
+  }
+
+  expect tab.is_visible("Okafor B1: heart") and tab.is_visible("Hale C1: heart")
+}
