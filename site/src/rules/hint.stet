@@ -142,6 +142,15 @@ pub fn follow(edit work: Work, puzzle: Puzzle, hint: Hint) {
     }
   }
 
+  // It never takes out a square that the player sewed rightly.
+  claim every place: Place {
+    if is_apt(puzzle, old work, hint)
+        and (old work).sewn.at(place) is some(motif)
+        and puzzle.answer.cloth.at(place) == motif {
+      work.sewn.at(place) == motif
+    }
+  }
+
   // It does what the hint offered.
   claim if is_apt(puzzle, old work, hint) {
     match hint {

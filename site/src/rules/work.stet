@@ -84,6 +84,13 @@ pub fn Work.sew(edit self, pair: Pair, place: Place, motif: Motif?) {
       or (twin == other and @sewn.at(other) is none)
   }
 
+  // What was sewn on the twin stays, unless it's the motif that's unpicked or another goes over it.
+  claim if twin is some(other) and (old self).sewn.at(other) is some(theirs) {
+    is_unpicked = motif is none and (old self).shown(pair, place) == theirs
+    is_sewn_over = motif is some(mine) and mine != theirs
+    @sewn.at(other) == theirs or is_unpicked or is_sewn_over
+  }
+
   claim identical(self, Work { ..old self, sewn: @sewn })
 
   if given(pair, place) is not none { return }
