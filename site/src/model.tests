@@ -97,7 +97,15 @@ fn Model.use_needle(edit self, place: Place) {
   there = @top(place).0
   layers = @layers(place)
   if @pair.given().at(place) is not none { return }
-  for layer in layers { _ = @marks.sewn.swap_remove(layer) }
+  wanted = if there == @in_hand { none } else { @in_hand }
+
+  // The other layer keeps its own motif if that's wanted, or if it lay under what's being unpicked.
+  for layer in layers {
+    own = @marks.sewn.get(layer) else continue
+    stays = layer != place and (wanted == own or (wanted is none and there != own))
+    if not stays { _ = @marks.sewn.swap_remove(layer) }
+  }
+
   match @in_hand {
     some(motif) => if there != motif and layers.all(it => @pair.given().at(it) is none) {
       @marks.sewn[place] = motif
@@ -225,19 +233,33 @@ fn Model.drawings(self) -> List<(Text, List<Text>)> {
   ]
 }
 
+fn Model.empty_twins(self, overlap: Overlap) -> (Place, Place)? {
+  for place in @pair.places() {
+    twin = @under(overlap, place) else continue
+    if @top(place).0 is none and @top(twin).0 is none { return (place, twin) }
+  }
+
+  none
+}
+
 // Presses keep to two pairs of squares that one overlap would pin together, and one more, so that
-// they often meet. Halfway through, all the other overlaps are crossed off.
+// they often meet. Halfway through, all the other overlaps are crossed off. Chance seldom pins two
+// sewn squares that clash, so such a pair is sewn just before that, and one is pressed just after.
 fn random_presses(model: Model, edit rng: Rng) -> List<Press> {
   pair = model.pair
   last = rng.sample(pair.overlaps, 1)[0]
   shared = rng.sample(pair.places().filter(it => model.under(last, it) is not none), 2)
   places = shared + shared.filter_map(it => model.under(last, it)) + rng.sample(pair.places(), 1)
+  (one, twin) = model.empty_twins(last) else (places[0], places[2])
   var presses = List<Press>()
   for turn in 0..40 {
     if turn == 20 {
+      presses.extend([:scissors, :fabric(:heart), :square(one), :fabric(:star), :square(twin)])
       for other in pair.overlaps.filter(it => it != last) {
         presses.extend([:tile(other), :tile(other)])
       }
+
+      presses.extend([:fabric(rng.sample(Motif.all[..3], 1)[0]), :square(one)])
     }
 
     presses.push(match rng.below(30) {

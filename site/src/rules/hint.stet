@@ -156,7 +156,8 @@ pub fn follow(edit work: Work, puzzle: Puzzle, hint: Hint) {
     match hint {
       :step(:sew(place, motif, _)) => work.shown(puzzle.pair, place) == motif
       :step(:cross_off(overlap, _)) => work.crossed.has(overlap)
-      else => not is_apt(puzzle, work, hint)
+      :wrong_square(place) => work.shown(puzzle.pair, place) != (old work).shown(puzzle.pair, place)
+      :wrong_cross(_) | :wrong_chalk(_, _) => not is_apt(puzzle, work, hint)
     }
   }
 

@@ -66,7 +66,16 @@ pub fn Work.sew(edit self, pair: Pair, place: Place, motif: Motif?) {
   spec twin = (old self).twin(pair, place)
   spec is_free =
     given(pair, place) is none and (twin is not some(other) or given(pair, other) is none)
-  claim if is_free { @shown(pair, place) == motif }
+  claim if is_free and motif is not none { @shown(pair, place) == motif }
+
+  // Unpicking empties the square. If it clashed with its twin, the twin's motif shows in its place.
+  claim if is_free and motif is none {
+    if twin is some(other) and (old self).shown(pair, other) != (old self).shown(pair, place) {
+      @shown(pair, place) == (old self).shown(pair, other)
+    } else {
+      @shown(pair, place) is none
+    }
+  }
 
   // Squares that are pinned together end up the same, and no other square changes.
   claim if twin is some(other) and given(pair, place) is none {
@@ -94,10 +103,12 @@ pub fn Work.sew(edit self, pair: Pair, place: Place, motif: Motif?) {
   claim identical(self, Work { ..old self, sewn: @sewn })
 
   if given(pair, place) is not none { return }
+  there = @shown(pair, place)
   @sewn.put(place, motif)
-  if @twin(pair, place) is some(other) {
-    @sewn.put(if given(pair, other) is none { other } else { place }, none)
-  }
+  other = @twin(pair, place) else return
+  if given(pair, other) is not none { return @sewn.put(place, none) }
+  is_in_the_way = if motif is none { @sewn.at(other) == there } else { @sewn.at(other) != motif }
+  if is_in_the_way { @sewn.put(other, none) }
 }
 
 // The pins carry chalk across too.
