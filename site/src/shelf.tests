@@ -71,3 +71,13 @@ test "two tabs work on two weddings, and each is kept" {
   expect drawn(one, "left") == "T.HH .... TS.. ..MH"
   expect drawn(other, "left") == "SM.H H... .S.. H..."
 }
+
+test "a Restart can still be undone after another tab works on another wedding" {
+  (one, other) = (open_tab("/?wedding=1"), open_tab("/?wedding=2"))
+  sew(one, "hearts", "left-C1")
+  one.click("Restart")
+  sew(other, "moons", "left-B1")
+  expect one.is_enabled("Undo")
+  one.click("Undo")
+  expect drawn(one, "left") == "T.H. .... TS.. ..MH"
+}
