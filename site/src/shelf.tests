@@ -1,4 +1,4 @@
-import test_tabs { becomes_true, css, open_blank_tab, open_tab, role }
+import test_tabs { BrowserTab, becomes_true, css, open_blank_tab, open_tab, role }
 import ./playing { cross_off, drawn, finish, sew }
 
 with test_tabs
@@ -80,4 +80,33 @@ test "a Restart can still be undone after another tab works on another wedding" 
   expect one.is_enabled("Undo")
   one.click("Undo")
   expect drawn(one, "left") == "T.H. .... TS.. ..MH"
+}
+
+type Press = square | tile | hint | undo | redo | restart
+
+fn try_press(tab: BrowserTab, press: Press) {
+  target = match press {
+    :square => css("#left-C1")
+    :tile => css(".tile:nth-child(4)")
+    :hint => "Hint"
+    :undo => "Undo"
+    :redo => "Redo"
+    :restart => "Restart"
+  }
+
+  if tab.is_enabled(target) { tab.click(target) }
+}
+
+test "a tab shows what it would alone, whatever another tab does to another wedding" (
+  turns: [(Press, Press); 6],
+) {
+  set_time_limit(120s)
+  (one, other) = (open_tab("/?wedding=1"), open_tab("/?wedding=2"))
+  alone = open_tab("/?wedding=1", browser: "phone")
+  for (ours, theirs) in turns {
+    try_press(one, ours)
+    try_press(alone, ours)
+    try_press(other, theirs)
+    expect one.screen() == alone.screen()
+  }
 }
