@@ -18,6 +18,9 @@ pub var is_chalking = false
 var picked: Overlap? = none
 var wants_hint = false
 
+// The work that the history leads up to, by which another tab's change to it is noticed.
+var last_seen = Work {}
+
 pub live pair = @wedding.puzzle.pair
 pub live work = shelf.work_for(@wedding.id)
 pub live board = @work.board(@pair)
@@ -102,8 +105,14 @@ pub fn redo_move() {
   if @history.redo(edit next) { save(next) }
 }
 
+// If the other tab changed this wedding, Undo would erase its work.
+pub fn hear_other_tab() {
+  if @work != @last_seen { clear_bench() }
+}
+
 // Drops what was only true of the work that was on the bench before.
-pub fn clear_bench() {
+fn clear_bench() {
+  @last_seen = @work
   @history.clear()
   @picked = none
   dismiss_hint()
@@ -119,5 +128,6 @@ fn make_move(change: fn(edit Work)) {
 
 fn save(next: Work) {
   dismiss_hint()
+  @last_seen = next
   shelf.keep(@wedding.id, next, next.is_finished(@wedding.puzzle))
 }

@@ -9,8 +9,7 @@ import ./rules/work { Work }
 data Shelf { works: Map<Text, Work> = Map(), joined: List<Text> = [], latest: Text = "" }
 Shelf is Json
 
-// After another tab's change, Undo would erase that tab's work.
-live shelf = storage.slot("two-quilts", Shelf {}, on.outside_change: game.clear_bench())
+live shelf = storage.slot("two-quilts", Shelf {}, on.outside_change: game.hear_other_tab())
 
 pub fn work_for(id: WeddingId) -> Work { @shelf.value.works.get(id.key()) else Work {} }
 

@@ -1,3 +1,4 @@
+import random
 import test_tabs { BrowserTab, becomes_true, css, open_blank_tab, open_tab, role }
 import ./playing { cross_off, drawn, finish, sew }
 
@@ -82,6 +83,15 @@ test "a Restart can still be undone after another tab works on another wedding" 
   expect drawn(one, "left") == "T.H. .... TS.. ..MH"
 }
 
+test "a hint about reloaded work stays while another tab works on another wedding" {
+  (one, other) = (open_tab("/?wedding=1"), open_tab("/?wedding=2"))
+  sew(one, "hearts", "left-C1")
+  one.reload()
+  one.click("Hint")
+  sew(other, "moons", "left-B1")
+  expect one.is_visible("Thanks")
+}
+
 type Press = square | tile | hint | undo | redo | restart
 
 fn try_press(tab: BrowserTab, press: Press) {
@@ -97,16 +107,16 @@ fn try_press(tab: BrowserTab, press: Press) {
   if tab.is_enabled(target) { tab.click(target) }
 }
 
-test "a tab shows what it would alone, whatever another tab does to another wedding" (
-  turns: [(Press, Press); 6],
-) {
+test "a tab shows what it would alone, whatever another tab does to another wedding" {
   set_time_limit(120s)
+  var rng = random.new(each(1..=4))
   (one, other) = (open_tab("/?wedding=1"), open_tab("/?wedding=2"))
   alone = open_tab("/?wedding=1", browser: "phone")
-  for (ours, theirs) in turns {
+  for _ in 0..20 {
+    ours = rng.sample(Press.all, 1)[0]
     try_press(one, ours)
     try_press(alone, ours)
-    try_press(other, theirs)
+    try_press(other, rng.sample(Press.all, 1)[0])
     expect one.screen() == alone.screen()
   }
 }
