@@ -124,3 +124,11 @@ test "unpicking the wrong side of a pinned clash leaves the right side sewn" {
 
   expect tab.is_visible("Okafor B1: heart") and tab.is_visible("Hale C1: heart")
 }
+
+test "a clash with the player's own square isn't called proof against an overlap" {
+  tab = open_tab("/")
+  sew(tab, "stars", "left-B2")
+  tab.click("3 columns, level")
+  expect advice(tab)
+    == "This overlap lays the heart at Okafor A2 on the star at Hale B2. If your sewing is right, cross it off."
+}
