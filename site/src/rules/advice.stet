@@ -1,7 +1,7 @@
 // The sentence under the charts, which says where things stand and what to do next.
 import ./board { Board }
 import ./faults { bad_seams, standing }
-import ./pair { Overlap, Place, Side }
+import ./pair { Overlap, Place, Quilt, Side, is_solution }
 import ./wedding { Wedding }
 
 // `laid` is the overlap that's being tried, or that's pinned.
@@ -23,16 +23,31 @@ pub fn advise(wedding: Wedding, board: Board, laid: Overlap?) -> Text {
 }
 
 fn advise_on_overlap(wedding: Wedding, board: Board, overlap: Overlap) -> Text {
-  is_pinned = board.pinned() is not none
-  clash = board.pair.places().first_where(place => board.pair.clashes(board.cloth, overlap, place))
-  if clash is some(place) {
-    remedy = if is_pinned { "Unpick a square, or reopen an overlap." } else { "Cross it off!" }
-    "{describe_clash(wedding, board, overlap, place)} {remedy}"
-  } else if is_pinned {
+  if find_clash(board, overlap) is some(place) {
+    "{describe_clash(wedding, board, overlap, place)} {remedy_for(board, overlap).words}"
+  } else if board.pinned() is not none {
     "Pinned! What you sew inside the gold line shows on both charts, and has to suit both families."
   } else {
     "No clash yet. If this would break a family’s rule, cross it off. If not, sew more and look again."
   }
+}
+
+fn find_clash(board: Board, overlap: Overlap) -> Place? {
+  board.pair.places().first_where(place => board.pair.clashes(board.cloth, overlap, place))
+}
+
+table Remedy | words: Str {
+  cross_off  | "Cross it off!"
+  unpin      | "Unpick a square, or reopen an overlap."
+}
+
+fn remedy_for(board: Board, overlap: Overlap) -> Remedy {
+  // Whatever the player has sewn, they're never told outright to cross off the right overlap.
+  claim every quilt: Quilt {
+    if is_solution(board.pair, quilt) and quilt.overlap == overlap { result != :cross_off }
+  }
+
+  if board.pinned() is not none { :unpin } else { :cross_off }
 }
 
 fn describe_fault(wedding: Wedding, board: Board, side: Side) -> Text? {
