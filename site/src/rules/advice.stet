@@ -24,7 +24,7 @@ pub fn advise(wedding: Wedding, board: Board, laid: Overlap?) -> Text {
 
 fn advise_on_overlap(wedding: Wedding, board: Board, overlap: Overlap) -> Text {
   if find_clash(board, overlap) is some(place) {
-    "{describe_clash(wedding, board, overlap, place)} {remedy_for(board, overlap).words}"
+    "{describe_clash(wedding, board, overlap, place)} {remedy_for(board, overlap, place).words}"
   } else if board.pinned() is not none {
     "Pinned! What you sew inside the gold line shows on both charts, and has to suit both families."
   } else {
@@ -32,22 +32,26 @@ fn advise_on_overlap(wedding: Wedding, board: Board, overlap: Overlap) -> Text {
   }
 }
 
+// A clash between given squares comes first, since it doesn't depend on the player's sewing.
 fn find_clash(board: Board, overlap: Overlap) -> Place? {
-  board.pair.places().first_where(place => board.pair.clashes(board.cloth, overlap, place))
+  clashes = board.pair.places().filter(place => board.pair.clashes(board.cloth, overlap, place))
+  clashes.min_by(place => not board.pair.clashes(board.pair.given(), overlap, place))
 }
 
-table Remedy | words: Str {
-  cross_off  | "Cross it off!"
-  unpin      | "Unpick a square, or reopen an overlap."
+table Remedy   | words: Str {
+  cross_off    | "Cross it off!"
+  check_sewing | "If your sewing is right, cross it off."
+  unpin        | "Unpick a square, or reopen an overlap."
 }
 
-fn remedy_for(board: Board, overlap: Overlap) -> Remedy {
+fn remedy_for(board: Board, overlap: Overlap, clash: Place) -> Remedy {
   // Whatever the player has sewn, they're never told outright to cross off the right overlap.
   claim every quilt: Quilt {
     if is_solution(board.pair, quilt) and quilt.overlap == overlap { result != :cross_off }
   }
 
-  if board.pinned() is not none { :unpin } else { :cross_off }
+  if board.pinned() is not none { return :unpin }
+  if board.pair.clashes(board.pair.given(), overlap, clash) { :cross_off } else { :check_sewing }
 }
 
 fn describe_fault(wedding: Wedding, board: Board, side: Side) -> Text? {

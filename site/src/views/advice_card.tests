@@ -132,3 +132,13 @@ test "a clash with the player's own square isn't called proof against an overlap
   expect advice(tab)
     == "This overlap lays the heart at Okafor A2 on the star at Hale B2. If your sewing is right, cross it off."
 }
+
+test "a clash between given squares is named before one with the player's own" {
+  tab = open_tab("/")
+  sew(tab, "trees", "left-C2")
+  sew(tab, "hearts", "right-B1")
+  tab.click("3 columns, 1 row down")
+  expect tab.count(css("#left-C2.clash")) == 1
+  expect advice(tab)
+    == "This overlap lays the heart at Okafor A2 on the star at Hale B3. Cross it off!"
+}
