@@ -59,3 +59,12 @@ test "the scissors rub out all of a square's chalk, and no other square's" {
   tab.click(css("#left-B1"))
   expect tab.count(css("#left-B1 .chalk")) == 0 and tab.count(css("#left-C1 .chalk")) == 4
 }
+
+test "the arrows mark a shared square's twin, until the focus leaves the chart" {
+  tab = open_tab("/")
+  tab.press_in("2 columns, 1 row up", "enter")
+  tab.press_in(css("#left-C1"), "right")
+  expect tab.count(css(".echo")) == 1 and tab.count(css("#right-B2.echo")) == 1
+  tab.press("tab")
+  expect tab.count(css(".echo")) == 0
+}
