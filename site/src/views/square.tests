@@ -1,5 +1,6 @@
-import test_tabs { css, open_tab }
+import test_tabs { BrowserTab, css, open_tab }
 import ../playing { drawn, pin_rightly, sew }
+import ../rules/samples { first_puzzle }
 
 with test_tabs
 
@@ -67,4 +68,26 @@ test "the arrows mark a shared square's twin, until the focus leaves the chart" 
   expect tab.count(css(".echo")) == 1 and tab.count(css("#right-B2.echo")) == 1
   tab.press("tab")
   expect tab.count(css(".echo")) == 0
+}
+
+// The id and the classes of each square, which say all that's marked on it.
+fn marks(tab: BrowserTab) -> List<Text> {
+  square_ids().map(id => "{id} {tab.attribute(css(id), "class") else ""}")
+}
+
+fn square_ids() -> List<Text> {
+  first_puzzle().pair.places().map(place => "#{place.side.name}-{place.square.name()}")
+}
+
+test "the focus on a square shows all that the pointer on it does" {
+  set_time_limit(120s)
+  (mouse, keyboard) = (open_tab("/"), open_tab("/", browser: "other"))
+  overlap = each("3 columns, 1 row up", "2 columns, 1 row down")
+  mouse.click(overlap)
+  keyboard.press_in(overlap, "enter")
+  for id in square_ids() {
+    mouse.hover(css(id))
+    keyboard.focus(css(id))
+    expect marks(keyboard) == marks(mouse)
+  }
 }
