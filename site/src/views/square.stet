@@ -4,7 +4,8 @@ import ../rules/grid { Distance, Motif }
 import ../rules/pair { Place }
 import ./block { Swatch }
 
-// `pointed_at` is the square under the pointer, whose twin is marked so that the eye can find it.
+// `pointed_at` is the square that the pointer or the focus came to last. Its twin is marked, so
+// that the eye can find it.
 pub view SquareButton(place: Place, is_tab_stop: Bool, edit pointed_at: Place?, on.focus) {
   live motif = game.board.cloth.at(place)
   live is_heirloom = game.work.is_heirloom(game.pair, place)
@@ -27,6 +28,10 @@ pub view SquareButton(place: Place, is_tab_stop: Bool, edit pointed_at: Place?, 
     text
   }
 
+  fn leave() {
+    if @pointed_at == place { @pointed_at = none }
+  }
+
   <button
     id={id_of(place)}
     tabindex={if is_tab_stop { 0 } else { -1 }}
@@ -37,9 +42,13 @@ pub view SquareButton(place: Place, is_tab_stop: Bool, edit pointed_at: Place?, 
     class.hinted={game.explanation is some(words) and words.focus.has(place)}
     class.echo={@twin is not none and @twin == @pointed_at}
     on.pointerenter={@pointed_at = place}
-    on.pointerleave={@pointed_at = none}
+    on.pointerleave={leave()}
     on.contextmenu.prevent={game.chalk(place)}
-    on.focus={on.focus()}
+    on.focus={
+      @pointed_at = place
+      on.focus()
+    }
+    on.blur={leave()}
     on.keydown.up.prevent={move_focus(place, -1, 0)}
     on.keydown.down.prevent={move_focus(place, 1, 0)}
     on.keydown.left.prevent={move_focus(place, 0, -1)}
