@@ -1,4 +1,4 @@
-import test_tabs { css, open_tab }
+import test_tabs { BoundingBox, BrowserTab, css, open_tab }
 import ./playing { block_in, drawn, sew }
 
 with test_tabs
@@ -60,4 +60,30 @@ test "no run of random presses breaks the page" {
   tab = open_tab("/?wedding={each(1, 5, 8)}")
   tab.run_random_steps(50)
   expect tab.is_visible("Two Quilts, One Wedding")
+}
+
+// Whether something is in the window, and clear of the advice and the toolbar that float over it.
+fn is_in_sight(tab: BrowserTab, box: BoundingBox) -> Bool {
+  box.y >= -1.0 and box.y + box.height <= tab.bounding_box(css(".advice")).y + 1.0
+}
+
+test "in a short window, Tab doesn't go to an overlap that's behind the toolbar" {
+  tab = open_tab("/?wedding=9")
+  tab.resize(1280, 560)
+  tab.press_in(css("#left-A1"), "tab")
+  for _ in 0..14 { tab.press("tab") }
+  expect tab.is_focused("2 columns, 2 rows down")
+  expect is_in_sight(tab, tab.bounding_box(css(":focus")))
+}
+
+test "on a phone that's held sideways, a hint doesn't scroll its square out of the window" {
+  tab = open_tab("/?wedding=9")
+  tab.resize(844, 340)
+  tab.press("h")
+  while tab.count(css("#left-F1.hinted")) == 0 {
+    tab.click(css(".hint .primary"))
+    tab.press("h")
+  }
+
+  expect is_in_sight(tab, tab.bounding_box(css("#left-F1.hinted")))
 }
