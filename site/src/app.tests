@@ -87,3 +87,42 @@ test "on a phone that's held sideways, a hint doesn't scroll its square out of t
 
   expect is_in_sight(tab, tab.bounding_box(css("#left-F1.hinted")))
 }
+
+// A small laptop, a tablet, and a phone held each way.
+const windows = [(1280, 560), (900, 700), (844, 340), (360, 600)]
+
+test "whatever has the focus on the bench is in sight, in any window" {
+  set_time_limit(240s)
+  tab = open_tab("/?wedding={each(1, 9)}")
+  (width, height) = each(windows)
+  tab.resize(width, height)
+
+  // With an overlap being tried, the map's own button takes the focus too.
+  tab.press_in("2 columns, level", "enter")
+  tab.press_in("Rules", "tab")
+  while tab.count(css(".bench :focus")) == 1 {
+    expect is_in_sight(tab, tab.bounding_box(css(":focus")))
+    if tab.count(css(".square:focus")) == 1 {
+      for key in "down down down down down up up up up up".words() {
+        tab.press(key)
+        expect is_in_sight(tab, tab.bounding_box(css(":focus")))
+      }
+    }
+
+    tab.press("tab")
+  }
+
+  expect tab.is_focused("Choose hearts")
+}
+
+test "every hint has a square of its own in sight, in any window" {
+  set_time_limit(240s)
+  tab = open_tab("/?wedding={each(1, 9)}")
+  (width, height) = each(windows)
+  tab.resize(width, height)
+  while tab.count(css(".toolbar")) == 1 {
+    tab.press("h")
+    expect tab.bounding_boxes(css(".hinted")).any(box => is_in_sight(tab, box))
+    tab.click(css(".hint .primary"))
+  }
+}
