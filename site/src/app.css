@@ -15,6 +15,7 @@ h1 { margin: 0; font-size: 2.2rem; font-style: italic; font-weight: 400; line-he
 hgroup p { margin: 0.15rem 0 0; color: var(--faint-ink); font-size: 1rem; text-wrap: balance }
 
 .bench {
+  --tallest-dock: 14rem;
   --chart-width: clamp(25rem, 100dvh - 17.5rem, 30rem);
   display: grid;
   grid-template-columns: minmax(0, var(--chart-width)) 13rem minmax(0, var(--chart-width));
@@ -23,13 +24,19 @@ hgroup p { margin: 0.15rem 0 0; color: var(--faint-ink); font-size: 1rem; text-w
   gap: 1.2rem;
 }
 
+/* What's scrolled to has to end up above the dock, even with a long hint in it. In a low window
+   the margins shrink, since a square and its margins have to fit. */
+.bench :global(button) {
+  scroll-margin-block: clamp(0.5rem, 100dvh - 27rem, 5rem) min(var(--tallest-dock), 100dvh - 6rem);
+}
+
 .dock { position: sticky; bottom: 0; z-index: 5; display: grid; justify-items: center; gap: 0.5rem; padding-bottom: 0.6rem; pointer-events: none }
 .dock > :global(*) { pointer-events: auto }
 
 @media (width < 60rem) {
   .page { padding-inline: 0.5rem }
   main { margin-top: 0.5rem }
-  .bench { grid-template-columns: repeat(2, minmax(0, 28rem)); gap: 0.8rem }
+  .bench { --tallest-dock: 21rem; grid-template-columns: repeat(2, minmax(0, 28rem)); gap: 0.8rem }
 }
 
 @media (width < 44rem) {

@@ -40,10 +40,5 @@
 .hinted::after { background: #1668d91a; box-shadow: inset 0 0 0 4px var(--hint), inset 0 0 0 6px #fff }
 .clash::after { box-shadow: inset 0 0 0 3px var(--alarm) }
 
-/* This keeps a square that's scrolled to from ending up behind the toolbar. */
-@media (width < 60rem) {
-  .square { scroll-margin-block: 5rem 21rem }
-}
-
 @keyframes appear { from { opacity: 0 } }
 @keyframes sew { from { scale: 1.25; rotate: -5deg; opacity: 0 } }
