@@ -1,0 +1,98 @@
+#!/usr/bin/env python3
+"""Checks what only the built site in Chromium shows. A page test can't read a color."""
+import http.server, json, os, shutil, subprocess, sys, tempfile, threading, time, unittest
+
+CHROMIUM = os.environ.get("CHROME") or os.environ.get("CHROME_PATH") or shutil.which("chromium")
+
+
+class Site(http.server.SimpleHTTPRequestHandler):
+    def __init__(self, *args):
+        super().__init__(*args, directory=os.environ["SITE"])
+
+    def log_message(self, *_):
+        pass
+
+
+class PageTest(unittest.TestCase):
+    """Gives each test a browser of its own, which it drives by the DevTools protocol."""
+
+    def setUp(self):
+        profile = tempfile.TemporaryDirectory(ignore_cleanup_errors=True)
+        self.addCleanup(profile.cleanup)
+
+        # Chromium reads commands from descriptor 3, and answers on 4.
+        self.browser = subprocess.Popen(
+            ["sh", "-c", 'exec timeout 120 "$@" 3<&0 4>&1 >/dev/null 2>&1', "sh", CHROMIUM, "--headless",
+             "--no-sandbox", "--remote-debugging-pipe", "--window-size=1280,1000", f"--user-data-dir={profile.name}"],
+            stdin=subprocess.PIPE, stdout=subprocess.PIPE)
+        self.addCleanup(self.browser.communicate)
+        self.addCleanup(self.browser.terminate)
+        self.session = {}
+        target = self.send("Target.createTarget", url="about:blank")
+        self.session = self.send("Target.attachToTarget", flatten=True, **target)
+
+    def send(self, method, **params):
+        self.browser.stdin.write(json.dumps({"id": 1, "method": method, "params": params, **self.session}).encode() + b"\0")
+        self.browser.stdin.flush()
+        while True:
+            text = bytearray()
+            while (byte := self.browser.stdout.read(1)) != b"\0":
+                self.assertTrue(byte, "Chromium has gone")
+                text += byte
+            if "id" in (reply := json.loads(text)):
+                self.assertNotIn("error", reply)
+                return reply["result"]
+
+    def evaluate(self, script):
+        reply = self.send("Runtime.evaluate", expression=script, awaitPromise=True, returnByValue=True)
+        self.assertNotIn("exceptionDetails", reply)
+        return reply["result"].get("value")
+
+    def wait_for(self, words):
+        deadline = time.monotonic() + 60
+        while words not in (shown := self.evaluate("document.body?.innerText ?? ''")):
+            self.assertLess(time.monotonic(), deadline, f"{words!r} isn't in {shown!r}")
+            time.sleep(0.05)
+
+    def visit(self, wedding, words="Hint"):
+        self.send("Page.navigate", url=f"http://127.0.0.1:{os.environ['PORT']}/?wedding={wedding}")
+        self.wait_for(words)
+
+    def press(self, label):
+        self.evaluate(f"[...document.querySelectorAll('button')].find(it => it.innerText.trim() == {label!r}).click()")
+
+    def has_ring(self, square, color):
+        """Whether a square has enough pixels of one of the style sheet's colors to go round it."""
+        box = self.evaluate(f"document.getElementById({square!r}).getBoundingClientRect().toJSON()")
+        clip = {name: box[name] for name in ["x", "y", "width", "height"]}
+        picture = self.send("Page.captureScreenshot", clip={**clip, "scale": 1})["data"]
+        return 4 * box["width"] <= self.evaluate(f"""(async () => {{
+            const image = await createImageBitmap(new Blob([Uint8Array.from(atob({picture!r}), it => it.charCodeAt())]))
+            const canvas = new OffscreenCanvas(image.width, image.height).getContext("2d")
+            const pixels = () => new Uint32Array(canvas.getImageData(0, 0, image.width, image.height).data.buffer)
+            canvas.fillStyle = getComputedStyle(document.documentElement).getPropertyValue({color!r})
+            canvas.fillRect(0, 0, 1, 1)
+            const wanted = pixels()[0]
+            canvas.drawImage(image, 0, 0)
+            return pixels().filter(it => it == wanted).length
+        }})()""")
+
+
+class Marks(PageTest):
+    def test_a_hint_about_one_of_two_clashes_stands_out(self):
+        self.visit(9)
+        self.press("Hint")
+        self.wait_for("This overlap lays the heart at Quill D4 on the moon at Bell F2.")
+        self.assertTrue(self.has_ring("left-F4", "--alarm"))
+        self.assertFalse(self.has_ring("left-F4", "--hint"))
+        self.assertTrue(self.has_ring("left-F2", "--hint"))
+
+
+if not CHROMIUM:
+    with open(os.environ["SKIP_FILE"], "w") as reason:
+        reason.write("There's no Chromium.")
+    sys.exit()
+
+server = http.server.ThreadingHTTPServer(("127.0.0.1", int(os.environ["PORT"])), Site)
+threading.Thread(target=server.serve_forever, daemon=True).start()
+unittest.main()
