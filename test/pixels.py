@@ -1,6 +1,6 @@
 #!/usr/bin/env python3
 """Checks what only the built site in Chromium shows. A page test can't read a color."""
-import http.server, json, os, shutil, subprocess, sys, tempfile, threading, time, unittest
+import http.server, itertools, json, os, shutil, subprocess, sys, tempfile, threading, time, unittest
 
 CHROMIUM = os.environ.get("CHROME") or os.environ.get("CHROME_PATH") or shutil.which("chromium")
 
@@ -86,6 +86,18 @@ class Marks(PageTest):
         self.assertTrue(self.has_ring("left-F4", "--alarm"))
         self.assertFalse(self.has_ring("left-F4", "--hint"))
         self.assertTrue(self.has_ring("left-F2", "--hint"))
+
+    def test_each_mark_shows_whichever_others_are_there(self):
+        rings = {"clash": "--alarm", "hinted": "--hint", "echo": "--ink"}
+        self.visit(9)
+        for high_contrast in ["none", "active"]:
+            self.send("Emulation.setEmulatedMedia", features=[{"name": "forced-colors", "value": high_contrast}])
+            for square, states in itertools.product(["left-C2", "left-D2"], itertools.product([0, 1], repeat=3)):
+                for mark, is_on in zip(rings, states):
+                    self.evaluate(f"document.getElementById({square!r}).classList.toggle({mark!r}, {is_on})")
+                marks = [mark for mark, is_on in zip(rings, states) if is_on]
+                with self.subTest(high_contrast=high_contrast, square=square, marks=marks):
+                    self.assertEqual([mark for mark in rings if self.has_ring(square, rings[mark])], marks)
 
 
 if not CHROMIUM:
