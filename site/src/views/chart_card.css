@@ -30,6 +30,9 @@ h2 { margin: 0; color: var(--family); font-size: 1.25rem; font-style: italic; te
   grid-template-columns: repeat(var(--columns), minmax(0, 1fr));
   border-radius: 1px;
   box-shadow: 0 0 0 4px var(--family);
+
+  /* High-contrast mode would drop the rings, the gold line and the chalk's strikes. */
+  forced-color-adjust: none;
 }
 
 .patch {

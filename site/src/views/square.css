@@ -33,12 +33,27 @@
 /* A tracing is the other chart's motif. It's faint on an empty square, and a badge on a clash. */
 .tracing { position: absolute; inset: 21%; border-radius: 4px; opacity: 0.55; animation: appear 0.3s }
 .clash { z-index: 1 }
-.clash .tracing { inset: 5% 5% auto auto; width: 46%; opacity: 1; rotate: 8deg; box-shadow: 0 0 0 1.5px #fff, 0 0 0 4px var(--alarm) }
+.clash .tracing { z-index: 1; inset: 5% 5% auto auto; width: 46%; opacity: 1; rotate: 8deg; box-shadow: 0 0 0 1.5px #fff, 0 0 0 4px var(--alarm) }
 
-.square::after { content: ""; position: absolute; inset: 0 }
-.echo::after { box-shadow: inset 0 0 0 3px var(--ink) }
-.hinted::after { background: #1668d91a; box-shadow: inset 0 0 0 4px var(--hint), inset 0 0 0 6px #fff }
-.clash::after { box-shadow: inset 0 0 0 3px var(--alarm) }
+/* The rings nest, so that none hides another. Each has no width until its class is on. */
+.square::after {
+  --to-clash: var(--clash-ring, 0px);
+  --to-hint: calc(var(--to-clash) + var(--hint-ring, 0px));
+  --to-halo: calc(var(--to-hint) + var(--hint-ring, 0px) / 2);
+  --to-echo: calc(var(--to-halo) + var(--echo-ring, 0px));
+  content: "";
+  position: absolute;
+  inset: 0;
+  box-shadow:
+    inset 0 0 0 var(--to-clash) var(--alarm),
+    inset 0 0 0 var(--to-hint) var(--hint),
+    inset 0 0 0 var(--to-halo) #fff,
+    inset 0 0 0 var(--to-echo) var(--ink);
+}
+
+.clash::after { --clash-ring: 3px }
+.hinted::after { --hint-ring: 4px; background: #1668d91a }
+.echo::after { --echo-ring: 3px }
 
 @keyframes appear { from { opacity: 0 } }
 @keyframes sew { from { scale: 1.25; rotate: -5deg; opacity: 0 } }
