@@ -1,13 +1,20 @@
 #!/usr/bin/env python3
-"""Checks what only the built site in Chromium shows. A page test can't read a color."""
+"""Checks what only the built site in Chromium shows. A page test has no colors and no workers."""
 import http.server, itertools, json, os, shutil, subprocess, sys, tempfile, threading, time, unittest
 
 CHROMIUM = os.environ.get("CHROME") or os.environ.get("CHROME_PATH") or shutil.which("chromium")
 
 
 class Site(http.server.SimpleHTTPRequestHandler):
+    withholds_worker = False
+
     def __init__(self, *args):
         super().__init__(*args, directory=os.environ["SITE"])
+
+    def do_GET(self):
+        if self.withholds_worker and "worker" in self.path:
+            return self.send_error(503)
+        super().do_GET()
 
     def log_message(self, *_):
         pass
@@ -98,6 +105,15 @@ class Marks(PageTest):
                 marks = [mark for mark, is_on in zip(rings, states) if is_on]
                 with self.subTest(high_contrast=high_contrast, square=square, marks=marks):
                     self.assertEqual([mark for mark in rings if self.has_ring(square, rings[mark])], marks)
+
+
+class Worker(PageTest):
+    def test_the_player_is_told_if_the_inventor_does_not_load_and_a_reload_mends_it(self):
+        Site.withholds_worker = True
+        self.addCleanup(setattr, Site, "withholds_worker", False)
+        self.visit("cradle-0", words="The charts didn’t arrive. Check your connection, and reload.")
+        Site.withholds_worker = False
+        self.visit("cradle-0", words="Nell & Ravi")
 
 
 if not CHROMIUM:
