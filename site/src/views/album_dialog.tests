@@ -35,3 +35,9 @@ test "each new couple is another one, and closes the album" {
     expect tab.address() != before and tab.count(css("dialog")) == 0
   }
 }
+
+test "the album marks no wedding as open under a link to none" {
+  tab = open_tab("/?wedding=99")
+  tab.click("Album")
+  expect tab.is_visible("The wedding album") and tab.count(css("[aria-current]")) == 0
+}
