@@ -41,3 +41,12 @@ test "the album marks no wedding as open under a link to none" {
   tab.click("Album")
   expect tab.is_visible("The wedding album") and tab.count(css("[aria-current]")) == 0
 }
+
+test "the album marks just the wedding that's showing, whatever the link" {
+  tab = open_tab("/?wedding={each("1", "09", "0", "10", "", "cradle-0", "cradle-x", "king-1")}")
+  expect becomes_true(30s, () => not tab.has_text(css("main"), "fetching their charts"))
+  showing = tab.texts(css("h1"))
+  tab.click("Album")
+  listed = tab.texts(css("a span"))
+  expect tab.texts(css("[aria-current] span")) == showing.filter(title => listed.has(title))
+}
