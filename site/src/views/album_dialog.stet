@@ -48,7 +48,7 @@ view Card(wedding: Wedding, on.open) {
   <a
     class="couple"
     href={link_to(wedding.id)}
-    aria-current={if wedding.id == game.wedding.id { "page" }}
+    aria-current={if address.arrival == :here and wedding.id == game.wedding.id { "page" }}
     on.click={on.open()}
   >
     <Snapshot wedding={wedding} is_joined={is_joined}/>
