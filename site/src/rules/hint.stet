@@ -151,6 +151,19 @@ pub fn follow(edit work: Work, puzzle: Puzzle, hint: Hint) {
     }
   }
 
+  // Nor does it reopen a wrong overlap, or rub out chalk that's right.
+  claim every overlap in (old work).crossed {
+    if is_apt(puzzle, old work, hint) and overlap != puzzle.answer.overlap {
+      work.crossed.has(overlap)
+    }
+  }
+
+  claim every mark in (old work).chalk {
+    if is_apt(puzzle, old work, hint) and puzzle.answer.cloth.at(mark.place) != mark.motif {
+      work.chalk.has(mark)
+    }
+  }
+
   // It does what the hint offered.
   claim if is_apt(puzzle, old work, hint) {
     match hint {
