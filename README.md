@@ -6,7 +6,7 @@ several completions. Somewhere they share a patch. Prove where, and one joined q
 It's written in Stet, whose pages are experimental. It has only been tried in Chromium.
 
     stet run --watch    # serves it at http://127.0.0.1:8080, and needs Node 22.15 or later
-    stet test           # runs the tests, a few of them in Chromium
+    stet test --scripts # runs the tests, a few of them in Chromium. The script needs Python 3
     stet prove          # proves the claims
     stet release        # writes the site to site/dist
 
@@ -33,6 +33,22 @@ puzzle, so you can send it to a friend. Work is kept in the browser. The Rules b
 Where the brief was silent, I decided that squares touch along an edge and not at a corner, that
 charts slide but don't turn, and that the overlap is one of the 6, 10 or 15 on the map.
 
+Where two pinned squares clash, unpicking one leaves the other, which then shows on both charts.
+
+Undo lasts until the page is reloaded, another wedding is opened, or another tab changes this one.
+
+## Questions for the owner
+
+Each is a way to lose work, on which the brief is silent.
+
+- **Should the album list new couples that were begun?** Their work is saved, but once another wedding
+  has been worked on, only their link or the browser's history leads back to it.
+- **Should Restart ask first?** It relies on Undo, so a reload straight afterward makes it final.
+- **Should work outlast a crash of the browser?** One that's killed can lose its last minute of moves.
+  Storage's `:unsent` area would keep them, but what people have saved would have to be moved there.
+- **Should one unreadable wedding spare the others?** All are saved as one text, so if a part is
+  damaged, every wedding starts afresh with no notice. The page isn't known to write such a text.
+
 ## What's proved
 
 The rules themselves are `is_completion` and `is_solution`. The proofs cover site/src/rules, and stop
@@ -54,6 +70,8 @@ and what's proved is that the check passes no bad one.
 - What a hint calls a mistake is one. It offers a step only if no wrong cross, square or chalk shows.
 - That step is right, and following the hint makes it. The solver's reason for it, such as that no
   other motif fits, holds on the board and is enough to settle it.
+- Following a hint never takes back a square, a cross or a chalk mark that was right.
+- At a clash, the advice never says outright to cross off the right overlap.
 - Putting a hint or the advice into words never panics. What the words say is only tested.
 
 **Marks**
@@ -68,6 +86,7 @@ and what's proved is that the check passes no bad one.
 - Sewing never hides a given square, and changes no square but one and its pinned twin. Unless the
   square was given, those two then match. It leaves the map and the chalk alone, and nothing that the
   pins carried across outlasts them.
+- What was sewn on the twin stays, unless it's the motif that's unpicked, or another goes over it.
 - Chalking an empty square adds or removes just that mark, on both pinned charts, and chalking a full
   one changes no mark. Rubbing out removes just the marks that were meant. Neither touches the sewing
   or the map.
@@ -93,8 +112,11 @@ and what's proved is that the check passes no bad one.
 - **The page.** After each of some 500 random presses, its squares, tiles and tools are compared with
   a plain model (model.tests). Other tests read back the labels, marks, hints, album and last screen,
   and cover the keys, saving, full storage, two tabs at once, links, and the fit on a phone.
+  In four sizes of window, the focus and a square of each hint have to be clear of the toolbar.
+- **The built site.** test/built_site.py reads the colors of a square's rings, in high-contrast mode
+  too, and sees the notice for a worker that doesn't load.
 
-Nothing checks the style sheets' colors, the animations, or the notice for a worker that fails.
+No test checks the other colors, or the animations.
 
 ## The code
 
