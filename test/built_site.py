@@ -62,7 +62,7 @@ class PageTest(unittest.TestCase):
             time.sleep(0.05)
 
     def visit(self, wedding, words="Hint"):
-        self.send("Page.navigate", url=f"http://127.0.0.1:{os.environ['PORT']}/?wedding={wedding}")
+        self.send("Page.navigate", url=f"http://127.0.0.1:{server.server_port}/?wedding={wedding}")
         self.wait_for(words)
 
     def press(self, label):
@@ -121,6 +121,6 @@ if not CHROMIUM:
         reason.write("There's no Chromium.")
     sys.exit()
 
-server = http.server.ThreadingHTTPServer(("127.0.0.1", int(os.environ["PORT"])), Site)
+server = http.server.ThreadingHTTPServer(("127.0.0.1", 0), Site)
 threading.Thread(target=server.serve_forever, daemon=True).start()
 unittest.main()
