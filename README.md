@@ -35,7 +35,7 @@ charts slide but don't turn, and that the overlap is one of the 6, 10 or 15 on t
 
 Where two pinned squares clash, unpicking one leaves the other, which then shows on both charts.
 
-Undo lasts until the page is reloaded, another wedding is opened, or another tab changes this one.
+A wedding keeps its Undo until it's reloaded or left, or until another tab changes its work.
 
 ## Questions for the owner
 
