@@ -1,5 +1,23 @@
 // Helpers for page tests, which act and read as a player would.
-import test_tabs { BrowserTab, css }
+import test_tabs { BrowserTab, becomes_true, css, open_blank_tab }
+
+// Opens the page in a browser that has this text saved.
+pub fn open_with_saved(text: Str) -> BrowserTab {
+  tab = open_blank_tab()
+  tab.store(:local, "two-quilts", text)
+  tab.visit("/")
+  wait_for_charts(tab)
+  tab
+}
+
+pub fn go_to(tab: BrowserTab, wedding: Str) {
+  tab.visit("/?wedding={wedding}")
+  wait_for_charts(tab)
+}
+
+pub fn wait_for_charts(tab: BrowserTab) {
+  expect becomes_true(30s, () => tab.count(css("h1")) == 1)
+}
 
 // Sews a motif on squares such as "left-C1 right-A3".
 pub fn sew(tab: BrowserTab, motifs: Str, squares: Str) {
@@ -39,11 +57,22 @@ pub fn finish(tab: BrowserTab) {
   sew(tab, "stars", "left-A4")
 }
 
+pub fn follow_hint(tab: BrowserTab) {
+  tab.click("Hint")
+  tab.click(css(".hint .primary"))
+}
+
 pub fn finish_by_hints(tab: BrowserTab) {
-  while tab.is_visible("Hint") {
-    tab.click("Hint")
-    tab.click(css(".hint .primary"))
-  }
+  while tab.is_visible("Hint") { follow_hint(tab) }
+}
+
+// Looks in the album, and reads the cards that come after "A new couple", with a list for each size.
+pub fn invented_cards(tab: BrowserTab) -> List<List<Text>> {
+  tab.click("Album")
+  cards = [1, 2, 3].map(n => tab.texts(css(".album section:nth-of-type({n}) .new ~ a")))
+  expect tab.count(css(".album a")) == 9 + cards.sum(it => it.size)
+  tab.click("Close")
+  cards
 }
 
 pub fn advice(tab: BrowserTab) -> Text { tab.texts(css(".advice")).join("") }

@@ -1,5 +1,8 @@
 import test_tabs { becomes_true, css, open_tab }
-import ../playing { finish, finish_by_hints, patchwork, rectangle }
+import ../playing {
+  finish, finish_by_hints, follow_hint, go_to, invented_cards, open_with_saved, patchwork,
+  rectangle, sew, wait_for_charts,
+}
 
 with test_tabs
 
@@ -49,4 +52,61 @@ test "the album marks just the wedding that's showing, whatever the link" {
   tab.click("Album")
   listed = tab.texts(css("a span"))
   expect tab.texts(css("[aria-current] span")) == showing.filter(title => listed.has(title))
+}
+
+test "a new couple that was begun has a card, which leads back to the work" {
+  tab = open_tab("/")
+  go_to(tab, "cradle-7")
+  follow_hint(tab)
+  go_to(tab, "1")
+  sew(tab, "hearts", "left-C1")
+  tab.reload()
+  expect invented_cards(tab) == [["Pia & Greta No. 7 Begun"], [], []]
+  tab.click("Album")
+  expect tab.texts(css("[aria-current]")) == ["Ada & Tunde Begun"]
+  tab.click(css("a", showing: "Pia & Greta"))
+  wait_for_charts(tab)
+  expect tab.address() == "/?wedding=cradle-7" and tab.count(css("dialog")) == 0
+  expect tab.is_visible("5 of 6 still open")
+  tab.click("Album")
+  expect tab.texts(css("[aria-current]")) == ["Pia & Greta No. 7 Begun"]
+}
+
+test "the new couple that was last worked on comes first, and a look changes nothing" {
+  (pia, nell) = ("Pia & Greta No. 7 Begun", "Nell & Ravi No. 0 Begun")
+  tab = open_tab("/")
+  for wedding in ["cradle-7", "cradle-0"] {
+    go_to(tab, wedding)
+    follow_hint(tab)
+  }
+
+  expect invented_cards(tab) == [[nell, pia], [], []]
+  go_to(tab, "cradle-7")
+  expect invented_cards(tab) == [[nell, pia], [], []]
+  follow_hint(tab)
+  expect invented_cards(tab) == [[pia, nell], [], []]
+  go_to(tab, "single-12")
+  expect invented_cards(tab) == [[pia, nell], [], []]
+}
+
+test "a new couple's card goes at a Restart, unless they were ever joined" {
+  tab = open_tab("/")
+  go_to(tab, "cradle-7")
+  follow_hint(tab)
+  tab.click("Restart")
+  expect invented_cards(tab) == [[], [], []]
+  tab.click("Undo")
+  expect invented_cards(tab) == [["Pia & Greta No. 7 Begun"], [], []]
+  finish_by_hints(tab)
+  expect invented_cards(tab) == [["Pia & Greta No. 7 Joined"], [], []]
+  tab.click("Unpick it all")
+  expect invented_cards(tab) == [["Pia & Greta No. 7 Joined"], [], []]
+}
+
+test "new couples that an older page saved have cards, and a key that names no wedding has none" {
+  tab = open_with_saved(
+    `{"works":{"cradle-7":{"crossed":[{"down":0,"across":2}]},`
+      + `"king-3":{"crossed":[{"down":0,"across":2}]}},"joined":["double-7"],"latest":"1"}`
+  )
+  expect invented_cards(tab) == [["Pia & Greta No. 7 Begun"], [], ["Pia & Greta No. 7 Joined"]]
 }
