@@ -1,6 +1,9 @@
 import random
 import test_tabs { BrowserTab, becomes_true, css, open_blank_tab, open_tab, role }
-import ./playing { cross_off, drawn, finish, sew }
+import ./playing {
+  cross_off, drawn, finish, finish_by_hints, follow_hint, go_to, invented_cards, sew,
+  wait_for_charts,
+}
 
 with test_tabs
 
@@ -118,5 +121,75 @@ test "a tab shows what it would alone, whatever another tab does to another wedd
     try_press(alone, ours)
     try_press(other, rng.sample(Press.all, 1)[0])
     expect one.screen() == alone.screen()
+  }
+}
+
+type Visit = look | hint | join | restart
+
+// The weddings that random visits go to, each with its place among the album's three sizes.
+const venues = [("1", 0), ("cradle-0", 0), ("cradle-7", 0), ("cradle-12", 0), ("single-7", 1)]
+
+// A plain account of a wedding that the player has made a move in.
+data Stay { name: Text, size: Int, title: Text, work: Text, is_begun: Bool, is_joined: Bool }
+
+fn work_showing(tab: BrowserTab) -> Text {
+  charts = ["left", "right"].map(side => drawn(tab, side, length: 5))
+  (charts + tab.texts(css(".left-open, .summary"))).join(" | ")
+}
+
+// Returns false if the visit made no move.
+fn pay(tab: BrowserTab, visit: Visit) -> Bool {
+  is_finished = tab.is_visible("Unpick it all")
+  match visit {
+    :hint if not is_finished => follow_hint(tab)
+    :join if not is_finished => finish_by_hints(tab)
+    :restart if is_finished => tab.click("Unpick it all")
+    :restart if tab.is_enabled("Restart") => tab.click("Restart")
+    else => return false
+  }
+
+  true
+}
+
+fn cards_for(stays: [Stay], size: Int) -> List<Text> {
+  stays.filter_map(stay => {
+    number = try stay.name.cut('-').1
+    if stay.size != size or not (stay.is_begun or stay.is_joined) { return none }
+    "{stay.title} No. {number} {if stay.is_joined { "Joined" } else { "Begun" }}"
+  })
+}
+
+test "whatever two tabs do, the album leads to each wedding with its work as it was left" {
+  set_time_limit(240s)
+  var rng = random.new(each(1..=3))
+  tabs = [open_tab("/"), open_tab("/")]
+
+  // The latest comes first.
+  var stays = List<Stay>()
+  for _ in 0..16 {
+    (name, size) = rng.sample(venues, 1)[0]
+    visit = rng.sample([Visit.look, :hint, :hint, :hint, :join, :restart, :restart], 1)[0]
+    tab = tabs[rng.below(2)]
+    go_to(tab, name)
+    if pay(tab, visit) {
+      is_joined =
+        tab.is_visible("Unpick it all") or stays.any(it => it.name == name and it.is_joined)
+      (title, work) = (tab.texts(css("h1"))[0], work_showing(tab))
+      stays.retain(it => it.name != name)
+      stays.insert(0, Stay { name, size, title, work, is_begun: visit != :restart, is_joined })
+    }
+
+    for either in tabs {
+      expect invented_cards(either) == [0, 1, 2].map(it => cards_for(stays, it))
+    }
+  }
+
+  tab = tabs[0]
+  for stay in stays {
+    if not (stay.is_begun or stay.is_joined) { continue }
+    tab.click("Album")
+    tab.click(css("a[href$='={stay.name}']"))
+    wait_for_charts(tab)
+    expect tab.texts(css("h1")) == [stay.title] and work_showing(tab) == stay.work
   }
 }
