@@ -127,6 +127,7 @@ No test checks the other colors, or the animations.
 | rules/soundness, progress | Lemmas: deduction loses no solution, and works in any order |
 | rules/invent, album, wedding | Where puzzles come from |
 | rules/work, faults, advice, hint, explain | The player's moves, and what the page says of them |
+| rules/saves | The work on every wedding, as it's saved |
 | game, shelf, address, keys | The page's state |
 | app, views/ | What's drawn |
 

@@ -66,7 +66,8 @@ pub fn finish_by_hints(tab: BrowserTab) {
   while tab.is_visible("Hint") { follow_hint(tab) }
 }
 
-// Looks in the album, and reads the cards that come after "A new couple", with a list for each size.
+// Looks in the album, and reads the cards that come after "A new couple", with a list for each
+// size.
 pub fn invented_cards(tab: BrowserTab) -> List<List<Text>> {
   tab.click("Album")
   cards = [1, 2, 3].map(n => tab.texts(css(".album section:nth-of-type({n}) .new ~ a")))
