@@ -22,6 +22,10 @@ A hint points out a mistake if there is one, and otherwise gives a next step wit
 album has nine weddings in three sizes, and invents new couples on request. The address names the
 puzzle, so you can send it to a friend. Work is kept in the browser. The Rules button lists the keys.
 
+A new couple has a card in the album while they have work, and for good once they've been joined. It
+goes under their size, with the most recently worked on first. Undo, Redo and Restart count as work
+for that order, and a look doesn't.
+
 ## The rules that it keeps
 
 - Each family bans some pairs of motifs from touching, and says exactly how many of two motifs
@@ -41,8 +45,6 @@ A wedding keeps its Undo until it's reloaded or left, or until another tab chang
 
 Each is a way to lose work, on which the brief is silent.
 
-- **Should the album list new couples that were begun?** Their work is saved, but once another wedding
-  has been worked on, only their link or the browser's history leads back to it.
 - **Should Restart ask first?** It relies on Undo, so a reload straight afterward makes it final.
 - **Should work outlast a crash of the browser?** One that's killed can lose its last minute of moves.
   Storage's `:unsent` area would keep them, but what people have saved would have to be moved there.

@@ -1,5 +1,5 @@
 #!/usr/bin/env python3
-"""Checks what only the built site in Chromium shows. A page test has no colors and no workers."""
+"""Checks what only the built site in Chromium shows. A page test has no colors, workers or real clock."""
 import http.server, itertools, json, os, shutil, subprocess, sys, tempfile, threading, time, unittest
 
 CHROMIUM = os.environ.get("CHROME") or os.environ.get("CHROME_PATH") or shutil.which("chromium")
@@ -105,6 +105,23 @@ class Marks(PageTest):
                 marks = [mark for mark, is_on in zip(rings, states) if is_on]
                 with self.subTest(high_contrast=high_contrast, square=square, marks=marks):
                     self.assertEqual([mark for mark in rings if self.has_ring(square, rings[mark])], marks)
+
+
+class Album(PageTest):
+    def test_it_opens_at_once_with_two_hundred_new_couples(self):
+        chart = {"rows": [["heart", "star", "tree", "moon", None, None]] * 6}
+        work = {"sewn": {"left": chart, "right": chart}, "crossed": [{"down": 0, "across": 2}]}
+        keys = [f"double-{seed}" for seed in range(200)]
+        saved = json.dumps({"works": dict.fromkeys(keys, work), "joined": keys[:100]})
+        self.visit(1)
+        self.evaluate(f"localStorage.setItem('two-quilts', {saved!r})")
+        self.visit(2, words="Mira & Owen")
+        start = time.monotonic()
+        self.press("Album")
+        self.wait_for("No. 199")
+        self.evaluate("new Promise(drawn => requestAnimationFrame(() => setTimeout(drawn)))")
+        self.assertLess(time.monotonic() - start, 2)
+        self.assertEqual(self.evaluate("document.querySelectorAll('dialog a').length"), 209)
 
 
 class Worker(PageTest):

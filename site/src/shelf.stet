@@ -11,6 +11,7 @@ pub fn work_for(id: WeddingId) -> Work { @shelf.value.work_for(id) }
 
 pub fn was_begun(id: WeddingId) -> Bool { @shelf.value.was_begun(id) }
 pub fn was_joined(id: WeddingId) -> Bool { @shelf.value.was_joined(id) }
+pub fn played() -> List<WeddingId> { @shelf.value.played() }
 
 // The wedding that was last worked on, or the first of the album.
 pub fn latest() -> WeddingId { WeddingId.parse(@shelf.value.latest) else :from_album(1) }

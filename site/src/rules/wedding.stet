@@ -48,7 +48,9 @@ pub fn Wedding.name_of(self, place: Place) -> Text { "{@family(place.side)} {pla
 
 pub fn Wedding.row_name(self, side: Side, row: Index) -> Text { "{@family(side)} row {row + 1}" }
 
-pub fn Wedding.title(self) -> Text { "{@left.name} & {@right.name}" }
+pub fn Wedding.title(self) -> Text { title_for((@left, @right)) }
+
+pub fn title_for(couple: (Person, Person)) -> Text { "{couple.0.name} & {couple.1.name}" }
 
 // An invented wedding can take a second or two to make.
 pub fn Wedding.new(id: WeddingId) -> Wedding {
@@ -80,15 +82,21 @@ const names = "Amara Ben Cleo Dev Esme Finn Greta Hugo Ines Jude Kai Lena Milo N
 
 const families = "Archer Bauer Costa Dunn Eze Frost Gill Holm Ito Khan Lind Mori Nolan Osei Park Rao Silva Vega Webb Young"
 
-fn invented_wedding(bed: Bed, seed: u32) -> Wedding {
+// Unlike their charts, a new couple's names take no time to invent.
+pub fn invented_couple(seed: u32) -> (Person, Person) {
   var rng = random.new(seed)
   first = rng.sample(names.words().list(), 2)
   last = rng.sample(families.words().list(), 2)
+  (Person { name: first[0], family: last[0] }, Person { name: first[1], family: last[1] })
+}
+
+fn invented_wedding(bed: Bed, seed: u32) -> Wedding {
+  (left, right) = invented_couple(seed)
   Wedding {
     id: :invented(bed, seed),
     bed,
-    left: Person { name: first[0], family: last[0] },
-    right: Person { name: first[1], family: last[1] },
+    left,
+    right,
     story: "A new couple has knocked at the door, with two old charts and very little time.",
     puzzle: invent(bed, seed),
   }

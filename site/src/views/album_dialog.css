@@ -6,9 +6,11 @@ section { margin: 1rem 0 0 }
 h3 { margin: 0 0 0.35rem; font-size: 1.05rem }
 h3 small { margin-left: 0.4rem; font-weight: 400 }
 small { color: var(--faint-ink); font-size: 0.88rem; font-style: italic }
+.number { margin: 0; color: var(--faint-ink); font-size: 0.8rem }
 .joined { color: var(--primary-text); font-weight: 700 }
 
-.cards { display: grid; grid-template-columns: repeat(auto-fit, minmax(8rem, 1fr)); gap: 0.6rem }
+/* A row has at most four cards, so that a size with new couples has the same columns as the rest. */
+.cards { display: grid; grid-template-columns: repeat(auto-fit, minmax(max(8rem, 21%), 1fr)); gap: 0.6rem }
 
 .couple {
   display: grid;

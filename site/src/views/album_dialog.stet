@@ -4,10 +4,11 @@ import widgets/dialog
 import ../address { link_to, meet_new_couple }
 import ../game
 import ../rules/album { Entry, album }
+import ../rules/grid { Motif }
 import ../rules/invent { Bed }
-import ../rules/wedding { Wedding, WeddingId }
+import ../rules/wedding { Wedding, WeddingId, invented_couple, title_for }
 import ../shelf
-import ./block { Patchwork, block_size }
+import ./block { Block, Patchwork, block_size }
 
 live weddings = List.filled_by(album.size, i => Wedding(:from_album(i + 1)))
 
@@ -24,7 +25,10 @@ pub view AlbumDialog(on.close) {
         <h3>"{bed.label} quilts " <small>"charts of {bed.length} × {bed.length}"</small></h3>
         <div class="cards">
           for wedding in @weddings if wedding.bed == bed key wedding.id.key() {
-            <Card wedding={wedding} on.open={on.close()}/>
+            <Card id={wedding.id} on.open={on.close()}>
+              <Snapshot wedding={wedding} is_joined={shelf.was_joined(wedding.id)}/>
+              <span>{wedding.title()}</span>
+            </Card>
           }
           <button
             class="plain couple new"
@@ -36,25 +40,33 @@ pub view AlbumDialog(on.close) {
           >
             <Icon name={icons.dices}/>"A new couple"
           </button>
+          for id in shelf.played() key id.key() {
+            if id is :invented(size, seed) and size == bed {
+              <Card id={id} on.open={on.close()}>
+                <Emblem seed={seed} is_joined={shelf.was_joined(id)}/>
+                <span>{title_for(invented_couple(seed))}</span>
+                <p class="number">"No. {seed}"</p>
+              </Card>
+            }
+          }
         </div>
       </section>
     }
   </dialog.Dialog>
 }
 
-view Card(wedding: Wedding, on.open) {
-  is_joined = shelf.was_joined(wedding.id)
+view Card(id: WeddingId, children: view(), on.open) {
+  is_joined = shelf.was_joined(id)
 
   <a
     class="couple"
-    href={link_to(wedding.id)}
-    aria-current={if address.arrival == :here and wedding.id == game.wedding.id { "page" }}
+    href={link_to(id)}
+    aria-current={if address.arrival == :here and id == game.wedding.id { "page" }}
     on.click={on.open()}
   >
-    <Snapshot wedding={wedding} is_joined={is_joined}/>
-    <span>{wedding.title()}</span>
+    children()
     <small class.joined={is_joined}>
-      if is_joined { "Joined" } else if shelf.was_begun(wedding.id) { "Begun" } else { "Waiting" }
+      if is_joined { "Joined" } else if shelf.was_begun(id) { "Begun" } else { "Waiting" }
     </small>
   </a>
 }
@@ -72,5 +84,25 @@ view Snapshot(wedding: Wedding, is_joined: Bool) {
     <rect class="side-right" x={x} y={y} width={size} height={size}/>
     <Patchwork chart={puzzle.pair.left} grid={cloth.left}/>
     <g transform="translate({x} {y})"><Patchwork chart={puzzle.pair.right} grid={cloth.right}/></g>
+  </svg>
+}
+
+// Stands in for a new couple's charts, which take too long to invent for a picture. Each family has
+// a frame with a block in it, and once they're joined, the frames share a heart.
+view Emblem(seed: u32, is_joined: Bool) {
+  size = 2 * block_size
+  (x, y) = if is_joined { (block_size, block_size) } else { (size + block_size / 4, 0) }
+  motifs = Motif.all
+
+  <svg class="snapshot" viewBox="0 0 {size + x} {size + y}" aria-hidden="true">
+    <rect class="side-left" width={size} height={size}/>
+    <rect class="side-right" x={x} y={y} width={size} height={size}/>
+    <Block motif={motifs[Int(seed) % motifs.size]}/>
+    <g transform="translate({x + block_size} {y + block_size})">
+      <Block motif={motifs[Int(seed) / motifs.size % motifs.size]}/>
+    </g>
+    if is_joined {
+      <g transform="translate({x} {y})"><Block motif={:heart}/></g>
+    }
   </svg>
 }

@@ -110,3 +110,36 @@ test "new couples that an older page saved have cards, and a key that names no w
   )
   expect invented_cards(tab) == [["Pia & Greta No. 7 Begun"], [], ["Pia & Greta No. 7 Joined"]]
 }
+
+test "a key that's spelled as the page never saves it adds no card" {
+  work = `{"crossed":[{"down":0,"across":2}]}`
+  tab = open_with_saved(
+    `{"works":{"cradle-07":`
+      + work
+      + `,"cradle-7":`
+      + work
+      + `,"single-+7":`
+      + work
+      + `},`
+      + `"joined":["double-7","double-7","cradle-007","double-","10"]}`
+  )
+  expect invented_cards(tab) == [["Pia & Greta No. 7 Begun"], [], ["Pia & Greta No. 7 Joined"]]
+}
+
+test "two hundred new couples all have cards, which fit a phone and line up with the rest" {
+  set_time_limit(120s)
+  keys = List.filled_by(200, i => "\"double-{4_294_967_295 - i}\"")
+  works = keys.map(key => key + `:{"crossed":[{"down":0,"across":2}]}`)
+  tab = open_with_saved(
+    `{"works":{` + works.join(",") + `},"joined":[` + keys[..50].join(",") + "]}"
+  )
+  expect invented_cards(tab).map(it => it.size) == [0, 0, 200]
+  tab.click("Album")
+  for width in [320, 390, 768, 1280] {
+    tab.resize(width, 800)
+    expect not tab.overflows_horizontally(css("dialog"))
+    cards = tab.bounding_boxes(css(".couple"))
+    expect cards.all(card => card.x >= 0.0 and card.x + card.width <= F64(width))
+    expect cards.all(card => (card.width - cards[0].width).abs() < 1.0)
+  }
+}

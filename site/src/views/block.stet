@@ -21,7 +21,8 @@ pub view Patchwork(chart: Chart, grid: Grid) {
   }
 }
 
-view Block(motif: Motif) {
+// A block for use inside an <svg>.
+pub view Block(motif: Motif) {
   <g class="block" data-motif={motif.name}>
     match motif {
       :heart => <Heart/>
