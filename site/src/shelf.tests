@@ -1,8 +1,8 @@
 import random
 import test_tabs { BrowserTab, becomes_true, css, open_blank_tab, open_tab, role }
 import ./playing {
-  cross_off, drawn, finish, finish_by_hints, follow_hint, go_to, invented_cards, sew,
-  wait_for_charts,
+  cross_off, drawn, finish, finish_by_hints, follow_hint, go_to, invented_cards, open_with_saved,
+  sew, wait_for_charts,
 }
 
 with test_tabs
@@ -31,6 +31,34 @@ test "saved work that can't be read gives a fresh start" {
   tab.reload()
   sew(tab, "hearts", "left-C1")
   expect drawn(tab, "left") == "T.H. .... TS.. ..MH" and tab.is_visible("6 of 6 still open")
+}
+
+fn first_three(tab: BrowserTab) -> List<Text> {
+  tab.click("Album")
+  words = tab.texts(css("a small"))
+  tab.click("Close")
+  words[..3]
+}
+
+test "one wedding's unreadable work leaves the others as they were" {
+  tab = open_with_saved(
+    `{"works":{"2":{"crossed":[{"down":99,"across":1}]},"1":{"crossed":[{"down":0,"across":2}]}},`
+      + `"joined":["3"],"latest":"1"}`
+  )
+  expect tab.is_visible("Ada & Tunde") and tab.is_visible("2 columns, level, crossed off")
+  expect first_three(tab) == ["Begun", "Waiting", "Joined"]
+  sew(tab, "hearts", "left-C1")
+  tab.reload()
+  expect tab.is_visible("Hale C1: heart") and tab.is_visible("2 columns, level, crossed off")
+  expect first_three(tab) == ["Begun", "Waiting", "Joined"]
+}
+
+test "a saved text that isn't JSON, or holds no shelf, gives a fresh start" {
+  tab = open_with_saved(each("", "quilts", `{"joined":["3"],"works":{"1":{"cros`, "[]", "null"))
+  expect first_three(tab) == ["Waiting", "Waiting", "Waiting"]
+  sew(tab, "hearts", "left-C1")
+  tab.reload()
+  expect tab.is_visible("Hale C1: heart") and first_three(tab) == ["Begun", "Waiting", "Waiting"]
 }
 
 test "work that the first version saved still opens" {
