@@ -1,9 +1,11 @@
+import json
 import random
 import test_tabs { BrowserTab, becomes_true, css, open_blank_tab, open_tab, role }
 import ./playing {
   cross_off, drawn, finish, finish_by_hints, follow_hint, go_to, invented_cards, open_with_saved,
   sew, wait_for_charts,
 }
+import ./rules/pair { Overlap }
 
 with test_tabs
 
@@ -51,6 +53,54 @@ test "one wedding's unreadable work leaves the others as they were" {
   tab.reload()
   expect tab.is_visible("Hale C1: heart") and tab.is_visible("2 columns, level, crossed off")
   expect first_three(tab) == ["Begun", "Waiting", "Joined"]
+}
+
+const crossed = `{"crossed":[{"down":0,"across":2}]}`
+
+// Each is JSON, and none can be read as work, as a key or as a list of keys.
+const damages: List<Text> = [
+  "null",
+  "1e999",
+  "[7]",
+  `{"crossed":[{"down":0,"across":2},{"down":0}]}`,
+  `{"crossed":[],"crossed":[]}`,
+  `{"sewn":{"left":{"rows":[["heart"]]}}}`,
+  `{"chalk":[{"place":{"side":"left","square":{"row":6,"column":0}},"motif":"moon"}]}`,
+  `{"chalk":[{"place":{"side":"left","square":{"row":0,"column":1}},"motif":"\ud800"}]}`,
+  `{"crossed":` + "[".repeat(20_000) + "]".repeat(20_000) + "}",
+]
+
+test "damage costs only the part that it's in, even after a move and a reload" {
+  set_time_limit(120s)
+  damage = each(damages)
+  victim = each("1", "cradle-7", "king-3", "joined", "latest")
+  keys = ["1", "cradle-7", "3", "king-3", "single-7"]
+  works = keys.map(key => "\"{key}\":{if key == victim { damage } else { crossed }}").join(",")
+  joined = `"cradle-7",` + (if victim == "joined" { damage } else { `"9"` }) + `,"double-7"`
+  latest = if victim == "latest" { damage } else { `"1"` }
+  tab = open_with_saved(
+    `{"works":{` + works + `},"joined":[` + joined + `],"latest":` + latest + "}"
+  )
+  expect tab.is_visible("2 columns, level, crossed off") == (victim != "1")
+  sew(tab, "hearts", "left-C1")
+  tab.reload()
+
+  saved = json.decode<Shelf>(tab.stored(:local, "two-quilts") else panic("the move was saved"))
+  for key in keys[1..] {
+    expected = if key == victim {
+      Work {}
+    } else {
+      Work { crossed: [Overlap { down: 0, across: 2 }] }
+    }
+
+    expect (saved.works.get(key) else Work {}) == expected
+  }
+
+  expect saved.joined.join(" ")
+    == if victim == "joined" { "cradle-7 double-7" } else { "cradle-7 9 double-7" }
+  expect tab.is_visible("Hale C1: heart")
+  expect invented_cards(tab)
+    == [["Pia & Greta No. 7 Joined"], ["Pia & Greta No. 7 Begun"], ["Pia & Greta No. 7 Joined"]]
 }
 
 test "a saved text that isn't JSON, or holds no shelf, gives a fresh start" {
