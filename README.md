@@ -41,15 +41,18 @@ Where two pinned squares clash, unpicking one leaves the other, which then shows
 
 A wedding keeps its Undo until it's reloaded or left, or until another tab changes its work.
 
-## Questions for the owner
+Every wedding that has readable work, or was ever joined, can be opened from the album, with its work
+as it was left. Old links name the same puzzles, and old saved work still opens.
 
-Each is a way to lose work, on which the brief is silent.
+If one wedding's saved work can't be read, that wedding alone starts afresh, with no notice, and every
+"Joined" stays. A saved key gets a card only if it names a wedding, spelled as the page saves it, so
+"cradle-07" gets none.
 
-- **Should Restart ask first?** It relies on Undo, so a reload straight afterward makes it final.
-- **Should work outlast a crash of the browser?** One that's killed can lose its last minute of moves.
-  Storage's `:unsent` area would keep them, but what people have saved would have to be moved there.
-- **Should one unreadable wedding spare the others?** All are saved as one text, so if a part is
-  damaged, every wedding starts afresh with no notice. The page isn't known to write such a text.
+## Limits
+
+- Restart doesn't ask first, since Undo takes it back. A reload straight afterward makes it final.
+- A browser that's killed may lose its last minute of moves.
+- All the weddings are saved as one text. If that isn't JSON at all, every one starts afresh.
 
 ## What's proved
 
@@ -95,6 +98,12 @@ and what's proved is that the check passes no bad one.
 - Crossing off or reopening an overlap does so, and leaves the other overlaps, and what was sewn and
   chalked, alone. The last overlap can't be crossed off.
 
+**Saved work**
+
+- The list of weddings that were played has each one that has work or was joined, once, and no other.
+- Saving a move stores that wedding's work, keeps its "Joined", and changes no other wedding's of either.
+- A saved text with no damage is read whole.
+
 ## What's only tested
 
 - **That the check passes any puzzle, and that the inventor finds one.** Tests try generated seeds,
@@ -111,6 +120,10 @@ and what's proved is that the check passes no bad one.
 - **What a link means.** The names, squares, bans, counts and overlap are pinned for the album and for
   at least forty seeds of each size (rules/links.tests). For one seed of each size, the browser is
   held to the same couple and squares. Work that the first version saved has to open.
+- **The album's cards for new couples,** and their order. They're compared with a plain account of
+  random visits in two tabs (shelf.tests). With 200 of them, the album has to fit a phone.
+- **That damage costs no other wedding anything.** Generated JSON is put in place of one wedding's work
+  (rules/saves.tests), and the page is opened with nine kinds of damage in each part of the text.
 - **The page.** After each of some 500 random presses, its squares, tiles and tools are compared with
   a plain model (model.tests). Other tests read back the labels, marks, hints, album and last screen,
   and cover the keys, saving, full storage, two tabs at once, links, and the fit on a phone.

@@ -1,11 +1,16 @@
 // What the browser keeps between visits.
 import storage
 import ./game
-import ./rules/saves { Shelf }
+import ./rules/saves { Shelf, read_shelf }
 import ./rules/wedding { WeddingId }
 import ./rules/work { Work }
 
-live shelf = storage.slot("two-quilts", Shelf {}, on.outside_change: game.hear_other_tab())
+live shelf = storage.slot(
+  "two-quilts",
+  Shelf {},
+  from_text: read_shelf,
+  on.outside_change: game.hear_other_tab(),
+)
 
 pub fn work_for(id: WeddingId) -> Work { @shelf.value.work_for(id) }
 

@@ -8,6 +8,30 @@ import ./work { Work }
 pub data Shelf { works: Map<Text, Work> = Map(), joined: List<Text> = [], latest: Text = "" }
 Shelf is Json
 
+// Keeps every part that can be read by itself. Returns none if the text isn't a JSON object.
+pub fn read_shelf(text: Str) -> Shelf? {
+  claim if json.try_decode<Shelf>(text) is some(whole) { result == whole }
+
+  if json.try_decode<Shelf>(text) is some(whole) { return whole }
+
+  // A repeated name or too deep a nest is damage to the part that has it, and not to the whole.
+  options = json.Options { allow_duplicates: true, keep_deeper_raw: true }
+  saved = json.parse_with(text, options) catch _ { return none }
+  if saved.root().as_object() is none { return none }
+
+  var shelf = Shelf { latest: saved.at("latest").as_text() else "" }
+  for entry in saved.at("works").as_object() else json.no_members {
+    // `Node.decode` would add 15 KB to the page, for its error messages.
+    shelf.works[entry.name] = json.try_decode<Work>(entry.value.json()) else continue
+  }
+
+  for key in saved.at("joined").as_list() else json.no_items {
+    shelf.joined.push(key.as_text() else continue)
+  }
+
+  shelf
+}
+
 pub fn Shelf.work_for(self, id: WeddingId) -> Work { @works.get(id.key()) else Work {} }
 
 pub fn Shelf.was_begun(self, id: WeddingId) -> Bool { @work_for(id) != Work {} }
@@ -39,7 +63,9 @@ pub fn Shelf.keep(edit self, id: WeddingId, work: Work, is_finished: Bool) {
 
   // It costs no other wedding anything.
   claim every other: WeddingId {
-    other == id or (@work_for(other) == (old self).work_for(other) and @was_joined(other) == (old self).was_joined(other))
+    other == id
+      or (@work_for(other) == (old self).work_for(other)
+        and @was_joined(other) == (old self).was_joined(other))
   }
 
   @works.retain((key, _) => key != id.key())

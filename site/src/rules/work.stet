@@ -1,4 +1,5 @@
 // What the player has done to a pair of charts, and what shows as a result.
+import json { Json }
 import ./board { Board }
 import ./grid { Motif }
 import ./pair { Cloth, Overlap, Pair, Place, Quilt }
@@ -10,6 +11,7 @@ pub data Chalk { place: Place, motif: Motif }
 // A motif is stored only on the chart where it was sewn. What the pins carry across is worked out
 // afresh, so pinning the wrong overlap leaves nothing behind once it's unpinned.
 pub data Work { sewn: Cloth = Cloth {}, crossed: List<Overlap> = [], chalk: List<Chalk> = [] }
+pub Work is Json
 
 pub fn Work.open(self, pair: Pair) -> List<Overlap> {
   claim every overlap: Overlap {
