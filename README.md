@@ -75,6 +75,8 @@ and what's proved is that the check passes no bad one.
 - What a hint calls a mistake is one. It offers a step only if no wrong cross, square or chalk shows.
 - That step is right, and following the hint makes it. The solver's reason for it, such as that no
   other motif fits, holds on the board and is enough to settle it.
+- "Unpick it for me" only unpicks. The square is then empty, or shows the other motif that its pinned
+  twin already had. Nothing new is sewn, and no other square, cross or chalk mark changes.
 - Following a hint never takes back a square, a cross or a chalk mark that was right.
 - At a clash, the advice never says outright to cross off the right overlap.
 - Putting a hint or the advice into words never panics. What the words say is only tested.

@@ -2,7 +2,7 @@
 import ./board { Board }
 import ./deduce { Step, follows, is_stuck, is_true_of, next_steps, reason_is_enough }
 import ./grid { Motif }
-import ./pair { Overlap, Place }
+import ./pair { Overlap, Pair, Place }
 import ./progress { is_at_rest, knows_answer, knows_as_much }
 import ./puzzle { Puzzle }
 import ./soundness { allows, right_work_allows, wider_count }
@@ -127,6 +127,29 @@ spec fn is_nearer(puzzle: Puzzle, after: Work, before: Work) -> Bool {
       and left_to_do(puzzle, after) < left_to_do(puzzle, before))
 }
 
+// Whether the square's motif has been taken out, and nothing else has happened.
+spec fn is_unpicked(pair: Pair, place: Place, after: Work, before: Work) -> Bool {
+  motif = before.shown(pair, place)
+  twin = before.twin(pair, place)
+
+  // The square is empty, unless its pinned twin already had another motif, which now shows on both.
+  beneath: Motif? = if twin is some(other) and before.shown(pair, other) != motif {
+    before.shown(pair, other)
+  } else {
+    none
+  }
+
+  // Nothing new is sewn anywhere, and only that motif goes, from the square or its twin.
+  only_loses_motif = every other: Place {
+    after.sewn.at(other) == before.sewn.at(other)
+      or (after.sewn.at(other) is none and before.sewn.at(other) == motif and (other == place or twin == other))
+  }
+
+  after.shown(pair, place) == beneath
+    and only_loses_motif
+    and identical(after, Work { ..before, sewn: after.sewn })
+}
+
 pub fn follow(edit work: Work, puzzle: Puzzle, hint: Hint) {
   // Work can't get nearer forever, so hints never go round in a circle.
   claim if is_apt(puzzle, old work, hint) { is_nearer(puzzle, work, old work) } by {
@@ -169,7 +192,7 @@ pub fn follow(edit work: Work, puzzle: Puzzle, hint: Hint) {
     match hint {
       :step(:sew(place, motif, _)) => work.shown(puzzle.pair, place) == motif
       :step(:cross_off(overlap, _)) => work.crossed.has(overlap)
-      :wrong_square(place) => work.shown(puzzle.pair, place) != (old work).shown(puzzle.pair, place)
+      :wrong_square(place) => is_unpicked(puzzle.pair, place, work, old work)
       :wrong_cross(_) | :wrong_chalk(_, _) => not is_apt(puzzle, work, hint)
     }
   }

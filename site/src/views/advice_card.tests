@@ -125,6 +125,21 @@ test "unpicking the wrong side of a pinned clash leaves the right side sewn" {
   expect tab.is_visible("Okafor B1: heart") and tab.is_visible("Hale C1: heart")
 }
 
+test "where both sides of a pinned clash are wrong, hints unpick one and then the other" {
+  tab = open_tab("/")
+  sew(tab, "stars", "left-C1")
+  sew(tab, "moons", "right-B1")
+  pin_rightly(tab)
+  tab.click("Hint")
+  expect tab.is_visible("The quilt can’t be finished with the star at Hale C1.")
+  tab.click("Unpick it for me")
+  expect tab.is_visible("Hale C1: moon") and tab.is_visible("Okafor B1: moon")
+  tab.click("Hint")
+  expect tab.is_visible("The quilt can’t be finished with the moon at Hale C1.")
+  tab.click("Unpick it for me")
+  expect tab.is_visible("Hale C1: empty") and tab.is_visible("Okafor B1: empty")
+}
+
 test "a clash with the player's own square isn't called proof against an overlap" {
   tab = open_tab("/")
   sew(tab, "stars", "left-B2")
