@@ -1,8 +1,22 @@
 #!/usr/bin/env python3
 """Checks what only the built site in Chromium shows. A page test has no colors, workers or real clock."""
-import http.server, itertools, json, os, shutil, subprocess, sys, tempfile, threading, time, unittest
+import collections, http.server, itertools, json, os, shutil, subprocess, sys, tempfile, threading, time, unittest
 
 CHROMIUM = os.environ.get("CHROME") or os.environ.get("CHROME_PATH") or shutil.which("chromium")
+
+
+class Box(collections.namedtuple("Box", "left top right bottom")):
+    width = property(lambda self: self.right - self.left)
+    height = property(lambda self: self.bottom - self.top)
+
+    def border(self, width):
+        """The four strips that lie just outside it."""
+        return [self._replace(left=self.left - width, right=self.left), self._replace(left=self.right, right=self.right + width),
+                self._replace(top=self.top - width, bottom=self.top), self._replace(top=self.bottom, bottom=self.bottom + width)]
+
+
+def distance(color, other):
+    return max(abs(a - b) for a, b in zip(color, other))
 
 
 class Site(http.server.SimpleHTTPRequestHandler):
@@ -68,21 +82,41 @@ class PageTest(unittest.TestCase):
     def press(self, label):
         self.evaluate(f"[...document.querySelectorAll('button')].find(it => it.innerText.trim() == {label!r}).click()")
 
-    def has_ring(self, square, color):
-        """Whether a square has enough pixels of one of the style sheet's colors to go round it."""
-        box = self.evaluate(f"document.getElementById({square!r}).getBoundingClientRect().toJSON()")
-        clip = {name: box[name] for name in ["x", "y", "width", "height"]}
-        picture = self.send("Page.captureScreenshot", clip={**clip, "scale": 1})["data"]
-        return 4 * box["width"] <= self.evaluate(f"""(async () => {{
+    def click(self, *selectors):
+        for selector in selectors:
+            self.evaluate(f"document.querySelector({selector!r}).click()")
+
+    def set_media(self, high_contrast="none"):
+        """This also stops the animations, so that a picture never catches a mark on its way in."""
+        features = {"forced-colors": high_contrast, "prefers-reduced-motion": "reduce"}
+        self.send("Emulation.setEmulatedMedia", features=[{"name": name, "value": value} for name, value in features.items()])
+
+    def box(self, selector):
+        return Box(*self.evaluate(f"""(it => [it.left, it.top, it.right, it.bottom])(
+            document.querySelector({selector!r}).getBoundingClientRect())"""))
+
+    def pixels(self, box):
+        """The red, green and blue of each pixel that the player sees in a box."""
+        clip = {"x": box.left, "y": box.top, "width": box.width, "height": box.height, "scale": 1}
+        picture = self.send("Page.captureScreenshot", clip=clip)["data"]
+        channels = self.evaluate(f"""(async () => {{
             const image = await createImageBitmap(new Blob([Uint8Array.from(atob({picture!r}), it => it.charCodeAt())]))
             const canvas = new OffscreenCanvas(image.width, image.height).getContext("2d")
-            const pixels = () => new Uint32Array(canvas.getImageData(0, 0, image.width, image.height).data.buffer)
-            canvas.fillStyle = getComputedStyle(document.documentElement).getPropertyValue({color!r})
-            canvas.fillRect(0, 0, 1, 1)
-            const wanted = pixels()[0]
             canvas.drawImage(image, 0, 0)
-            return pixels().filter(it => it == wanted).length
-        }})()""")
+            return canvas.getImageData(0, 0, image.width, image.height).data.join()
+        }})()""").split(",")
+        return [tuple(map(int, channels[at:at + 3])) for at in range(0, len(channels), 4)]
+
+    def count(self, box, color, within=0):
+        """How many pixels in a box have one of the style sheet's colors."""
+        code = self.evaluate(f"getComputedStyle(document.documentElement).getPropertyValue({color!r})")
+        wanted = bytes.fromhex(code.removeprefix("#"))
+        return sum(distance(pixel, wanted) <= within for pixel in self.pixels(box))
+
+    def has_ring(self, square, color):
+        """Whether a square has enough pixels of a color to go round it."""
+        box = self.box(f"#{square}")
+        return self.count(box, color) >= 4 * box.width
 
 
 class Marks(PageTest):
@@ -98,13 +132,49 @@ class Marks(PageTest):
         rings = {"clash": "--alarm", "hinted": "--hint", "echo": "--ink"}
         self.visit(9)
         for high_contrast in ["none", "active"]:
-            self.send("Emulation.setEmulatedMedia", features=[{"name": "forced-colors", "value": high_contrast}])
+            self.set_media(high_contrast)
             for square, states in itertools.product(["left-C2", "left-D2"], itertools.product([0, 1], repeat=3)):
                 for mark, is_on in zip(rings, states):
                     self.evaluate(f"document.getElementById({square!r}).classList.toggle({mark!r}, {is_on})")
                 marks = [mark for mark, is_on in zip(rings, states) if is_on]
                 with self.subTest(high_contrast=high_contrast, square=square, marks=marks):
                     self.assertEqual([mark for mark in rings if self.has_ring(square, rings[mark])], marks)
+
+
+class Bench(PageTest):
+    """Hale row 1 has a heart too many, a moon is ruled out at Hale A2, and the right overlap is being tried."""
+
+    hearts = ".side-left [aria-label='Row 1 takes 2 hearts']"
+    moons = ".side-left [aria-label='Row 1 takes no moons']"
+
+    def setUp(self):
+        super().setUp()
+        self.set_media()
+        self.visit(1)
+        self.click("#left-B1", "#left-C1", "#left-D1", "[aria-label='Choose moons']")
+        self.press("Rule out")
+        self.click("#left-A2", "[aria-label='3 columns, level']")
+
+    def test_a_broken_count_is_red(self):
+        box = self.box(self.hearts)
+        self.assertGreater(self.count(box, "--alarm"), box.width * box.height / 4)
+        self.assertEqual(self.count(self.box(self.moons), "--alarm"), 0)
+
+    def test_a_motif_that_is_ruled_out_has_a_stroke_through_it(self):
+        # The stroke is a little see-through, and rises to the right through three of nine parts.
+        box = self.box("#left-A2 .chalk")
+        third = box.width / 3
+        for row, column in [(2, 0), (1, 1), (0, 2)]:
+            left, top = box.left + column * third, box.top + row * third
+            self.assertGreater(self.count(Box(left, top, left + third, top + third), "--ink", within=50), third)
+
+    def test_a_gold_line_with_a_dark_outline_goes_round_the_patch_on_both_charts(self):
+        for first, last in [("#left-B1", "#left-D4"), ("#right-A1", "#right-C4")]:
+            for strip in Box(*self.box(first)[:2], *self.box(last)[2:]).border(5):
+                with self.subTest(first=first, strip=strip):
+                    length = max(strip.width, strip.height)
+                    self.assertGreater(self.count(strip, "--gold"), 2 * length)
+                    self.assertGreater(self.count(strip, "--ink", within=30), length / 3)
 
 
 class Album(PageTest):
