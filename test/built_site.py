@@ -156,9 +156,12 @@ class Bench(PageTest):
         self.click("#left-A2", "[aria-label='3 columns, level']")
 
     def test_a_broken_count_is_red(self):
-        box = self.box(self.hearts)
-        self.assertGreater(self.count(box, "--alarm"), box.width * box.height / 4)
-        self.assertEqual(self.count(self.box(self.moons), "--alarm"), 0)
+        for high_contrast in ["none", "active"]:
+            with self.subTest(high_contrast=high_contrast):
+                self.set_media(high_contrast)
+                box = self.box(self.hearts)
+                self.assertGreater(self.count(box, "--alarm"), box.width * box.height / 4)
+                self.assertEqual(self.count(self.box(self.moons), "--alarm"), 0)
 
     def test_a_motif_that_is_ruled_out_has_a_stroke_through_it(self):
         # The stroke is a little see-through, and rises to the right through three of nine parts.
