@@ -179,6 +179,46 @@ class Bench(PageTest):
                     self.assertGreater(self.count(strip, "--gold"), 2 * length)
                     self.assertGreater(self.count(strip, "--ink", within=30), length / 3)
 
+    def assert_shows(self, selector, unmark):
+        """An element has to look plainly different once a script has taken the mark off `it`."""
+        for high_contrast in ["none", "active"]:
+            with self.subTest(selector=selector, high_contrast=high_contrast):
+                self.set_media(high_contrast)
+                left, top, right, bottom = self.box(selector)
+                around = Box(left - 6, top - 6, right + 6, bottom + 6)
+                marked = self.pixels(around)
+                self.evaluate(f"it = document.querySelector({selector!r}); before = it.cloneNode(); {unmark}")
+                plain = self.pixels(around)
+                self.evaluate("""for (const name of it.getAttributeNames()) it.removeAttribute(name)
+                    for (const {name, value} of before.attributes) if (name != "style") it.setAttribute(name, value)
+                    it.style.cssText = before.style.cssText""")
+                self.assertGreater(sum(distance(a, b) > 60 for a, b in zip(marked, plain)), around.width)
+
+    def test_each_mark_can_be_told_from_its_absence(self):
+        hide, release, unmet = "it.style.visibility = 'hidden'", "it.ariaPressed = false", "it.dataset.standing = 'unmet'"
+        self.assert_shows(self.hearts, unmet)
+        self.assert_shows(self.moons, unmet)
+        self.assert_shows(".bad-seam", hide)
+        self.assert_shows(".chalk", hide)
+        self.assert_shows("#left-B2 .tracing", hide)
+        self.assert_shows("#left-B1 .tracing", hide)
+        self.assert_shows("#left-C1", "it.classList.add('heirloom')")
+        self.assert_shows(".patch", hide)
+        self.assert_shows(".tile[aria-pressed=true]", release)
+        self.assert_shows(".fabric[aria-pressed=true]", release)
+        self.assert_shows(".tool[aria-pressed=true]", release)
+
+        # Two more stars leave Hale row 3 no room for its moon. Then every overlap but one is crossed off.
+        self.press("Rule out")
+        self.click("[aria-label='Choose stars']", "#left-C3", "#left-D3")
+        self.assert_shows(".side-left [aria-label='Row 3 takes 1 moon']", unmet)
+        for tile in [1, 2, 4, 5, 6]:
+            self.click(*[f".tile:nth-child({tile})"] * 2)
+        self.assert_shows(".tile.crossed .cross", hide)
+        self.assert_shows(".patch.pinned", "it.classList.remove('pinned')")
+        self.press("Album")
+        self.assert_shows(".couple[aria-current]", "it.ariaCurrent = null")
+
 
 class Album(PageTest):
     def test_it_opens_at_once_with_two_hundred_new_couples(self):
