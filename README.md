@@ -130,10 +130,12 @@ and what's proved is that the check passes no bad one.
   a plain model (model.tests). Other tests read back the labels, marks, hints, album and last screen,
   and cover the keys, saving, full storage, two tabs at once, links, and the fit on a phone.
   In four sizes of window, the focus and a square of each hint have to be clear of the toolbar.
-- **The built site.** test/built_site.py reads the colors of a square's rings, in high-contrast mode
-  too, and sees the notice for a worker that doesn't load.
+- **The built site.** test/built_site.py reads the colors of a square's rings, a broken count, the
+  patch's line and the chalk's stroke. Those marks, and the ones for a broken ban, a tracing, the map,
+  the tools in hand and the open wedding, have to show in high-contrast mode too. It also times an
+  album of 200 new couples, and sees the notice for a worker that doesn't load.
 
-No test checks the other colors, or the animations.
+No test checks the colors of the text or the pictures, or the animations.
 
 ## The code
 

@@ -77,7 +77,7 @@ h2 { margin: 0; color: var(--family); font-size: 1.25rem; font-style: italic; te
 .tally[data-standing="met"] { color: var(--faint-ink) }
 .tally[data-standing="met"] b { font-weight: 400 }
 .tally[data-standing="met"] .sample { opacity: 0.5 }
-.tally:is([data-standing="too_many"], [data-standing="out_of_room"]) { background: var(--alarm); color: #fff }
+.tally:is([data-standing="too_many"], [data-standing="out_of_room"]) { background: var(--alarm); color: #fff; forced-color-adjust: none }
 .sample { display: block; width: 1.35rem; border-radius: 3px }
 
 .bans { display: grid; justify-items: center; gap: 0.35rem; margin-top: 0.4rem }

@@ -35,6 +35,11 @@
 
 button:focus-visible { outline: 2px solid var(--gold); outline-offset: 5px }
 
+/* High-contrast mode drops the toolbar's dark ground, against which the tool in hand stands out. */
+@media (forced-colors: active) {
+  .tool[aria-pressed="true"]:enabled { background: Highlight; color: HighlightText }
+}
+
 @media (width < 40rem) {
   .toolbar { padding: 0.6rem 0.4rem 0.25rem }
   .fabric { width: 2.7rem }
