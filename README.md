@@ -76,7 +76,7 @@ and what's proved is that the check passes no bad one.
 - That step is right, and following the hint makes it. The solver's reason for it, such as that no
   other motif fits, holds on the board and is enough to settle it.
 - "Unpick it for me" only unpicks. The square is then empty, or shows the other motif that its pinned
-  twin already had. Nothing new is sewn, and no other square, cross or chalk mark changes.
+  twin already had. Nothing new is sewn, and nothing changes but that square and its twin.
 - Following a hint never takes back a square, a cross or a chalk mark that was right.
 - At a clash, the advice never says outright to cross off the right overlap.
 - Putting a hint or the advice into words never panics. What the words say is only tested.
@@ -103,8 +103,8 @@ and what's proved is that the check passes no bad one.
 **Saved work**
 
 - The list of weddings that were played has each one that has work or was joined, once, and no other.
-- Saving a move stores that wedding's work, keeps its "Joined", and changes no other wedding's of either.
-- A saved text with no damage is read whole.
+- Recording a move stores that wedding's work, and changes no other's. It never takes a "Joined" away.
+- The repair of damaged saves leaves alone any text that can be read whole.
 
 ## What's only tested
 
