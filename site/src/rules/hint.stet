@@ -142,7 +142,9 @@ spec fn is_unpicked(pair: Pair, place: Place, after: Work, before: Work) -> Bool
   // Nothing new is sewn anywhere, and only that motif goes, from the square or its twin.
   only_loses_motif = every other: Place {
     after.sewn.at(other) == before.sewn.at(other)
-      or (after.sewn.at(other) is none and before.sewn.at(other) == motif and (other == place or twin == other))
+      or (after.sewn.at(other) is none
+        and before.sewn.at(other) == motif
+        and (other == place or twin == other))
   }
 
   after.shown(pair, place) == beneath
@@ -154,6 +156,15 @@ pub fn follow(edit work: Work, puzzle: Puzzle, hint: Hint) {
   // Work can't get nearer forever, so hints never go round in a circle.
   claim if is_apt(puzzle, old work, hint) { is_nearer(puzzle, work, old work) } by {
     places = puzzle.pair.places()
+
+    // A step that sews fills a square that was empty, and leaves every other as it was.
+    if hint is :step(:sew(place, motif, _)) {
+      prove places.has(place) and (old work).sewn.at(place) is none and work.sewn.at(place) == motif
+      prove every other: Place {
+        other == place or work.sewn.at(other) == (old work).sewn.at(other)
+      }
+    }
+
     wider_count(places, it => is_missewn(puzzle, work, it), it => is_missewn(puzzle, old work, it))
     if hint is :step(_) {
       wider_count(places, it => work.sewn.at(it) is none, it => (old work).sewn.at(it) is none)
