@@ -19,12 +19,40 @@ It's written in Stet, whose pages are experimental. It has only been tried in Ch
    in the patch then shows on both, where the other family's rules can work on it.
 
 A hint points out a mistake if there is one, and otherwise gives a next step with its reasons. The
-album has nine weddings in three sizes, and invents new couples on request. The address names the
-puzzle, so you can send it to a friend. Work is kept in the browser. The Rules button lists the keys.
+album has nine weddings in three sizes, and invents new couples of any size and grade on request. The
+address names the puzzle, so you can send it to a friend. Work is kept in the browser. The Rules
+button lists the keys.
+
+The map's columns say how many columns the charts share, and its rows say how far the second chart
+lies up or down. On a phone, the toolbar has a button that goes to each chart and one for the map. They
+keep the overlap that's being tried.
 
 A new couple has a card in the album while they have work, and for good once they've been joined. It
 goes under their size, with the most recently worked on first. Undo, Redo and Restart count as work
 for that order, and a look doesn't.
+
+## Grades
+
+A **plain step** is sewing a square that the families' rules settle, or crossing off an overlap where
+two motifs clash. A wedding's grade says how far those take you from the charts as they were given.
+
+| Grade | When the plain steps run out |
+|-|-|
+| Gentle | One overlap is left, and the quilt is joined |
+| Middling | Two or three overlaps are still open |
+| Tricky | Four or more are |
+
+From there, try each open overlap, and look for a family's rule that it would break. The advice says
+when that time has come, unless a ban or a count is broken. It goes by the board alone, so it never
+gives away a hidden mistake. A hint offers a plain step whenever there is one.
+
+The grade is beside the title, and your work never changes it. On the last screen, "A new couple" keeps
+the size and the grade.
+
+A link such as `?wedding=tricky-double-7` has a number from 0 to 4294967295, and always names the same
+puzzle, of that grade and size. The couple's names go by the number. `gentle-cradle-7`,
+`tricky-cradle-7` and the older `cradle-7` are three weddings, each with its own work and card. An
+older link's card gives no grade.
 
 ## The rules that it keeps
 
@@ -33,6 +61,7 @@ for that order, and a look doesn't.
 - Squares that overlap hold identical motifs.
 - Each chart alone has at least two completions, and the last screen shows two of each.
 - Deduction across both settles the overlap and every square, with no guessing.
+- A wedding's grade is true, in whatever order the plain steps are taken.
 
 Where the brief was silent, I decided that squares touch along an edge and not at a corner, that
 charts slide but don't turn, and that the overlap is one of the 6, 10 or 15 on the map.
