@@ -37,6 +37,10 @@ button { touch-action: manipulation }
 .side-left { --family: var(--left-family) }
 .side-right { --family: var(--right-family) }
 
+.grade-gentle { --grade: #35682d }
+.grade-middling { --grade: #85570a }
+.grade-tricky { --grade: #a8322f }
+
 @media (prefers-reduced-motion: reduce) {
   *, ::before, ::after { animation: none !important; transition: none !important }
 }

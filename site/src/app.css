@@ -10,9 +10,9 @@ main { display: grid; grid-template: auto 1fr / minmax(0, 1fr); gap: 0.8rem; min
 
 .notice { margin: 30dvh 0 0; color: var(--faint-ink); font-size: 1.4rem; font-style: italic; text-align: center }
 
-hgroup { text-align: center }
+hgroup { display: flex; flex-wrap: wrap; place-content: start center; align-items: center; column-gap: 0.7rem; text-align: center }
 h1 { margin: 0; font-size: 2.2rem; font-style: italic; font-weight: 400; line-height: 1.1 }
-hgroup p { margin: 0.15rem 0 0; color: var(--faint-ink); font-size: 1rem; text-wrap: balance }
+hgroup p { width: 100%; margin: 0.15rem 0 0; color: var(--faint-ink); font-size: 1rem; text-wrap: balance }
 
 .bench {
   --tallest-dock: 14rem;

@@ -9,6 +9,7 @@ import ./views/advice_card { AdviceCard }
 import ./views/album_dialog { AlbumDialog }
 import ./views/chart_card { ChartCard }
 import ./views/finale { Finale }
+import ./views/grade_badge { GradeBadge }
 import ./views/help_dialog { HelpDialog }
 import ./views/overlap_map { OverlapMap }
 import ./views/toolbar { Toolbar }
@@ -50,6 +51,7 @@ view Notice(text: Str) { <p class="notice" role="status">{text}</p> }
 view Occasion() {
   <hgroup>
     <h1>{game.wedding.title()}</h1>
+    <GradeBadge grade={game.wedding.puzzle.grade}/>
     <p>{game.wedding.story}</p>
   </hgroup>
   if game.is_finished { <Finale/> } else { <Workbench/> }

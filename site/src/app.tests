@@ -1,5 +1,5 @@
 import test_tabs { BoundingBox, BrowserTab, css, open_tab }
-import ./playing { block_in, drawn, sew }
+import ./playing { block_in, drawn, finish_by_hints, follow_hint, go_to, grade_by_title, sew }
 
 with test_tabs
 
@@ -38,10 +38,38 @@ test "a family's own squares can't be changed" {
   expect drawn(tab, "left") == "T... .... TS.. ..MH"
 }
 
-test "the rules open and close" {
+test "an older link's grade is beside its title" {
+  (wedding, grade) = each(
+    ("cradle-7", "Gentle"),
+    ("cradle-1", "Middling"),
+    ("cradle-21", "Middling"),
+    ("cradle-0", "Tricky"),
+  )
+  tab = open_tab("/")
+  go_to(tab, wedding)
+  expect grade_by_title(tab) == grade
+}
+
+test "the player's work never changes the grade" {
+  set_time_limit(120s)
+  tab = open_tab("/?wedding=9")
+  expect grade_by_title(tab) == "Tricky"
+  while not tab.is_visible("Pinned together") { follow_hint(tab) }
+  expect grade_by_title(tab) == "Tricky"
+  finish_by_hints(tab)
+  expect grade_by_title(tab) == "Tricky"
+}
+
+test "the rules open, explain the grades, and close" {
   tab = open_tab("/")
   tab.click("Rules")
   expect tab.is_visible("How to join two quilts")
+  expect tab.texts(css(".grades dt")) == ["Gentle", "Middling", "Tricky"]
+  expect tab.texts(css(".grades dd")) == [
+    "Plain steps join the whole quilt.",
+    "They leave two or three overlaps open.",
+    "They leave four or more.",
+  ]
   tab.click("Thread the needle")
   expect not tab.is_visible("How to join two quilts")
 }

@@ -76,6 +76,8 @@ pub fn invented_cards(tab: BrowserTab) -> List<List<Text>> {
   cards
 }
 
+pub fn grade_by_title(tab: BrowserTab) -> Text { tab.texts(css("h1 + .grade")).join("") }
+
 pub fn advice(tab: BrowserTab) -> Text { tab.texts(css(".advice")).join("") }
 
 // The initial of the block that's drawn inside an element, or a dot if there's none.

@@ -15,6 +15,9 @@ pub type Reason = nothing_else_fits | row_needs(Tally)
 // What would go wrong if the charts overlapped in some way.
 pub type Flaw = clash(Place) | nothing_fits(Place) | too_many(Side, Tally) | too_few(Side, Tally)
 
+// A plain step sews a square, or crosses off an overlap where two motifs clash.
+pub fn Step.is_plain(self) -> Bool { self is :sew(_, _, _) | :cross_off(_, :clash(_)) }
+
 pub spec fn is_true_of(step: Step, quilt: Quilt) -> Bool {
   match step {
     :sew(place, motif, _) => quilt.cloth.at(place) == motif
@@ -234,6 +237,8 @@ pub fn next_steps(board: Board) -> List<Step> {
 
   steps
 }
+
+pub fn plain_steps(board: Board) -> List<Step> { next_steps(board).filter(step => step.is_plain()) }
 
 pub fn apply(edit board: Board, step: Step) {
   claim has_taken(board, step)

@@ -3,13 +3,19 @@
 import ./board { Board }
 import ./chart { Chart, is_completion }
 import ./deduce { deduce }
+import ./grade { Grade, grade_of }
 import ./grid { Grid, Index, Motif, Square }
 import ./pair { Cloth, Pair, Place, Quilt, Side, is_solution }
 import ./progress { is_at_rest, knows_answer, knows_as_much, solved_stays }
 import ./soundness { allows }
 
 // `rival` has another completion of each chart, which would do if that chart stood alone.
-pub type Puzzle { pub readonly pair: Pair, pub readonly answer: Quilt, pub readonly rival: Cloth }
+pub type Puzzle {
+  pub readonly pair: Pair,
+  pub readonly answer: Quilt,
+  pub readonly rival: Cloth,
+  pub readonly grade: Grade,
+}
   // Together, the charts have exactly one solution, and it shares a patch.
   claim is_solution(@pair, @answer)
   claim every quilt: Quilt {
@@ -112,7 +118,7 @@ pub fn verify(pair: Pair) -> Puzzle? {
   if not pair.places().any(place => pair.twin(answer.overlap, place) is not none) { return none }
   left = try other_completion(pair, :left, answer.cloth.left)
   right = try other_completion(pair, :right, answer.cloth.right)
-  Puzzle { pair, answer, rival: Cloth { left, right } }
+  Puzzle { pair, answer, rival: Cloth { left, right }, grade: grade_of(pair) }
 }
 
 // Completes one chart by its own family's rules, in some way other than `known`.

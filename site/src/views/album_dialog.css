@@ -7,6 +7,7 @@ h3 { margin: 0 0 0.35rem; font-size: 1.05rem }
 h3 small { margin-left: 0.4rem; font-weight: 400 }
 small { color: var(--faint-ink); font-size: 0.88rem; font-style: italic }
 .number { margin: 0; color: var(--faint-ink); font-size: 0.8rem }
+.couple :global(.grade) { margin-block: 0.2rem 0.1rem; font-size: 0.75rem }
 .joined { color: var(--primary-text); font-weight: 700 }
 
 /* A row has at most four cards, so that a size with new couples has the same columns as the rest. */

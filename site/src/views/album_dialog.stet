@@ -9,6 +9,7 @@ import ../rules/invent { Bed }
 import ../rules/wedding { Wedding, WeddingId, invented_couple, title_for }
 import ../shelf
 import ./block { Block, Patchwork, block_size }
+import ./grade_badge { GradeBadge }
 
 live weddings = List.filled_by(album.size, i => Wedding(:from_album(i + 1)))
 
@@ -28,6 +29,7 @@ pub view AlbumDialog(on.close) {
             <Card id={wedding.id} on.open={on.close()}>
               <Snapshot wedding={wedding} is_joined={shelf.was_joined(wedding.id)}/>
               <span>{wedding.title()}</span>
+              <GradeBadge grade={wedding.puzzle.grade}/>
             </Card>
           }
           <button

@@ -16,6 +16,13 @@ test "the album marks the open wedding, shows its charts as given, and closes" {
   expect tab.count(css("dialog")) == 0
 }
 
+test "the album's nine cards give their grades" {
+  tab = open_tab("/")
+  tab.click("Album")
+  expect tab.texts(css(".album a .grade")).join(" ")
+    == "Gentle Gentle Middling Middling Middling Tricky Gentle Middling Tricky"
+}
+
 test "a quilt stays joined in the album when it's unpicked, and when another is joined" {
   tab = open_tab("/?wedding=3")
   finish_by_hints(tab)
@@ -63,7 +70,7 @@ test "a new couple that was begun has a card, which leads back to the work" {
   tab.reload()
   expect invented_cards(tab) == [["Pia & Greta No. 7 Begun"], [], []]
   tab.click("Album")
-  expect tab.texts(css("[aria-current]")) == ["Ada & Tunde Begun"]
+  expect tab.texts(css("[aria-current]")) == ["Ada & Tunde Gentle Begun"]
   tab.click(css("a", showing: "Pia & Greta"))
   wait_for_charts(tab)
   expect tab.address() == "/?wedding=cradle-7" and tab.count(css("dialog")) == 0
@@ -73,6 +80,7 @@ test "a new couple that was begun has a card, which leads back to the work" {
 }
 
 test "the new couple that was last worked on comes first, and a look changes nothing" {
+  set_time_limit(120s)
   (pia, nell) = ("Pia & Greta No. 7 Begun", "Nell & Ravi No. 0 Begun")
   tab = open_tab("/")
   for wedding in ["cradle-7", "cradle-0"] {

@@ -2,8 +2,10 @@
 import widgets/dialog
 import widgets/shortcuts
 import ../keys
+import ../rules/grade { Grade }
 import ../rules/grid { Motif }
 import ./block { Swatch }
+import ./grade_badge { GradeBadge }
 
 pub view HelpDialog(on.close) {
   <dialog.Dialog class="help" aria-label="How to play" on.close={on.close()}>
@@ -35,6 +37,18 @@ pub view HelpDialog(on.close) {
       </li>
     </ol>
     <p>"To note that a motif can’t go on a square, use Rule out, or a right click."</p>
+    <h3>"How hard is it?"</h3>
+    <p>
+      "A plain step is sewing a square that the rules settle, or crossing off an overlap where two "
+      "motifs clash. The grade beside the couple’s names says how far those will take you."
+    </p>
+    <dl class="grades">
+      for grade in Grade.all {
+        <dt><GradeBadge grade={grade}/></dt>
+        <dd>{meaning_of(grade)}</dd>
+      }
+    </dl>
+    <p>"When they run out, try each open overlap, and look for a family’s rule that it would break."</p>
     <details>
       <summary>"Keys"</summary>
       <p>"The arrows move about a chart, and Enter sews."</p>
@@ -42,4 +56,10 @@ pub view HelpDialog(on.close) {
     </details>
     <footer><button class="primary" on.click={on.close()}>"Thread the needle"</button></footer>
   </dialog.Dialog>
+}
+
+table meaning_of(grade: Grade) -> Str {
+  :gentle => "Plain steps join the whole quilt."
+  :middling => "They leave two or three overlaps open."
+  :tricky => "They leave four or more."
 }
