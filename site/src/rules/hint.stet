@@ -1,4 +1,5 @@
 // Chooses what to tell a player who's stuck: a mistake if they've made one, or else an easy step.
+// A plain step always comes before any other.
 import ./board { Board }
 import ./deduce { Step, follows, is_stuck, is_true_of, next_steps, reason_is_enough }
 import ./grid { Motif }
@@ -58,7 +59,7 @@ pub fn find_hint(puzzle: Puzzle, work: Work) -> Hint? {
 
   proof right_work_allows(board, puzzle.answer)
   proof stuck_only_at_the_end(puzzle, work, board)
-  :step(try next_steps(board).min_by(step => difficulty(board, step)))
+  :step(try next_steps(board).min_by(step => (not step.is_plain(), difficulty(board, step))))
 }
 
 proof fn stuck_only_at_the_end(puzzle: Puzzle, work: Work, board: Board) {

@@ -2,7 +2,7 @@ import random
 import ./explain { explain }
 import ./grid { Motif }
 import ./invent { Bed }
-import ./wedding { AlbumPage, Wedding }
+import ./wedding { AlbumPage, Wedding, WeddingId }
 
 test "hints lead to the joined quilt from any muddle, and each can be put in words" (
   number: AlbumPage,
@@ -31,6 +31,32 @@ fn play_by_hints(wedding: Wedding, seed: Int) {
   }
 
   expect work.is_finished(puzzle)
+}
+
+// Follows hints from the start, and gives each with the board that it was offered on.
+fn hints_for(key: Str) -> List<(Step, Board)> {
+  puzzle = Wedding(WeddingId.parse(key) else panic("no such wedding")).puzzle
+  var work = Work {}, offers = List<(Step, Board)>()
+  while find_hint(puzzle, work) is some(:step(step)) {
+    offers.push((step, work.board(puzzle.pair)))
+    follow(edit work, puzzle, :step(step))
+  }
+
+  expect work.is_finished(puzzle)
+  offers
+}
+
+fn needs_a_rule(step: Step) -> Bool { step is :cross_off(_, flaw) and flaw is not :clash(_) }
+
+test "a Gentle wedding's hints cross off overlaps only for clashes, however long a sewing's reasons" {
+  offers = hints_for("double-32")
+  expect offers.count(it => it.0 is :cross_off(_, _)) == 14
+  expect offers.count(it => it.0 is :cross_off(_, :clash(_))) == 14
+}
+
+test "the eighth wedding's hints use up the plain steps before any other" {
+  (_, board) = hints_for("8").first_where(it => needs_a_rule(it.0)) else panic("it isn't Gentle")
+  expect board.open.size == 3 and board.pair.places().count(it => board.cloth.at(it) is none) == 23
 }
 
 fn muddle(puzzle: Puzzle, seed: Int) -> Work {
