@@ -62,6 +62,23 @@ pub fn follow_hint(tab: BrowserTab) {
   tab.click(css(".hint .primary"))
 }
 
+// Follows hints until one isn't a plain step, and waves that away. Returns how many were followed.
+pub fn follow_plain_hints(tab: BrowserTab) -> Int {
+  var followed = 0
+  while tab.is_visible("Hint") {
+    tab.click("Hint")
+    if not (tab.is_visible("Sew it for me") or advice(tab).starts_with("This overlap lays the ")) {
+      tab.click("Thanks")
+      break
+    }
+
+    tab.click(css(".hint .primary"))
+    followed += 1
+  }
+
+  followed
+}
+
 pub fn finish_by_hints(tab: BrowserTab) {
   while tab.is_visible("Hint") { follow_hint(tab) }
 }

@@ -1,5 +1,6 @@
 // The sentence under the charts, which says where things stand and what to do next.
 import ./board { Board }
+import ./deduce { plain_steps }
 import ./faults { bad_seams, standing }
 import ./pair { Overlap, Place, Quilt, Side, is_solution }
 import ./wedding { Wedding }
@@ -12,6 +13,10 @@ pub fn advise(wedding: Wedding, board: Board, laid: Overlap?) -> Text {
     if describe_fault(wedding, board, side) is some(fault) { return fault }
   }
 
+  if needs_closer_look(board) {
+    return "The plain steps have run out. Try each open overlap, and look for a family’s rule that it would break."
+  }
+
   if laid is some(overlap) { return advise_on_overlap(wedding, board, overlap) }
   if board.pair.places().all(place => board.cloth.at(place) is not none) {
     "Every square is sewn. Now cross off the overlaps that don’t fit. If none fits, ask for a hint."
@@ -21,6 +26,9 @@ pub fn advise(wedding: Wedding, board: Board, laid: Overlap?) -> Text {
     "Pick an overlap on the map to try it, or sew a square that a family’s rules settle."
   }
 }
+
+// This goes by the board alone, and not the answer, so it gives away no hidden mistake.
+fn needs_closer_look(board: Board) -> Bool { board.open.size > 1 and plain_steps(board).is_empty() }
 
 fn advise_on_overlap(wedding: Wedding, board: Board, overlap: Overlap) -> Text {
   if find_clash(board, overlap) is some(place) {

@@ -1,5 +1,8 @@
-import test_tabs { css, open_tab, role, wait }
-import ../playing { advice, cross_off, drawn, finish_by_hints, nearly_finish, pin_rightly, sew }
+import test_tabs { BrowserTab, css, open_tab, role, wait }
+import ../playing {
+  advice, cross_off, drawn, finish_by_hints, follow_hint, follow_plain_hints, nearly_finish,
+  pin_rightly, sew,
+}
 
 with test_tabs
 
@@ -156,4 +159,40 @@ test "a clash between given squares is named before one with the player's own" {
   expect tab.count(css("#left-C2.clash")) == 1
   expect advice(tab)
     == "This overlap lays the heart at Okafor A2 on the star at Hale B3. Cross it off!"
+}
+
+const run_out = "The plain steps have run out. Try each open overlap, and look for a family’s rule that it would break."
+
+// Leaves the third wedding with no plain step, and no overlap being tried.
+fn open_at_last_plain_step() -> BrowserTab {
+  tab = open_tab("/?wedding=3")
+  for _ in 0..15 {
+    expect advice(tab) != run_out
+    follow_hint(tab)
+  }
+
+  tab
+}
+
+test "the third wedding's first fifteen hints are plain steps, and the next is not" {
+  tab = open_tab("/?wedding=3")
+  expect follow_plain_hints(tab) == 15
+  expect tab.is_visible("2 of 6 still open") and tab.count(css(".square:not(:has(.cloth))")) == 11
+  expect tab.is_visible("3 columns, 1 row up") and tab.is_visible("2 columns, 1 row up")
+  follow_hint(tab)
+  expect tab.is_visible("3 columns, 1 row up, crossed off") and advice(tab).starts_with("Pinned!")
+}
+
+test "the advice says when the plain steps have run out, whether or not an overlap is tried" {
+  tab = open_at_last_plain_step()
+  expect advice(tab) == run_out and tab.count(css(".patch")) == 0
+  for overlap in ["3 columns, 1 row up", "2 columns, 1 row up"] {
+    tab.click(overlap)
+    expect advice(tab) == run_out and tab.count(css(".patch")) == 2
+  }
+
+  tab.click("Undo")
+  expect advice(tab) != run_out
+  tab.click("Redo")
+  expect advice(tab) == run_out
 }
