@@ -24,7 +24,7 @@ fn admit(key: Str) -> Arrival {
   id = WeddingId.parse(key) else return :unknown
   wedding = match id {
     :from_album(_) => Wedding(id)
-    :invented(_, _) => await worker.run(() => Wedding(id)) else return :failed
+    :invented(_, _, _) => await worker.run(() => Wedding(id)) else return :failed
   }
 
   game.begin(wedding)
@@ -34,5 +34,5 @@ fn admit(key: Str) -> Arrival {
 pub fn link_to(id: WeddingId) -> Href { "?wedding={id.key()}" }
 
 pub fn meet_new_couple(bed: Bed) {
-  router.push(link_to(:invented(bed, u32(Random.below(1_000_000)))))
+  router.push(link_to(:invented(none, bed, u32(Random.below(1_000_000)))))
 }

@@ -1,5 +1,8 @@
 import test_tabs { becomes_true, css, open_tab, wait }
-import ./playing { drawn, finish, patchwork, sew }
+import ./playing {
+  drawn, finish, finish_by_hints, follow_plain_hints, go_to, grade_by_title, invented_cards,
+  open_with_saved, patchwork, sew,
+}
 
 with test_tabs
 
@@ -60,11 +63,40 @@ test "the browser invents what the rules' tests expect" {
       "H..... ...... MMH... M....H .S..M. M....S",
       "...H.. .....T ..TH.S ..M.T. ...... ..STS.",
     ),
+    ("gentle-cradle-7", 4, "Pia & Greta", ".M.. ..M. ...M H.T.", "S.TM ...M ..T. ...."),
+    (
+      "middling-single-0",
+      5,
+      "Nell & Ravi",
+      "HM..H ..M.. ..M.S .H..T .....",
+      "....M ...T. M.HM. ....T ..S.H",
+    ),
+    (
+      "tricky-double-4294967295",
+      6,
+      "Hugo & Amara",
+      ".....S .T.S.M ...M.. MH.... ...... M.M.M.",
+      "H...S. .....T .....H M..... S...H. .S.S.M",
+    ),
   )
   tab = open_tab("/?wedding={name}")
   expect becomes_true(30s, () => tab.is_visible("Hint"))
   expect tab.texts(css("h1")) == [title]
   expect drawn(tab, "left", length: length) == left and drawn(tab, "right", length: length) == right
+}
+
+// rules/hint.tests follows the hints of every size, which would take minutes here.
+test "a link's grade is beside its title, and says how far its plain hints go" {
+  set_time_limit(120s)
+  (name, label, fewest, most) =
+    each(("gentle", "Gentle", 0, 0), ("middling", "Middling", 2, 3), ("tricky", "Tricky", 4, 6))
+  tab = open_tab("/")
+  go_to(tab, "{name}-cradle-0")
+  expect grade_by_title(tab) == label
+  _ = follow_plain_hints(tab)
+  expect fewest <= tab.count(css(".tile:not(.crossed)")) <= most
+  finish_by_hints(tab)
+  expect tab.is_visible("Two charts, one quilt")
 }
 
 test "a link to no wedding says so, and the album still works" {
@@ -73,6 +105,22 @@ test "a link to no wedding says so, and the album still works" {
   tab.click("Album")
   tab.click(css("a", showing: "Ada & Tunde"))
   expect tab.is_visible("6 of 6 still open")
+}
+
+const misspelled = [
+  "king-1", "hard-cradle-7", "gentle-3", "cradle-gentle-7", "gentle-cradle-4294967296",
+]
+
+test "a link with a grade that's wrong or out of place names no wedding, and gets no card" {
+  keys = misspelled.map(key => "\"{key}\"")
+  works = keys.map(key => key + `:{"crossed":[{"down":0,"across":2}]}`)
+  tab = open_with_saved(`{"works":{` + works.join(",") + `},"joined":[` + keys.join(",") + "]}")
+  expect invented_cards(tab) == [[], [], []]
+  for key in misspelled {
+    tab.visit("/?wedding={key}")
+    expect tab.texts(css("main"))
+      == ["There’s no such wedding. The album has some that are waiting."]
+  }
 }
 
 test "leaving while a couple is on their way keeps the wedding that was chosen since" {

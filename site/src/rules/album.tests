@@ -1,5 +1,6 @@
 // A slow model that tries every completion and every overlap. It calls none of the rules' code, so
 // it would catch a slip in a helper that the code and its claims share.
+import ./grade { Grade }
 import ./pair { Overlap }
 import ./puzzle { Puzzle }
 import ./wedding { Wedding }
@@ -76,7 +77,12 @@ test "each chart has several completions, and exactly one pair of them overlaps"
 
 test "so it is for new couples of each size" {
   set_time_limit(120s)
-  check_by_brute_force(Wedding(:invented(each(Bed.all), u32(each(0..8)))).puzzle)
+  check_by_brute_force(Wedding(:invented(none, each(Bed.all), u32(each(0..8)))).puzzle)
+}
+
+test "so it is at each grade" {
+  set_time_limit(120s)
+  check_by_brute_force(Wedding(:invented(each(Grade.all), each(Bed.all), u32(each(0..3)))).puzzle)
 }
 
 fn check_by_brute_force(puzzle: Puzzle) {

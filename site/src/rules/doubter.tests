@@ -5,6 +5,7 @@ import ./board { Board }
 import ./chart { Ban }
 import ./deduce { Step, next_steps }
 import ./explain { Explanation, explain }
+import ./grade { Grade }
 import ./grid { Motif, Square }
 import ./hint { follow }
 import ./invent { Bed }
@@ -254,9 +255,9 @@ test "every step of the album is believed, and between them they give every kind
   expect kinds.filter(kind => not said.contains(kind)) == []
 }
 
-test "every step of a new couple's is believed" (bed: Bed, couple: u32, seed: Int) {
+test "every step of a new couple's is believed" (grade: Grade?, bed: Bed, couple: u32, seed: Int) {
   set_time_limit(120s)
-  expect not read_every_step(Wedding(:invented(bed, couple)), seed).is_empty()
+  expect not read_every_step(Wedding(:invented(grade, bed, couple)), seed).is_empty()
 }
 
 test "a hint isn't believed with a reason missing, or with one that's false" {

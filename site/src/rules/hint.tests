@@ -1,5 +1,6 @@
 import random
 import ./explain { explain }
+import ./grade { Grade }
 import ./grid { Motif }
 import ./invent { Bed }
 import ./wedding { AlbumPage, Wedding, WeddingId }
@@ -12,9 +13,14 @@ test "hints lead to the joined quilt from any muddle, and each can be put in wor
   play_by_hints(Wedding(:from_album(number)), seed)
 }
 
-test "hints lead a new couple to their quilt too" (bed: Bed, couple: u32, seed: Int) {
+test "hints lead a new couple to their quilt too" (
+  grade: Grade?,
+  bed: Bed,
+  couple: u32,
+  seed: Int,
+) {
   set_time_limit(120s)
-  play_by_hints(Wedding(:invented(bed, couple)), seed)
+  play_by_hints(Wedding(:invented(grade, bed, couple)), seed)
 }
 
 fn play_by_hints(wedding: Wedding, seed: Int) {
@@ -57,6 +63,18 @@ test "a Gentle wedding's hints cross off overlaps only for clashes, however long
 test "the eighth wedding's hints use up the plain steps before any other" {
   (_, board) = hints_for("8").first_where(it => needs_a_rule(it.0)) else panic("it isn't Gentle")
   expect board.open.size == 3 and board.pair.places().count(it => board.cloth.at(it) is none) == 23
+}
+
+test "a link's grade says how many overlaps are open at its first hint that isn't plain" {
+  set_time_limit(120s)
+  grade = each("gentle", "middling", "tricky")
+  offers = hints_for("{grade}-{each("cradle", "single", "double")}-{each(0, 7, 4294967295)}")
+  open = offers.first_where(it => needs_a_rule(it.0)).map(it => it.1.open.size)
+  match grade {
+    "gentle" => expect open is none
+    "middling" => expect open is some(2 | 3)
+    else => expect open is some(count) and count >= 4
+  }
 }
 
 fn muddle(puzzle: Puzzle, seed: Int) -> Work {

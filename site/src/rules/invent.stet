@@ -4,6 +4,7 @@ import random { Rng }
 import ./board { Board }
 import ./chart { Ban, Chart, Tally }
 import ./deduce { Step, apply, next_steps }
+import ./grade { Grade, after_plain_steps, grade_of }
 import ./grid { Distance, Grid, Length, Motif }
 import ./pair { Cloth, Overlap, Pair, Quilt, Side }
 import ./puzzle { Puzzle, solve, verify }
@@ -17,18 +18,26 @@ pub table Bed | label: Str | length: Length | slip: Distance | widest: Length | 
   double | "Double" | 6 | 2 | 4 | 4 | 10
 }
 
-// The same bed and seed always give the same puzzle.
-pub fn invent(bed: Bed, seed: Int) -> Puzzle {
-  var rng = random.stream(seed, Int(bed))
+// The same arguments always give the same puzzle. With no grade, it may turn out to have any.
+pub fn invent(grade: Grade?, bed: Bed, seed: Int) -> Puzzle {
+  var rng = random.stream(seed, Int(bed) + first_stream(grade))
 
   // This is chosen once, so that overlaps which make puzzles easily aren't the answer more often.
   overlap = rng.choice(map_for(bed)) else panic("every map has overlaps")
   loop {
-    if attempt(bed, overlap, edit rng) is some(puzzle) { return puzzle }
+    if attempt(grade, bed, overlap, edit rng) is some(puzzle) { return puzzle }
   }
 }
 
-fn attempt(bed: Bed, overlap: Overlap, edit rng: Rng) -> Puzzle? {
+// Each grade has a stream of random numbers for each bed, so "gentle-cradle-7" isn't "cradle-7".
+table first_stream(grade: Grade?) -> Int {
+  none            => 0
+  some(:gentle)   => 100
+  some(:middling) => 200
+  some(:tricky)   => 300
+}
+
+fn attempt(grade: Grade?, bed: Bed, overlap: Overlap, edit rng: Rng) -> Puzzle? {
   var pair = Pair {
     left: blank_chart(bed, edit rng),
     right: blank_chart(bed, edit rng),
@@ -44,7 +53,8 @@ fn attempt(bed: Bed, overlap: Overlap, edit rng: Rng) -> Puzzle? {
   describe(edit pair.right, cloth.right, counted[2..])
   if solve(pair) is none { return none }
 
-  unpick(edit pair, bed.givens, edit rng)
+  unpick(edit pair, bed.givens, grade, edit rng)
+  if grade is some(wanted) and grade_of(pair) != wanted { return none }
   if is_worth_playing(pair) { verify(pair) } else { none }
 }
 
@@ -97,7 +107,7 @@ fn describe(edit chart: Chart, grid: Grid, counted: [Motif]) {
   }
 }
 
-fn unpick(edit pair: Pair, keep: Int, edit rng: Rng) {
+fn unpick(edit pair: Pair, keep: Int, grade: Grade?, edit rng: Rng) {
   var places = pair.places()
   rng.shuffle(edit places)
   for place in places {
@@ -105,8 +115,15 @@ fn unpick(edit pair: Pair, keep: Int, edit rng: Rng) {
     edit chart = if place.side == :left { sparser.left } else { sparser.right }
     chart.given.put(place.square, none)
     givens = chart.squares().count(square => chart.given.at(square) is not none)
-    if givens >= keep and solve(sparser) is not none { pair = sparser }
+    if givens >= keep and can_be_put_back(sparser, grade) { pair = sparser }
   }
+}
+
+// Few quilts come out Gentle by chance, so those keep each square that plain steps can't put back.
+fn can_be_put_back(pair: Pair, grade: Grade?) -> Bool {
+  if grade != :gentle { return solve(pair) is not none }
+  board = after_plain_steps(pair)
+  board.pinned() is not none and pair.places().all(place => board.cloth.at(place) is not none)
 }
 
 // The map has an easy start, but can't be cleared before any sewing, and the solver has to come

@@ -1,13 +1,19 @@
-test "every seed gives a puzzle of the bed's size" (bed: Bed, seed: Int) {
+test "every seed gives a puzzle of the bed's size, and of any grade that was asked for" (
+  grade: Grade?,
+  bed: Bed,
+  seed: Int,
+) {
   set_time_limit(120s)
-  pair = invent(bed, seed).pair
+  puzzle = invent(grade, bed, seed)
+  pair = puzzle.pair
+  expect grade is none or puzzle.grade == grade
   expect pair.places().size == 2 * bed.length * bed.length
   expect pair.left.bans != pair.right.bans
 }
 
 test "a seed always gives the same puzzle, and another seed doesn't" {
-  expect invent(:single, 7).pair == invent(:single, 7).pair
-  expect invent(:single, 7).pair != invent(:single, 8).pair
+  expect invent(none, :single, 7).pair == invent(none, :single, 7).pair
+  expect invent(none, :single, 7).pair != invent(none, :single, 8).pair
 }
 
 test "every overlap on a map shares a patch of at least two by three" {
@@ -29,9 +35,28 @@ test "every overlap on each map is the answer for some seed" {
   var unseen = map_for(bed)
   for seed in 0..100 {
     if unseen.is_empty() { break }
-    answer = invent(bed, seed).answer
+    answer = invent(none, bed, seed).answer
     unseen.retain(overlap => overlap != answer.overlap)
   }
 
   expect unseen == []
+}
+
+// This looks ahead at each seed's draw, so as to invent just one puzzle for each overlap.
+test "so it is at every grade" {
+  set_time_limit(120s)
+  (grade, bed) = (each(Grade.all), each(Bed.all))
+  for overlap in map_for(bed) {
+    seed = List.filled_by(200, it => it).first_where(it => {
+      var rng = random.stream(it, Int(bed) + first_stream(grade))
+      rng.choice(map_for(bed)) == overlap
+    })
+
+    expect invent(grade, bed, seed else panic("no seed draws it")).answer.overlap == overlap
+  }
+}
+
+test "one number gives another puzzle at each grade, even at the grade that its older link has" {
+  pairs = [none, some(Grade.gentle), some(Grade.tricky)].map(it => invent(it, :cradle, 7).pair)
+  expect pairs[0] != pairs[1] and pairs[0] != pairs[2] and pairs[1] != pairs[2]
 }

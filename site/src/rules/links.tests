@@ -71,6 +71,40 @@ test "the first forty seeds of each size mean what they did" {
   expect fingerprint(List.filled_by(40, seed => "{bed}-{seed}")) == expected
 }
 
+test "a seed with a grade means what it did, and names the couple that it does without one" {
+  expect meaning_of("gentle-cradle-7") == [
+    "Pia & Greta: 2 columns, 1 row up",
+    "Silva: .M.. ..M. ...M H.T. | HS HT SS | S1201 T0021",
+    "Young: S.TM ...M ..T. .... | HH SS TT | H1200 M1213",
+  ]
+  expect meaning_of("middling-single-0") == [
+    "Nell & Ravi: 2 columns, level",
+    "Costa: HM..H ..M.. ..M.S .H..T ..... | HH HS SS TM | S10212 T12010",
+    "Ito: ....M ...T. M.HM. ....T ..S.H | HH SS TT MM | H11202 M20212",
+  ]
+  expect meaning_of("tricky-double-4294967295") == [
+    "Hugo & Amara: 4 columns, 2 rows down",
+    "Lind: .....S .T.S.M ...M.. MH.... ...... M.M.M. | HH HS HT MM | H202110 S111212",
+    "Costa: H...S. .....T .....H M..... S...H. .S.S.M | HH SS TT TM | T121101 M111243",
+  ]
+}
+
+test "the first ten seeds of each grade and size mean what they did" {
+  set_time_limit(120s)
+  (kind, expected) = each(
+    ("gentle-cradle", "59dbbed22160d20d"),
+    ("gentle-single", "69596a4e11d3dfec"),
+    ("gentle-double", "38efd394549adcab"),
+    ("middling-cradle", "17db2cbf0ae92c11"),
+    ("middling-single", "692d9ef7d4f2b49b"),
+    ("middling-double", "60907476b96d4a67"),
+    ("tricky-cradle", "d4fa8c84dc9e36a7"),
+    ("tricky-single", "562afa7d8fc9679a"),
+    ("tricky-double", "2e20fb9b42a7877b"),
+  )
+  expect fingerprint(List.filled_by(10, seed => "{kind}-{seed}")) == expected
+}
+
 test "the album's pages mean what they did" {
   expect fingerprint(List.filled_by(9, i => "{i + 1}")) == "edc162b144e2f46d"
 }

@@ -1,6 +1,7 @@
 // A wedding is a puzzle with names and a story, which an address can name.
 import random
 import ./album { album }
+import ./grade { Grade }
 import ./grid { Index }
 import ./invent { Bed, invent, map_for }
 import ./pair { Pair, Place, Side }
@@ -8,19 +9,23 @@ import ./puzzle { Puzzle, verify }
 
 pub type AlbumPage = Int where 1 <= it <= album.size
 
-pub type WeddingId = from_album(AlbumPage) | invented(Bed, u32)
+// An older link has no grade, and the page no longer makes those.
+pub type WeddingId = from_album(AlbumPage) | invented(Grade?, Bed, u32)
 
-// Gives "3" or "double-4821", for an address or a key of saved work.
+// Gives "3", "double-4821" or "tricky-double-7", for an address or a key of saved work.
 pub fn WeddingId.key(self) -> Text {
   match self {
     :from_album(number) => "{number}"
-    :invented(bed, seed) => "{bed.name}-{seed}"
+    :invented(none, bed, seed) => "{bed.name}-{seed}"
+    :invented(some(grade), bed, seed) => "{grade.name}-{bed.name}-{seed}"
   }
 }
 
 pub fn WeddingId.parse(key: Str) -> WeddingId? {
-  (first, some(seed)) = key.cut('-') else return :from_album(try AlbumPage.of(try key.to_int()))
-  :invented(try Bed.from_name(first), try u32.of(try seed.to_int()))
+  (first, some(rest)) = key.cut('-') else return :from_album(try AlbumPage.of(try key.to_int()))
+  grade = Grade.from_name(first)
+  (bed, some(seed)) = (if grade is none { key } else { rest }).cut('-') else return none
+  :invented(grade, try Bed.from_name(bed), try u32.of(try seed.to_int()))
 }
 
 pub fn WeddingId.next_in_album(self) -> WeddingId? {
@@ -56,7 +61,7 @@ pub fn title_for(couple: (Person, Person)) -> Text { "{couple.0.name} & {couple.
 pub fn Wedding.new(id: WeddingId) -> Wedding {
   match id {
     :from_album(number) => album_wedding(number)
-    :invented(bed, seed) => invented_wedding(bed, seed)
+    :invented(grade, bed, seed) => invented_wedding(grade, bed, seed)
   }
 }
 
@@ -90,14 +95,14 @@ pub fn invented_couple(seed: u32) -> (Person, Person) {
   (Person { name: first[0], family: last[0] }, Person { name: first[1], family: last[1] })
 }
 
-fn invented_wedding(bed: Bed, seed: u32) -> Wedding {
+fn invented_wedding(grade: Grade?, bed: Bed, seed: u32) -> Wedding {
   (left, right) = invented_couple(seed)
   Wedding {
-    id: :invented(bed, seed),
+    id: :invented(grade, bed, seed),
     bed,
     left,
     right,
     story: "A new couple has knocked at the door, with two old charts and very little time.",
-    puzzle: invent(bed, seed),
+    puzzle: invent(grade, bed, seed),
   }
 }

@@ -27,8 +27,28 @@ test "a key that names no wedding is refused" {
   ) is none
 }
 
+test "a key with a grade names its grade, its size and its number, in that order" {
+  expect WeddingId.parse("tricky-double-7") == :invented(:tricky, :double, 7)
+  expect WeddingId.parse("gentle-cradle-4294967295") == :invented(:gentle, :cradle, 4294967295)
+  expect WeddingId.parse(
+    each(
+      "hard-cradle-7",
+      "gentle-3",
+      "cradle-gentle-7",
+      "gentle-cradle-4294967296",
+      "gentle",
+      "gentle-",
+      "gentle-cradle",
+      "gentle-cradle--7",
+      "gentle-gentle-cradle-7",
+      "Gentle-cradle-7",
+      "-cradle-7",
+    )
+  ) is none
+}
+
 test "an invented couple come from two families" {
-  wedding = Wedding(:invented(:cradle, each(1, 2, 3)))
+  wedding = Wedding(:invented(none, :cradle, each(1, 2, 3)))
   expect wedding.family(:left) != wedding.family(:right)
 }
 

@@ -43,11 +43,12 @@ pub view AlbumDialog(on.close) {
             <Icon name={icons.dices}/>"A new couple"
           </button>
           for id in shelf.played() key id.key() {
-            if id is :invented(size, seed) and size == bed {
+            if id is :invented(grade, size, seed) and size == bed {
               <Card id={id} on.open={on.close()}>
                 <Emblem seed={seed} is_joined={shelf.was_joined(id)}/>
                 <span>{title_for(invented_couple(seed))}</span>
                 <p class="number">"No. {seed}"</p>
+                if grade is some(named) { <GradeBadge grade={named}/> }
               </Card>
             }
           }

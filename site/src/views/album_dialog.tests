@@ -97,6 +97,26 @@ test "the new couple that was last worked on comes first, and a look changes not
   expect invented_cards(tab) == [[pia, nell], [], []]
 }
 
+test "one number at two grades and at none is three weddings, each with its own card" {
+  set_time_limit(120s)
+  (plain, tricky, gentle) =
+    ("Pia & Greta No. 7", "Pia & Greta No. 7 Tricky", "Pia & Greta No. 7 Gentle")
+  tab = open_tab("/")
+  for wedding in ["gentle-cradle-7", "tricky-cradle-7", "cradle-7"] {
+    go_to(tab, wedding)
+    expect tab.is_disabled("Restart")
+    follow_hint(tab)
+  }
+
+  tab.reload()
+  expect invented_cards(tab) == [["{plain} Begun", "{tricky} Begun", "{gentle} Begun"], [], []]
+  tab.click("Album")
+  tab.click(css("a[href$='=tricky-cradle-7']"))
+  wait_for_charts(tab)
+  finish_by_hints(tab)
+  expect invented_cards(tab) == [["{tricky} Joined", "{plain} Begun", "{gentle} Begun"], [], []]
+}
+
 test "a new couple's card goes at a Restart, unless they were ever joined" {
   tab = open_tab("/")
   go_to(tab, "cradle-7")

@@ -48,7 +48,9 @@ pub view HelpDialog(on.close) {
         <dd>{meaning_of(grade)}</dd>
       }
     </dl>
-    <p>"When they run out, try each open overlap, and look for a family’s rule that it would break."</p>
+    <p>
+      "When they run out, try each open overlap, and look for a family’s rule that it would break."
+    </p>
     <details>
       <summary>"Keys"</summary>
       <p>"The arrows move about a chart, and Enter sews."</p>
@@ -59,7 +61,7 @@ pub view HelpDialog(on.close) {
 }
 
 table meaning_of(grade: Grade) -> Str {
-  :gentle => "Plain steps join the whole quilt."
+  :gentle   => "Plain steps join the whole quilt."
   :middling => "They leave two or three overlaps open."
-  :tricky => "They leave four or more."
+  :tricky   => "They leave four or more."
 }
