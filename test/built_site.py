@@ -224,7 +224,7 @@ class Album(PageTest):
     def test_it_opens_at_once_with_two_hundred_new_couples(self):
         chart = {"rows": [["heart", "star", "tree", "moon", None, None]] * 6}
         work = {"sewn": {"left": chart, "right": chart}, "crossed": [{"down": 0, "across": 2}]}
-        keys = [f"double-{seed}" for seed in range(200)]
+        keys = [f"{['', 'gentle-', 'middling-', 'tricky-'][seed % 4]}double-{seed}" for seed in range(200)]
         saved = json.dumps({"works": dict.fromkeys(keys, work), "joined": keys[:100]})
         self.visit(1)
         self.evaluate(f"localStorage.setItem('two-quilts', {saved!r})")

@@ -2,6 +2,7 @@
 import router
 import worker
 import ./game
+import ./rules/grade { Grade }
 import ./rules/invent { Bed }
 import ./rules/wedding { Wedding, WeddingId }
 import ./shelf
@@ -33,6 +34,6 @@ fn admit(key: Str) -> Arrival {
 
 pub fn link_to(id: WeddingId) -> Href { "?wedding={id.key()}" }
 
-pub fn meet_new_couple(bed: Bed) {
-  router.push(link_to(:invented(none, bed, u32(Random.below(1_000_000)))))
+pub fn meet_new_couple(grade: Grade, bed: Bed) {
+  router.push(link_to(:invented(grade, bed, u32(Random.below(1_000_000)))))
 }

@@ -36,9 +36,10 @@ test "the album says which quilts are joined or begun, and shows only a joined o
 }
 
 test "a new couple's link gives a friend the same puzzle" {
+  set_time_limit(120s)
   tab = open_tab("/")
   tab.click("Album")
-  tab.click("A new couple, single size")
+  tab.click("A new couple, middling, single size")
   expect becomes_true(30s, () => tab.is_visible("10 of 10 still open"))
   friend = open_tab(tab.address(), browser: "phone")
   expect becomes_true(30s, () => friend.is_visible("10 of 10 still open"))
@@ -126,7 +127,7 @@ test "a link with a grade that's wrong or out of place names no wedding, and get
 test "leaving while a couple is on their way keeps the wedding that was chosen since" {
   tab = open_tab("/?wedding=2")
   tab.click("Album")
-  tab.click("A new couple, double size")
+  tab.click("A new couple, gentle, double size")
   tab.back()
   wait(10s)
   expect tab.texts(css("h1")) == ["Mira & Owen"]

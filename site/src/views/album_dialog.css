@@ -27,10 +27,11 @@ small { color: var(--faint-ink); font-size: 0.88rem; font-style: italic }
   text-decoration: none;
 }
 
-.couple:hover { box-shadow: 0 0 0 2px var(--faint-ink) }
+a.couple:hover { box-shadow: 0 0 0 2px var(--faint-ink) }
 .couple[aria-current] { box-shadow: 0 0 0 2px var(--ink) }
-.new { gap: 0.4rem; border: 2px dashed #b9a482; background: none; box-shadow: none; cursor: pointer }
-.new :global(svg) { width: 1.8rem; height: 1.8rem }
+.new { gap: 0.3rem; padding: 0.4rem 0.5rem 0.5rem; border: 2px dashed #b9a482; background: none; box-shadow: none }
+.new p { display: flex; align-items: center; gap: 0.3rem; margin: 0 0 0.1rem }
+.new button { width: 100%; min-height: 2rem; color: var(--grade); font-weight: 700 }
 
 .snapshot { width: 100%; height: 4.2rem; margin-bottom: 0.45rem; overflow: visible }
 .snapshot > rect { fill: var(--paper); stroke: var(--family); stroke-width: 3px; vector-effect: non-scaling-stroke }

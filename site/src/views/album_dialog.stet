@@ -4,6 +4,7 @@ import widgets/dialog
 import ../address { link_to, meet_new_couple }
 import ../game
 import ../rules/album { Entry, album }
+import ../rules/grade { Grade }
 import ../rules/grid { Motif }
 import ../rules/invent { Bed }
 import ../rules/wedding { Wedding, WeddingId, invented_couple, title_for }
@@ -32,16 +33,7 @@ pub view AlbumDialog(on.close) {
               <GradeBadge grade={wedding.puzzle.grade}/>
             </Card>
           }
-          <button
-            class="plain couple new"
-            aria-label="A new couple, {bed.name} size"
-            on.click={
-              meet_new_couple(bed)
-              on.close()
-            }
-          >
-            <Icon name={icons.dices}/>"A new couple"
-          </button>
+          <NewCouple bed={bed} on.open={on.close()}/>
           for id in shelf.played() key id.key() {
             if id is :invented(grade, size, seed) and size == bed {
               <Card id={id} on.open={on.close()}>
@@ -56,6 +48,24 @@ pub view AlbumDialog(on.close) {
       </section>
     }
   </dialog.Dialog>
+}
+
+view NewCouple(bed: Bed, on.open) {
+  <div class="couple new">
+    <p><Icon name={icons.dices}/>"A new couple"</p>
+    for grade in Grade.all {
+      <button
+        class="small grade-{grade.name}"
+        aria-label="A new couple, {grade.name}, {bed.name} size"
+        on.click={
+          meet_new_couple(grade, bed)
+          on.open()
+        }
+      >
+        {grade.label}
+      </button>
+    }
+  </div>
 }
 
 view Card(id: WeddingId, children: view(), on.open) {

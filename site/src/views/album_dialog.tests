@@ -1,7 +1,7 @@
 import test_tabs { becomes_true, css, open_tab }
 import ../playing {
-  finish, finish_by_hints, follow_hint, go_to, invented_cards, open_with_saved, patchwork,
-  rectangle, sew, wait_for_charts,
+  finish, finish_by_hints, follow_hint, go_to, grade_by_title, invented_cards, open_with_saved,
+  patchwork, rectangle, sew, wait_for_charts,
 }
 
 with test_tabs
@@ -35,12 +35,24 @@ test "a quilt stays joined in the album when it's unpicked, and when another is 
   expect tab.attribute(css("a[href$='=3'] svg > g:last-child"), "transform") == "translate(120 -60)"
 }
 
+test "each size offers a new couple of each grade, in one press" {
+  set_time_limit(120s)
+  (section, size, tiles) = each((1, "cradle", 6), (2, "single", 10), (3, "double", 15))
+  label = each("Gentle", "Middling", "Tricky")
+  tab = open_tab("/")
+  tab.click("Album")
+  tab.click(css(".album section:nth-of-type({section}) .new button", text: label))
+  expect tab.address().starts_with("/?wedding={label.lower_ascii()}-{size}-")
+  wait_for_charts(tab)
+  expect grade_by_title(tab) == label and tab.count(css(".tile")) == tiles
+}
+
 test "each new couple is another one, and closes the album" {
   tab = open_tab("/")
   for _ in 0..2 {
     before = tab.address()
     tab.click("Album")
-    tab.click("A new couple, cradle size")
+    tab.click("A new couple, middling, cradle size")
     expect becomes_true(30s, () => tab.is_visible("Hint"))
     expect tab.address() != before and tab.count(css("dialog")) == 0
   }
@@ -115,6 +127,8 @@ test "one number at two grades and at none is three weddings, each with its own 
   wait_for_charts(tab)
   finish_by_hints(tab)
   expect invented_cards(tab) == [["{tricky} Joined", "{plain} Begun", "{gentle} Begun"], [], []]
+  tab.click("A new couple")
+  expect tab.address().starts_with("/?wedding=tricky-cradle-")
 }
 
 test "a new couple's card goes at a Restart, unless they were ever joined" {
@@ -156,7 +170,8 @@ test "a key that's spelled as the page never saves it adds no card" {
 
 test "two hundred new couples all have cards, which fit a phone and line up with the rest" {
   set_time_limit(120s)
-  keys = List.filled_by(200, i => "\"double-{4_294_967_295 - i}\"")
+  grades = ["", "gentle-", "middling-", "tricky-"]
+  keys = List.filled_by(200, i => "\"{grades[i % 4]}double-{4_294_967_295 - i}\"")
   works = keys.map(key => key + `:{"crossed":[{"down":0,"across":2}]}`)
   tab = open_with_saved(
     `{"works":{` + works.join(",") + `},"joined":[` + keys[..50].join(",") + "]}"

@@ -28,7 +28,10 @@ pub view Finale() {
         if game.wedding.id.next_in_album() is some(next) {
           <a class="button primary" href={link_to(next)}>"The next wedding"</a>
         } else {
-          <button class="primary" on.click={meet_new_couple(game.wedding.bed)}>
+          <button
+            class="primary"
+            on.click={meet_new_couple(game.wedding.puzzle.grade, game.wedding.bed)}
+          >
             "A new couple"
           </button>
         }

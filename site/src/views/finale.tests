@@ -1,6 +1,7 @@
 import test_tabs { becomes_true, css, open_tab }
 import ../playing {
-  advice, drawn, finish, finish_by_hints, nearly_finish, patchwork, pin_rightly, rectangle, sew,
+  advice, drawn, finish, finish_by_hints, go_to, nearly_finish, patchwork, pin_rightly, rectangle,
+  sew,
 }
 import ../rules/grid { Grid }
 import ../rules/pair { Side }
@@ -92,4 +93,15 @@ test "a new couple's quilt is joined with its right chart lower, and another of 
   expect tab.texts(css(".quilt text")) == ["Hugo ♥︎ Amara"]
   tab.click("A new couple")
   expect becomes_true(30s, () => tab.is_visible("10 of 10 still open"))
+}
+
+test "a new couple keeps the grade of a wedding whose link gives none" {
+  set_time_limit(120s)
+  (wedding, kind) =
+    each(("cradle-7", "gentle-cradle"), ("cradle-1", "middling-cradle"), ("9", "tricky-double"))
+  tab = open_tab("/")
+  go_to(tab, wedding)
+  finish_by_hints(tab)
+  tab.click("A new couple")
+  expect tab.address().starts_with("/?wedding={kind}-")
 }
