@@ -9,7 +9,22 @@ h2 { margin: 0; font-size: 1.1rem; font-style: italic }
 .backing { fill: color-mix(in srgb, var(--family) 14%, transparent) }
 .binding { fill: none; stroke: var(--family); stroke-width: 2.5px; vector-effect: non-scaling-stroke }
 
-.tiles { display: grid; grid-template-columns: repeat(var(--columns), minmax(0, 5.4rem)); grid-auto-rows: minmax(0, 1fr); gap: 0.3rem; height: 14rem }
+.labeled {
+  display: grid;
+  grid-template: "corner widths" auto "slips tiles" 14rem / auto minmax(0, 1fr);
+  gap: 0.2rem 0.35rem;
+  width: 100%;
+  color: var(--faint-ink);
+  font: 0.72rem / 1.1 var(--font-figures);
+  white-space: nowrap;
+}
+
+.widths, .slips, .tiles { display: grid; grid-auto-rows: minmax(0, 1fr); gap: 0.3rem }
+.widths, .tiles { grid-template-columns: repeat(var(--columns), minmax(0, 1fr)) }
+.widths { grid-area: widths; font-weight: 700; text-align: center }
+.slips { grid-area: slips; place-items: center end; font-weight: 700 }
+.tiles { grid-area: tiles }
+.corner { grid-area: corner }
 
 .tile {
   position: relative;
@@ -48,8 +63,8 @@ h2 { margin: 0; font-size: 1.1rem; font-style: italic }
 @keyframes stitch { from { stroke-dashoffset: 1.1 } }
 
 @media (width < 60rem) {
-  .map { grid-template-columns: 1fr 1fr; align-items: center }
-  .tiles { grid-area: 1 / 2 / 4 / 3 }
+  .map { grid-template-columns: 2fr 3fr; align-items: center }
+  .labeled { grid-area: 1 / 2 / 4 / 3 }
 }
 
 /* On a tablet, the charts stay side by side and the map goes below them. */

@@ -5,7 +5,6 @@ import ./block { Patchwork, block_size }
 
 pub view OverlapMap() {
   live open = game.board.open.size
-  top_row = game.pair.overlaps.count(overlap => overlap.down == -game.wedding.bed.slip)
 
   <section class="map" aria-label="The map of overlaps">
     <Frame/>
@@ -19,9 +18,7 @@ pub view OverlapMap() {
         }
       </p>
     </hgroup>
-    <div class="tiles" style.--columns={top_row}>
-      for i, overlap in game.pair.overlaps key i { <Tile overlap={overlap}/> }
-    </div>
+    <Tiles/>
     <button class="small primary" disabled={game.trial is none} on.click={game.cross_off_trial()}>
       "Cross it off"
     </button>
@@ -48,6 +45,29 @@ view Frame() {
       </g>
     }
   </svg>
+}
+
+// A screen reader skips the labels, since each tile's name has both.
+view Tiles() {
+  slip = game.wedding.bed.slip
+  top_row = game.pair.overlaps.filter(overlap => overlap.down == -slip)
+
+  <div class="labeled" style.--columns={top_row.size}>
+    <span class="corner" aria-hidden="true">"columns"</span>
+    <div class="widths" aria-hidden="true">
+      for i, overlap in top_row key i { <span>"{game.pair.patch_size(overlap).0}"</span> }
+    </div>
+    <div class="slips" aria-hidden="true">
+      for down in -slip..=slip { <span>{slip_label(down)}</span> }
+    </div>
+    <div class="tiles">
+      for i, overlap in game.pair.overlaps key i { <Tile overlap={overlap}/> }
+    </div>
+  </div>
+}
+
+fn slip_label(down: Int) -> Text {
+  if down == 0 { "level" } else if down < 0 { "{-down} up" } else { "{down} down" }
 }
 
 view Tile(overlap: Overlap) {

@@ -56,6 +56,28 @@ test "the map has a row for each slip, and a column for each width" {
   expect (middle(tab, "[aria-label='2 columns, level']").1 - y).abs() < 1.0
 }
 
+test "each tile lies under the label for its columns, and beside the one for its rows" {
+  (wedding, widths, slips) = each(
+    (1, "3|2", "1 up|level|1 down"),
+    (4, "3|2", "2 up|1 up|level|1 down|2 down"),
+    (9, "4|3|2", "2 up|1 up|level|1 down|2 down"),
+  )
+  tab = open_tab("/?wedding={wedding}")
+  (columns, rows) = (tab.texts(css(".widths span")), tab.texts(css(".slips span")))
+  expect columns.join("|") == widths and rows.join("|") == slips
+  for window in [320, 768, 1366] {
+    tab.resize(window, 800)
+    for i, column in columns {
+      for j, row in rows {
+        slip = row.replace("1 ", "1 row ").replace("2 ", "2 rows ")
+        (x, y) = middle(tab, "[aria-label='{column} columns, {slip}']")
+        expect (middle(tab, ".widths > :nth-child({i + 1})").0 - x).abs() < 1.0
+        expect (middle(tab, ".slips > :nth-child({j + 1})").1 - y).abs() < 1.0
+      }
+    }
+  }
+}
+
 test "presses on a tile try it, cross it off and reopen it" {
   tab = open_tab("/")
   expect tab.is_disabled("Cross it off")
