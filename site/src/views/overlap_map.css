@@ -11,7 +11,7 @@ h2 { margin: 0; font-size: 1.1rem; font-style: italic }
 
 .labeled {
   display: grid;
-  grid-template: "corner widths" auto "slips tiles" 14rem / auto minmax(0, 1fr);
+  grid-template: "corner widths" auto "slips tiles" var(--tiles-height, 14rem) / auto minmax(0, 1fr);
   gap: 0.2rem 0.35rem;
   width: 100%;
   color: var(--faint-ink);
@@ -70,4 +70,12 @@ h2 { margin: 0; font-size: 1.1rem; font-style: italic }
 /* On a tablet, the charts stay side by side and the map goes below them. */
 @media (44rem <= width < 60rem) {
   .map { grid-area: 2 / 1 / 3 / 3; justify-self: center; width: 30rem }
+}
+
+/* A hint rises from the foot of the window, so between the charts the button goes above the tiles.
+   In a low window, the picture and the tiles give up the room. */
+@media (width >= 60rem) {
+  .map { gap: 0.35rem }
+  .frame { max-height: clamp(4.6rem, 100dvh - 38rem, 7.2rem) }
+  .labeled { order: 1; --tiles-height: clamp(13rem, 100dvh - 28rem, 14rem) }
 }
