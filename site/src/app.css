@@ -30,13 +30,15 @@ hgroup p { width: 100%; margin: 0.15rem 0 0; color: var(--faint-ink); font-size:
   scroll-margin-block: clamp(0.5rem, 100dvh - 27rem, 5rem) min(var(--tallest-dock), 100dvh - 6rem);
 }
 
+.bench > :global(section) { scroll-margin-top: 0.5rem }
+
 .dock { position: sticky; bottom: 0; z-index: 5; display: grid; justify-items: center; gap: 0.5rem; padding-bottom: 0.6rem; pointer-events: none }
 .dock > :global(*) { pointer-events: auto }
 
 @media (width < 60rem) {
   .page { padding-inline: 0.5rem }
   main { margin-top: 0.5rem }
-  .bench { --tallest-dock: 21rem; grid-template-columns: repeat(2, minmax(0, 28rem)); gap: 0.8rem }
+  .bench { --tallest-dock: 23.5rem; grid-template-columns: repeat(2, minmax(0, 28rem)); gap: 0.8rem }
 }
 
 @media (width < 44rem) {

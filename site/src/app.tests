@@ -95,6 +95,61 @@ fn is_in_sight(tab: BrowserTab, box: BoundingBox) -> Bool {
   box.y >= -1.0 and box.y + box.height <= tab.bounding_box(css(".advice")).y + 1.0
 }
 
+fn is_all_in_sight(tab: BrowserTab, selector: Str) -> Bool {
+  boxes = tab.bounding_boxes(css(selector))
+  not boxes.is_empty() and boxes.all(box => is_in_sight(tab, box))
+}
+
+test "on a phone, one press shows the map or either chart, and keeps the overlap that's tried" {
+  tab = open_tab("/?wedding=9")
+  tab.resize(390, 700)
+  expect not is_all_in_sight(tab, ".map")
+  tab.click("Go to the map")
+  expect is_all_in_sight(tab, ".map, .map *:is(button, span)")
+  tab.click("4 columns, 2 rows up")
+  tab.click("Go to the Quill chart")
+  expect is_all_in_sight(tab, "#right-chart :is(.square, .tally)")
+  expect is_all_in_sight(tab, "#right-D4.clash")
+  tab.click("Go to the Bell chart")
+  expect is_all_in_sight(tab, "#left-chart :is(.square, .tally)")
+  expect is_all_in_sight(tab, "#left-F2.clash")
+  expect tab.attribute("4 columns, 2 rows up", "aria-pressed") == "true"
+  expect tab.address() == "/?wedding=9" and tab.is_disabled("Undo")
+}
+
+test "the map and each chart are one press away, wherever a small window is scrolled to" {
+  set_time_limit(240s)
+  (width, height) = each((320, 568), (360, 600), (667, 375), (844, 340), (900, 700))
+  tab = open_tab("/?wedding=9")
+  tab.resize(width, height)
+
+  // A phone that's held sideways has no room for a whole chart.
+  rows = if height < 400 { ":is(h2, [id$='1'])" } else { ":is(h2, .square, .tally)" }
+  for (label, id, parts) in [
+    ("Go to the Bell chart", "#left-chart", rows),
+    ("Go to the map", "#map", ":is(button, span)"),
+    ("Go to the Quill chart", "#right-chart", rows),
+  ] {
+    for scrolled in [0.0, 450.0, 3000.0] {
+      tab.scroll_by(css(".toolbar"), 0.0, -3000.0)
+      tab.scroll_by(css(".toolbar"), 0.0, scrolled)
+      button = tab.bounding_box(label)
+      expect 0.0 <= button.y <= F64(height) - button.height
+      expect 0.0 <= button.x <= F64(width) - button.width
+      tab.click(label)
+      expect is_all_in_sight(tab, "{id} {parts}") and tab.is_focused(css(id))
+    }
+  }
+}
+
+test "a window that has the map between the charts has no buttons for going to them" {
+  tab = open_tab("/?wedding=9")
+  tab.resize(959, 700)
+  expect tab.is_visible("Go to the map")
+  tab.resize(960, 700)
+  expect not tab.is_visible("Go to the map")
+}
+
 test "in a short window, Tab doesn't go to an overlap that's behind the toolbar" {
   tab = open_tab("/?wedding=9")
   tab.resize(1280, 560)

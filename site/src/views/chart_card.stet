@@ -15,6 +15,8 @@ pub view ChartCard(side: Side, edit pointed_at: Place?) {
   family = game.wedding.family(side)
 
   <section
+    id={chart_id(side)}
+    tabindex="-1"
     class="chart side-{side.name}"
     aria-label="The {family} chart"
     style.--columns={chart.width}
@@ -56,6 +58,10 @@ pub view ChartCard(side: Side, edit pointed_at: Place?) {
       </ul>
     </div>
   </section>
+}
+
+pub fn chart_id(side: Side) -> HtmlName {
+  if side == :left { "left-chart" } else { "right-chart" }
 }
 
 view PatchOutline(side: Side, overlap: Overlap) {

@@ -1,4 +1,4 @@
-.map { display: grid; justify-items: center; gap: 0.5rem }
+.map { display: grid; justify-items: center; gap: 0.5rem; outline: none }
 
 hgroup { text-align: center }
 h2 { margin: 0; font-size: 1.1rem; font-style: italic }
@@ -62,8 +62,10 @@ h2 { margin: 0; font-size: 1.1rem; font-style: italic }
 
 @keyframes stitch { from { stroke-dashoffset: 1.1 } }
 
+/* The map shrinks to fit above the toolbar of a phone that's held sideways. */
 @media (width < 60rem) {
-  .map { grid-template-columns: 2fr 3fr; align-items: center }
+  .map { --tiles-height: clamp(10.5rem, 100dvh - 13rem, 14rem); grid-template-columns: 2fr 3fr; align-items: center }
+  .frame { max-height: calc(var(--tiles-height) / 2) }
   .labeled { grid-area: 1 / 2 / 4 / 3 }
 }
 

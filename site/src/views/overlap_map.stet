@@ -3,10 +3,12 @@ import ../game
 import ../rules/pair { Overlap, Side }
 import ./block { Patchwork, block_size }
 
+pub const map_id: HtmlName = "map"
+
 pub view OverlapMap() {
   live open = game.board.open.size
 
-  <section class="map" aria-label="The map of overlaps">
+  <section id={map_id} tabindex="-1" class="map" aria-label="The map of overlaps">
     <Frame/>
     <hgroup>
       <h2>"Where do they overlap?"</h2>

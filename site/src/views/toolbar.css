@@ -40,10 +40,31 @@ button:focus-visible { outline: 2px solid var(--gold); outline-offset: 5px }
   .tool[aria-pressed="true"]:enabled { background: Highlight; color: HighlightText }
 }
 
+/* These are for a window that's too narrow to have the map between the charts. */
+.jumps { display: none }
+
+@media (width < 60rem) {
+  .toolbar { column-gap: 0.8rem; padding-inline: 0.7rem }
+  .group { gap: 0.4rem }
+  .jumps { display: flex; align-items: center; justify-content: center }
+}
+
+@media (width < 51rem) {
+  .toolbar { padding-bottom: 0.25rem }
+  .jumps { width: 100%; padding-top: 0.15rem; border-top: 1px solid #ffffff30 }
+  .jumps .tool { display: flex; flex: 1; justify-content: center; gap: 0.3rem; padding-block: 0.35rem }
+  .jumps .tool :global(svg) { width: 0.95rem }
+}
+
 @media (width < 40rem) {
   .toolbar { padding: 0.6rem 0.4rem 0.25rem }
   .fabric { width: 2.7rem }
+  .group { gap: 0.5rem }
   .group + .group { gap: 0 }
   .group + .group .tool { display: flex; gap: 0.2rem; padding-block: 0.35rem; white-space: nowrap }
   .group + .group .tool :global(svg) { width: 0.95rem }
+}
+
+@media (width < 21.25rem) {
+  .group + .group .tool :global(svg) { display: none }
 }

@@ -2,8 +2,11 @@
 import icons { Icon }
 import ../game
 import ../rules/grid { Motif }
+import ../rules/pair { Side }
 import ../rules/work { Work }
 import ./block { Swatch }
+import ./chart_card { chart_id }
+import ./overlap_map { map_id }
 
 pub view Toolbar() {
   <div class="toolbar" class.chalking={game.is_chalking}>
@@ -39,5 +42,26 @@ pub view Toolbar() {
         <Icon name={icons.rotate_ccw}/>"Restart"
       </button>
     </div>
+    <div class="jumps" role="group" aria-label="Go to">
+      <ChartJump side={:left}/>
+      <button class="plain tool" aria-label="Go to the map" on.click={go_to(map_id)}>
+        <Icon name={icons.map}/>"Map"
+      </button>
+      <ChartJump side={:right}/>
+    </div>
   </div>
+}
+
+view ChartJump(side: Side) {
+  family = game.wedding.family(side)
+
+  <button class="plain tool" aria-label="Go to the {family} chart" on.click={go_to(chart_id(side))}>
+    <Icon name={icons.grid_3x3}/>{family}
+  </button>
+}
+
+// The focus goes too, so that Tab and a screen reader carry on from there.
+fn go_to(id: Str) {
+  Window.focus(id)
+  Window.scroll_to(id)
 }
