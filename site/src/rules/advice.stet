@@ -1,8 +1,11 @@
 // The sentence under the charts, which says where things stand and what to do next.
+import ./any_order { is_right_work }
 import ./board { Board }
-import ./deduce { plain_steps }
+import ./deduce { Flaw, follows, has_no_plain_step, is_stuck, plain_steps }
 import ./faults { bad_seams, standing }
 import ./pair { Overlap, Place, Quilt, Side, is_solution }
+import ./progress { is_at_rest }
+import ./puzzle { Puzzle }
 import ./wedding { Wedding }
 
 // `laid` is the overlap that's being tried, or that's pinned.
@@ -28,7 +31,20 @@ pub fn advise(wedding: Wedding, board: Board, laid: Overlap?) -> Text {
 }
 
 // This goes by the board alone, and not the answer, so it gives away no hidden mistake.
-fn needs_closer_look(board: Board) -> Bool { board.open.size > 1 and plain_steps(board).is_empty() }
+fn needs_closer_look(board: Board) -> Bool {
+  claim result == (board.open.size >= 2 and has_no_plain_step(board))
+
+  board.open.size > 1 and plain_steps(board).is_empty()
+}
+
+// A player who has made no mistake is never sent hunting for nothing.
+pub proof fn closer_look_is_rewarded(puzzle: Puzzle, board: Board) {
+  require is_right_work(puzzle, board), board.open.size >= 2, has_no_plain_step(board)
+  claim any overlap: Overlap, flaw: Flaw { follows(board, :cross_off(overlap, flaw)) }
+
+  prove not is_at_rest(board, puzzle.answer)
+  prove not is_stuck(board)
+}
 
 fn advise_on_overlap(wedding: Wedding, board: Board, overlap: Overlap) -> Text {
   if find_clash(board, overlap) is some(place) {

@@ -86,6 +86,21 @@ pub spec fn is_stuck(board: Board) -> Bool {
   every step: Step { not follows(board, step) }
 }
 
+// This spells out which steps are plain, so that a slip in `is_plain` can't change it.
+pub spec fn has_no_plain_step(board: Board) -> Bool {
+  has_nothing_to_sew(board) and every overlap in board.open { has_no_clash(board, overlap) }
+}
+
+spec fn has_nothing_to_sew(board: Board) -> Bool {
+  every place: Place, motif: Motif, reason: Reason {
+    not follows(board, :sew(place, motif, reason))
+  }
+}
+
+spec fn has_no_clash(board: Board, overlap: Overlap) -> Bool {
+  every place: Place { not has_flaw(board, overlap, :clash(place)) }
+}
+
 // Finds the flaw that's easiest to see.
 fn find_flaw(board: Board, overlap: Overlap) -> Flaw? {
   claim if result is some(flaw) { is_forced(board, :cross_off(overlap, flaw)) }
@@ -93,6 +108,8 @@ fn find_flaw(board: Board, overlap: Overlap) -> Flaw? {
   claim if result is none {
     every flaw: Flaw { not has_flaw(board, overlap, flaw) }
   }
+
+  claim result is some(:clash(_)) or has_no_clash(board, overlap)
 
   patch = board.pair.places().filter(place => board.twin(overlap, place) is not none)
   for place in patch {
@@ -153,7 +170,7 @@ fn tally_flaw(board: Board, overlap: Overlap, side: Side, tally: Tally) -> Flaw?
 fn square_step(board: Board, place: Place) -> Step? {
   proved require board.pair.has(place)
   claim if result is some(step) { is_forced(board, step) }
-  claim if result is some(step) { follows(board, step) }
+  claim if result is some(step) { follows(board, step) and step.is_plain() }
   claim if result is none { square_is_stuck(board, place) }
 
   if board.cloth.at(place) is not none { return none }
@@ -186,7 +203,7 @@ fn row_steps(board: Board, side: Side, tally: Tally) -> List<Step> {
     tally_is_bounded(board, quilt, board.pinned(), side, tally)
   }
 
-  claim every step in result { follows(board, step) }
+  claim every step in result { follows(board, step) and step.is_plain() }
   claim if result.is_empty() { row_is_stuck(board, side, tally) }
 
   overlap = board.pinned()
@@ -205,17 +222,33 @@ spec fn row_is_stuck(board: Board, side: Side, tally: Tally) -> Bool {
   }
 }
 
-// Lists every step that can be taken now.
-pub fn next_steps(board: Board) -> List<Step> {
+fn crossing_steps(board: Board) -> List<Step> {
   claim every step in result { is_forced(board, step) }
   claim every step in result { follows(board, step) }
-  claim if result.is_empty() { is_stuck(board) }
+  claim if result.is_empty() {
+    every overlap in board.open {
+      every flaw: Flaw { not has_flaw(board, overlap, flaw) }
+    }
+  }
+
+  claim result.any(step => step.is_plain())
+    or every overlap in board.open { has_no_clash(board, overlap) }
 
   var steps = List<Step>()
   for overlap in board.open {
     if find_flaw(board, overlap) is some(flaw) { steps.push(:cross_off(overlap, flaw)) }
   }
 
+  steps
+}
+
+fn sewing_steps(board: Board) -> List<Step> {
+  claim every step in result { is_forced(board, step) }
+  claim every step in result { follows(board, step) }
+  claim every step in result { step.is_plain() }
+  claim if result.is_empty() { has_nothing_to_sew(board) }
+
+  var steps = List<Step>()
   for place in board.pair.places() {
     if square_step(board, place) is some(step) { steps.push(step) }
   }
@@ -224,11 +257,7 @@ pub fn next_steps(board: Board) -> List<Step> {
     for tally in board.pair.chart(side).tallies { steps.append(row_steps(board, side, tally)) }
   }
 
-  prove if steps.is_empty() { is_stuck(board) } by {
-    prove every overlap in board.open {
-      every flaw: Flaw { not has_flaw(board, overlap, flaw) }
-    }
-
+  prove if steps.is_empty() { has_nothing_to_sew(board) } by {
     prove every place in board.pair.places() { square_is_stuck(board, place) }
     prove every side in Side.all {
       every tally in board.pair.chart(side).tallies { row_is_stuck(board, side, tally) }
@@ -238,11 +267,34 @@ pub fn next_steps(board: Board) -> List<Step> {
   steps
 }
 
-pub fn plain_steps(board: Board) -> List<Step> { next_steps(board).filter(step => step.is_plain()) }
+// Lists every step that can be taken now.
+pub fn next_steps(board: Board) -> List<Step> {
+  claim every step in result { is_forced(board, step) }
+  claim every step in result { follows(board, step) }
+  claim if result.is_empty() { is_stuck(board) }
+  claim result.any(step => step.is_plain()) or has_no_plain_step(board)
+
+  crossing_steps(board) + sewing_steps(board)
+}
+
+pub fn plain_steps(board: Board) -> List<Step> {
+  claim every step in result { is_forced(board, step) }
+  claim every step in result { step.is_plain() and follows(board, step) }
+  claim result.is_empty() == has_no_plain_step(board)
+
+  next_steps(board).filter(step => step.is_plain())
+}
 
 pub fn apply(edit board: Board, step: Step) {
   claim has_taken(board, step)
   claim identical(board.pair, old board.pair)
+  claim every earlier: Board, quilt: Quilt {
+    if knows_as_much(old board, earlier) and allows(old board, quilt) and is_true_of(step, quilt) {
+      knows_as_much(board, earlier)
+    }
+  }
+
+  claim if (old board).open.all_distinct(it => it) { board.open.all_distinct(it => it) }
   claim every quilt: Quilt {
     if allows(old board, quilt) and is_true_of(step, quilt) { allows(board, quilt) }
   }

@@ -1,7 +1,10 @@
 // Chooses what to tell a player who's stuck: a mistake if they've made one, or else an easy step.
 // A plain step always comes before any other.
+import ./any_order { gentle_rests_at_the_end, is_right_work }
 import ./board { Board }
-import ./deduce { Step, follows, is_stuck, is_true_of, next_steps, reason_is_enough }
+import ./deduce {
+  Step, follows, has_no_plain_step, is_stuck, is_true_of, next_steps, reason_is_enough,
+}
 import ./grid { Motif }
 import ./pair { Overlap, Pair, Place }
 import ./progress { is_at_rest, knows_answer, knows_as_much }
@@ -38,6 +41,11 @@ pub fn find_hint(puzzle: Puzzle, work: Work) -> Hint? {
     every hint: Hint { hint is :step(_) or not is_apt(puzzle, work, hint) }
   }
 
+  // It offers a plain step whenever there is one, and a Gentle wedding never needs any other.
+  claim if result is some(:step(:cross_off(_, flaw))) and flaw is not :clash(_) {
+    has_no_plain_step(work.board(puzzle.pair)) and puzzle.grade != :gentle
+  }
+
   // There's a hint until the quilt is joined, whatever the player has done.
   claim (result is none) == work.shows_answer(puzzle)
 
@@ -58,23 +66,29 @@ pub fn find_hint(puzzle: Puzzle, work: Work) -> Hint? {
   }
 
   proof right_work_allows(board, puzzle.answer)
+  proof work_keeps_the_start(puzzle, work, board)
   proof stuck_only_at_the_end(puzzle, work, board)
+  proof gentle_rests_at_the_end(puzzle, board)
   :step(try next_steps(board).min_by(step => (not step.is_plain(), difficulty(board, step))))
 }
 
-proof fn stuck_only_at_the_end(puzzle: Puzzle, work: Work, board: Board) {
+proof fn work_keeps_the_start(puzzle: Puzzle, work: Work, board: Board) {
   require identical(board, work.board(puzzle.pair)), allows(board, puzzle.answer)
-  claim is_stuck(board) == work.shows_answer(puzzle)
+  claim is_right_work(puzzle, board)
 
   pair = puzzle.pair
-  if is_stuck(board) {
-    prove board.open.all_distinct(it => it)
-    prove is_at_rest(board, puzzle.answer)
-    prove every place in pair.places() {
-      pair.given().at(place) is none or pair.given().at(place) == board.cloth.at(place)
-    }
+  prove board.open.all_distinct(it => it)
+  prove every place in pair.places() {
+    pair.given().at(place) is none or pair.given().at(place) == board.cloth.at(place)
+  }
+}
 
-    prove knows_as_much(board, Board { pair, cloth: pair.given(), open: pair.overlaps })
+proof fn stuck_only_at_the_end(puzzle: Puzzle, work: Work, board: Board) {
+  require identical(board, work.board(puzzle.pair)), is_right_work(puzzle, board)
+  claim is_stuck(board) == work.shows_answer(puzzle)
+
+  if is_stuck(board) {
+    prove is_at_rest(board, puzzle.answer)
     prove knows_answer(board, puzzle.answer)
   }
 

@@ -4,7 +4,7 @@ import random { Rng }
 import ./board { Board }
 import ./chart { Ban, Chart, Tally }
 import ./deduce { Step, apply, next_steps }
-import ./grade { Grade, after_plain_steps, grade_of }
+import ./grade { Grade, after_plain_steps }
 import ./grid { Distance, Grid, Length, Motif }
 import ./pair { Cloth, Overlap, Pair, Quilt, Side }
 import ./puzzle { Puzzle, solve, verify }
@@ -20,6 +20,8 @@ pub table Bed | label: Str | length: Length | slip: Distance | widest: Length | 
 
 // The same arguments always give the same puzzle. With no grade, it may turn out to have any.
 pub fn invent(grade: Grade?, bed: Bed, seed: Int) -> Puzzle {
+  claim grade is none or result.grade == grade
+
   var rng = random.stream(seed, Int(bed) + first_stream(grade))
 
   // This is chosen once, so that overlaps which make puzzles easily aren't the answer more often.
@@ -54,8 +56,9 @@ fn attempt(grade: Grade?, bed: Bed, overlap: Overlap, edit rng: Rng) -> Puzzle? 
   if solve(pair) is none { return none }
 
   unpick(edit pair, bed.givens, grade, edit rng)
-  if grade is some(wanted) and grade_of(pair) != wanted { return none }
-  if is_worth_playing(pair) { verify(pair) } else { none }
+  if not is_worth_playing(pair) { return none }
+  puzzle = try verify(pair)
+  if grade is none or puzzle.grade == grade { puzzle } else { none }
 }
 
 pub fn map_for(bed: Bed) -> List<Overlap> {

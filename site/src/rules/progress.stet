@@ -3,7 +3,9 @@
 // compiled.
 import ./board { Board }
 import ./chart { Chart, Tally }
-import ./deduce { Flaw, Reason, Step, follows, has_flaw, is_stuck, reason_is_enough }
+import ./deduce {
+  Flaw, Reason, Step, follows, has_flaw, has_no_plain_step, is_stuck, reason_is_enough,
+}
 import ./grid { Grid, Index, Motif }
 import ./pair { Overlap, Place, Quilt, Side }
 import ./soundness {
@@ -23,6 +25,12 @@ pub spec fn knows_as_much(later: Board, earlier: Board) -> Bool {
 pub spec fn is_at_rest(board: Board, answer: Quilt) -> Bool {
   opaque
   allows(board, answer) and board.open.all_distinct(it => it) and is_stuck(board)
+}
+
+// Whether the board has no mistake, and no plain step left to take.
+pub spec fn is_at_plain_rest(board: Board, answer: Quilt) -> Bool {
+  opaque
+  allows(board, answer) and board.open.all_distinct(it => it) and has_no_plain_step(board)
 }
 
 pub spec fn has_taken(board: Board, step: Step) -> Bool {
@@ -162,6 +170,25 @@ pub proof fn step_was_taken(earlier: Board, later: Board, answer: Quilt, step: S
         prove not follows(later, :cross_off(overlap, other))
       }
 
+      flaw_stays(earlier, later, answer, overlap, flaw)
+    }
+  }
+}
+
+// Nor can the plain steps run out without a plain one that followed from less.
+pub proof fn plain_step_was_taken(earlier: Board, later: Board, answer: Quilt, step: Step) {
+  require is_at_plain_rest(later, answer), knows_as_much(later, earlier)
+  require follows(earlier, step), step.is_plain()
+  claim has_taken(later, step)
+
+  match step {
+    :sew(place, motif, reason) => {
+      reason_is_enough(earlier, step, answer)
+      if later.cloth.at(place) is none {
+        sewing_stays(earlier, later, answer, place, motif, reason)
+      }
+    }
+    :cross_off(overlap, flaw) => if later.open.has(overlap) {
       flaw_stays(earlier, later, answer, overlap, flaw)
     }
   }

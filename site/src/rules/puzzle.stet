@@ -3,7 +3,7 @@
 import ./board { Board }
 import ./chart { Chart, is_completion }
 import ./deduce { deduce }
-import ./grade { Grade, grade_of }
+import ./grade { Grade, grade_of, has_grade }
 import ./grid { Grid, Index, Motif, Square }
 import ./pair { Cloth, Pair, Place, Quilt, Side, is_solution }
 import ./progress { is_at_rest, knows_answer, knows_as_much, solved_stays }
@@ -25,6 +25,8 @@ pub type Puzzle {
   // The map has no overlap twice, and nobody has to guess.
   claim @pair.overlaps.all_distinct(it => it)
   claim needs_no_guess(@pair, @answer)
+  // The grade is true. `grade_is_true` in any_order.stet draws out what that means for a player.
+  claim has_grade(@pair, @answer, @grade)
   // Alone, each chart has at least two completions.
   claim is_completion(@pair.left, @rival.left) and is_completion(@pair.right, @rival.right)
   claim not is_same_grid(@pair.left, @rival.left, @answer.cloth.left)

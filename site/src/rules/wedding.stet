@@ -59,6 +59,8 @@ pub fn title_for(couple: (Person, Person)) -> Text { "{couple.0.name} & {couple.
 
 // An invented wedding can take a second or two to make.
 pub fn Wedding.new(id: WeddingId) -> Wedding {
+  claim if id is :invented(some(grade), _, _) { result.puzzle.grade == grade }
+
   match id {
     :from_album(number) => album_wedding(number)
     :invented(grade, bed, seed) => invented_wedding(grade, bed, seed)
