@@ -42,6 +42,7 @@ pub proof fn closer_look_is_rewarded(puzzle: Puzzle, board: Board) {
   require is_right_work(puzzle, board), board.open.size >= 2, has_no_plain_step(board)
   claim any overlap: Overlap, flaw: Flaw { follows(board, :cross_off(overlap, flaw)) }
 
+  // Nobody has to guess, so some step is left, and it isn't a plain one.
   prove not is_at_rest(board, puzzle.answer)
   prove not is_stuck(board)
 }

@@ -78,12 +78,14 @@ pub proof fn gentle_rests_at_the_end(puzzle: Puzzle, board: Board) {
   }
 
   if puzzle.grade == :gentle and has_no_plain_step(board) {
+    // Only the right overlap is left, so there's nothing to cross off for any reason.
     prove is_at_plain_rest(board, puzzle.answer)
     prove every overlap in board.open { overlap == puzzle.answer.overlap }
     prove every step: Step { not follows(board, step) } by {
       if follows(board, step) { reason_is_enough(board, step, puzzle.answer) }
     }
 
+    // With no step of any kind left, the board knows the answer, since nobody has to guess.
     prove is_at_rest(board, puzzle.answer)
   }
 }

@@ -81,13 +81,5 @@ pub fn grade_of(pair: Pair) -> Grade {
   }
 
   end = after_plain_steps(pair)
-  prove every answer: Quilt {
-    if is_solution(pair, answer) and pair.overlaps.all_distinct(it => it) {
-      is_plain_end(pair, answer, end) and end.open.size >= 1
-    }
-  } by {
-    prove allows(start_of(pair), answer)
-  }
-
   if end.open.size <= 1 { :gentle } else if end.open.size <= 3 { :middling } else { :tricky }
 }

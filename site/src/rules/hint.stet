@@ -83,6 +83,7 @@ proof fn work_keeps_the_start(puzzle: Puzzle, work: Work, board: Board) {
   }
 }
 
+// This is why there's a hint until the quilt is joined, and none afterward.
 proof fn stuck_only_at_the_end(puzzle: Puzzle, work: Work, board: Board) {
   require identical(board, work.board(puzzle.pair)), is_right_work(puzzle, board)
   claim is_stuck(board) == work.shows_answer(puzzle)
