@@ -171,8 +171,8 @@ test "on a phone that's held sideways, a hint doesn't scroll its square out of t
   expect is_in_sight(tab, tab.bounding_box(css("#left-F1.hinted")))
 }
 
-// A small laptop, a tablet, and a phone held each way.
-const windows = [(1280, 560), (900, 700), (844, 340), (360, 600)]
+// A small laptop, a tablet, and phones held each way.
+const windows = [(1280, 560), (900, 700), (844, 340), (667, 375), (360, 600)]
 
 test "whatever has the focus on the bench is in sight, in any window" {
   set_time_limit(240s)
