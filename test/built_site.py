@@ -37,13 +37,15 @@ class Site(http.server.SimpleHTTPRequestHandler):
 class PageTest(unittest.TestCase):
     """Gives each test a browser of its own, which it drives by the DevTools protocol."""
 
+    lifetime = 120
+
     def setUp(self):
         profile = tempfile.TemporaryDirectory(ignore_cleanup_errors=True)
         self.addCleanup(profile.cleanup)
 
         # Chromium reads commands from descriptor 3, and answers on 4.
         self.browser = subprocess.Popen(
-            ["sh", "-c", 'exec timeout 120 "$@" 3<&0 4>&1 >/dev/null 2>&1', "sh", CHROMIUM, "--headless",
+            ["sh", "-c", f'exec timeout {self.lifetime} "$@" 3<&0 4>&1 >/dev/null 2>&1', "sh", CHROMIUM, "--headless",
              "--no-sandbox", "--remote-debugging-pipe", "--window-size=1280,1000", f"--user-data-dir={profile.name}"],
             stdin=subprocess.PIPE, stdout=subprocess.PIPE)
         self.addCleanup(self.browser.communicate)
@@ -238,6 +240,19 @@ class Album(PageTest):
 
 
 class Worker(PageTest):
+    def test_the_album_works_while_a_slow_couple_is_awaited(self):
+        # Of the 900 that slow/waits.py times, this one takes the longest.
+        waiting = "The families are fetching their charts"
+        self.visit("tricky-single-54", words=waiting)
+        self.press("Album")
+        self.wait_for("Edith & Arthur")
+        self.assertIn(waiting, self.evaluate("document.querySelector('main').innerText"))
+        self.click("a[href$='=9']")
+        self.wait_for("The Quill chart")
+        self.press("Album")
+        self.click("[aria-label='A new couple, gentle, cradle size']")
+        self.wait_for("6 of 6 still open")
+
     def test_the_player_is_told_if_the_inventor_does_not_load_and_a_reload_mends_it(self):
         Site.withholds_worker = True
         self.addCleanup(setattr, Site, "withholds_worker", False)
@@ -253,4 +268,5 @@ if not CHROMIUM:
 
 server = http.server.ThreadingHTTPServer(("127.0.0.1", 0), Site)
 threading.Thread(target=server.serve_forever, daemon=True).start()
-unittest.main()
+if __name__ == "__main__":
+    unittest.main()

@@ -57,7 +57,7 @@ pub fn Wedding.title(self) -> Text { title_for((@left, @right)) }
 
 pub fn title_for(couple: (Person, Person)) -> Text { "{couple.0.name} & {couple.1.name}" }
 
-// An invented wedding can take a second or two to make.
+// An invented wedding can take a few seconds to make.
 pub fn Wedding.new(id: WeddingId) -> Wedding {
   claim if id is :invented(some(grade), _, _) { result.puzzle.grade == grade }
 
