@@ -24,8 +24,8 @@ address names the puzzle, so you can send it to a friend. Work is kept in the br
 button lists the keys.
 
 The map's columns say how many columns the charts share, and its rows say how far the second chart
-lies up or down. On a phone, the toolbar has a button that goes to each chart and one for the map. They
-keep the overlap that's being tried.
+lies up or down. On a phone or a tablet, the toolbar has a button that goes to each chart and one for
+the map. They keep the overlap that's being tried.
 
 A new couple has a card in the album while they have work, and for good once they've been joined. It
 goes under their size, with the most recently worked on first. Undo, Redo and Restart count as work
@@ -53,6 +53,10 @@ A link such as `?wedding=tricky-double-7` has a number from 0 to 4294967295, and
 puzzle, of that grade and size. The couple's names go by the number. `gentle-cradle-7`,
 `tricky-cradle-7` and the older `cradle-7` are three weddings, each with its own work and card. An
 older link's card gives no grade.
+
+A new couple usually arrives in under a second, and the album works meanwhile. The slowest kind is a
+Tricky single. Of 100 of those, half came within 0.5 s and 99 within 3 s, and the last took 5.8 s.
+slow/waits.py measured that in Chromium on a four-core Linux machine, so a phone may take longer.
 
 ## The rules that it keeps
 
@@ -96,6 +100,14 @@ and what's proved is that the check passes no bad one.
 - Nobody has to guess. Work with no mistake, done in any order, has a next deduction until the overlap
   and every square are settled. No deduction loses a solution.
 
+**Grades**
+
+- Plain steps from the given charts, taken in any order until none is left, join a Gentle quilt. They
+  leave a Middling one with two or three overlaps open, and a Tricky one with four or more
+  (`grade_is_true`).
+- A wedding whose link names a grade has that grade. The inventor checks that on every call, and tries
+  again if it's wrong.
+
 **Finishing and hints**
 
 - The work counts as finished exactly when it shows the answer, pinned at the answer's overlap.
@@ -104,10 +116,15 @@ and what's proved is that the check passes no bad one.
 - What a hint calls a mistake is one. It offers a step only if no wrong cross, square or chalk shows.
 - That step is right, and following the hint makes it. The solver's reason for it, such as that no
   other motif fits, holds on the board and is enough to settle it.
+- A hint crosses off an overlap for something other than a clash only when no plain step is left, and
+  never in a Gentle wedding, whatever the player has done.
 - "Unpick it for me" only unpicks. The square is then empty, or shows the other motif that its pinned
   twin already had. Nothing new is sewn, and nothing changes but that square and its twin.
 - Following a hint never takes back a square, a cross or a chalk mark that was right.
 - At a clash, the advice never says outright to cross off the right overlap.
+- The advice's test for "The plain steps have run out" passes exactly when several overlaps are open
+  and the board has no plain step. If the work has no mistake, one of them can then be crossed off.
+  That the sentence shows, and that a broken ban or count comes first, is only tested.
 - Putting a hint or the advice into words never panics. What the words say is only tested.
 
 **Marks**
@@ -138,31 +155,36 @@ and what's proved is that the check passes no bad one.
 ## What's only tested
 
 - **That the check passes any puzzle, and that the inventor finds one.** Tests try generated seeds,
-  and see every overlap of every map come out as an answer. They also see that each family has its
-  bans, and counts two motifs in each row.
+  and see every overlap of every map come out as an answer, at every grade. They also see that the
+  charts have the size that was asked for, and that each family has its bans, and counts two motifs in
+  each row.
 - **Small helpers that the claims share with the code,** such as counting a row, which squares touch,
   and what the pins show. A brute-force model, which uses none of them, tries every completion and
-  overlap of the album and of 24 invented puzzles (rules/album.tests). The model of the workbench,
-  below, has pins of its own.
+  overlap of the album and of 51 invented puzzles (rules/album.tests). Another takes plain steps in a
+  random order, and has to leave the overlaps that the grade says (rules/grade.tests). The model of the
+  workbench, below, has pins of its own.
 - **A hint's words.** A doubting reader, who knows neither the answer nor the solver, checks that each
   sentence is true of the board, that together they settle the step, and that the right squares are
   lit. They read every step on offer in random plays of the album and of invented puzzles
   (rules/doubter.tests). The words for mistakes, and the advice, are tested by examples.
-- **What a link means.** The names, squares, bans, counts and overlap are pinned for the album and for
-  at least forty seeds of each size (rules/links.tests). For one seed of each size, the browser is
-  held to the same couple and squares. Work that the first version saved has to open.
+- **What a link means.** The names, squares, bans, counts and overlap are pinned for the album, for
+  at least forty older links of each size, and for ten of each grade and size (rules/links.tests). For
+  six links, the browser is held to the same couple and squares. Work that the first version saved has to open.
 - **The album's cards for new couples,** and their order. They're compared with a plain account of
   random visits in two tabs (shelf.tests). With 200 of them, the album has to fit a phone.
 - **That damage costs no other wedding anything.** Generated JSON is put in place of one wedding's work
   (rules/saves.tests), and the page is opened with nine kinds of damage in each part of the text.
 - **The page.** After each of some 500 random presses, its squares, tiles and tools are compared with
-  a plain model (model.tests). Other tests read back the labels, marks, hints, album and last screen,
-  and cover the keys, saving, full storage, two tabs at once, links, and the fit on a phone.
-  In four sizes of window, the focus and a square of each hint have to be clear of the toolbar.
+  a plain model (model.tests). Other tests read back the labels, marks, grades, hints, album and last
+  screen, and cover the keys, saving, full storage, two tabs at once, links, and the fit on a phone.
+  In five sizes of window, the focus and a square of each hint have to be clear of the toolbar. In five
+  small ones, a press has to bring the map or a chart into sight, though a phone that's held sideways
+  has room for only a chart's top rows. At 1366 by 650, no hint of three weddings covers "Cross it off".
 - **The built site.** test/built_site.py reads the colors of a square's rings, a broken count, the
   patch's line and the chalk's stroke. Those marks, and the ones for a broken ban, a tracing, the map,
   the tools in hand and the open wedding, have to show in high-contrast mode too. It also times an
-  album of 200 new couples, and sees the notice for a worker that doesn't load.
+  album of 200 new couples, uses the album while a couple is awaited, and sees the notice for a worker
+  that doesn't load.
 
 No test checks the colors of the text or the pictures, or the animations.
 
@@ -172,7 +194,8 @@ No test checks the colors of the text or the pictures, or the animations.
 |-|-|
 | rules/grid, chart, pair | The rules of the game |
 | rules/board, deduce, puzzle | Deduction, and the check of a puzzle |
-| rules/soundness, progress | Lemmas: deduction loses no solution, and works in any order |
+| rules/grade | How far the plain steps go |
+| rules/soundness, progress, any_order | Lemmas: deduction loses no solution, and it and the grade hold in any order |
 | rules/invent, album, wedding | Where puzzles come from |
 | rules/work, faults, advice, hint, explain | The player's moves, and what the page says of them |
 | rules/saves | The work on every wedding, as it's saved |
@@ -184,5 +207,6 @@ deductions can spoil them. rules/links.tests gives warning.
 
 The page uses Stet's look, icons, dialog, tooltips, shortcuts and extra/undo. It leaves out
 extra/data_table, since a chart is a board with nothing to sort or filter; widgets/list_keys, which
-moves along one axis where a chart has two; and toasts, since advice has to stay for as long as it's
+moves along one axis where a chart has two; widgets/tabs, since a phone's buttons scroll to a chart or
+the map, and hide neither of the others; and toasts, since advice has to stay for as long as it's
 true. It has only a light theme.
