@@ -106,7 +106,7 @@ and what's proved is that the check passes no bad one.
   leave a Middling one with two or three overlaps open, and a Tricky one with four or more
   (`grade_is_true`).
 - A wedding whose link names a grade has that grade. The inventor checks that on every call, and tries
-  again if it's wrong.
+  again if it's wrong. Reading the grade from the link, and showing it, are only tested.
 
 **Finishing and hints**
 
