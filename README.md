@@ -14,7 +14,8 @@ It's written in Stet, whose pages are experimental. It has only been tried in Ch
 
 1. **Sew** what a family's rules settle. Choose a motif, and press a square.
 2. **Try an overlap** on the map, and each chart shows through the other. If it's impossible, press
-   it again to cross it off. A third press reopens it.
+   it again to cross it off. A third press reopens it. "Cross off clashes" crosses off every open
+   overlap where two motifs clash, with no need to try them first.
 3. **Carry deductions across.** The last overlap pins the charts together. What you sew or rule out
    in the patch then shows on both, where the other family's rules can work on it.
 
@@ -69,6 +70,16 @@ slow/waits.py measured that in Chromium on a four-core Linux machine, so a phone
 
 Where the brief was silent, I decided that squares touch along an edge and not at a corner, that
 charts slide but don't turn, and that the overlap is one of the 6, 10 or 15 on the map.
+
+"Cross off clashes" goes by the motifs that were given or sewn, and not by the chalk or the answer. An
+overlap that would only break a ban or a count stays open. It never crosses off an overlap that has no
+clash, never reopens one, and leaves the sewing and the chalk alone. A press is one move, so one Undo
+takes it all back. The overlap that's being tried stays so unless it's crossed off, and the button is
+disabled when it has nothing to cross off.
+
+The last overlap is never crossed off. After a mistake, every open overlap may clash, and I decided
+that "Cross off clashes" then leaves one: the first on the map where no two given squares clash, since
+that could still be right, or else just the first. The charts are pinned there, with the clash ringed.
 
 Where two pinned squares clash, unpicking one leaves the other, which then shows on both charts.
 
