@@ -96,6 +96,10 @@ pub fn Pair.clashes(self, cloth: Cloth, overlap: Overlap, place: Place) -> Bool 
   cloth.at(place) is some(one) and cloth.at(twin) is some(other) and one != other
 }
 
+pub fn Pair.has_clash(self, cloth: Cloth, overlap: Overlap) -> Bool {
+  @places().any(place => @clashes(cloth, overlap, place))
+}
+
 pub fn Pair.is_solved_by(self, quilt: Quilt) -> Bool {
   claim result == is_solution(self, quilt)
 

@@ -184,6 +184,21 @@ pub fn Work.cross_off(edit self, pair: Pair, overlap: Overlap) -> Bool {
   true
 }
 
+// The overlaps that "Cross off clashes" would cross off.
+pub fn Work.clashes_to_cross_off(self, pair: Pair) -> List<Overlap> {
+  board = @board(pair)
+  clashing = board.open.filter(overlap => pair.has_clash(board.cloth, overlap))
+  if board.open.any(overlap => not clashing.has(overlap)) { return clashing }
+
+  // They all clash, but one has to stay. If only the sewing is against it, it may yet be right.
+  spared = clashing.min_by(overlap => pair.has_clash(pair.given(), overlap))
+  clashing.filter(overlap => spared != overlap)
+}
+
+pub fn Work.cross_off_clashes(edit self, pair: Pair) {
+  @crossed.append(@clashes_to_cross_off(pair))
+}
+
 pub fn Work.restore(edit self, overlap: Overlap) {
   claim not @crossed.has(overlap)
   claim differs_only_at(overlap, self, old self)
