@@ -74,6 +74,12 @@ test "the rules open, explain the grades, and close" {
   expect not tab.is_visible("How to join two quilts")
 }
 
+test "the rules say what crossing off clashes does" {
+  tab = open_tab("/")
+  tab.click("Rules")
+  expect tab.has_text(css(".help"), "“Cross off clashes” crosses off every open overlap where two")
+}
+
 test "the largest charts fit a phone and a tablet" {
   tab = open_tab("/?wedding=9")
   for width in [340, 390, 768, 1000] {
@@ -106,6 +112,7 @@ test "on a phone, one press shows the map or either chart, and keeps the overlap
   expect not is_all_in_sight(tab, ".map")
   tab.click("Go to the map")
   expect is_all_in_sight(tab, ".map, .map *:is(button, span)")
+  expect ["Cross it off", "Cross off clashes"].all(it => is_in_sight(tab, tab.bounding_box(it)))
   tab.click("4 columns, 2 rows up")
   tab.click("Go to the Quill chart")
   expect is_all_in_sight(tab, "#right-chart :is(.square, .tally)")
@@ -180,7 +187,7 @@ test "whatever has the focus on the bench is in sight, in any window" {
   (width, height) = each(windows)
   tab.resize(width, height)
 
-  // With an overlap being tried, the map's own button takes the focus too.
+  // With an overlap being tried, the map's own buttons take the focus too.
   tab.press_in("2 columns, level", "enter")
   tab.press_in("Rules", "tab")
   while tab.count(css(".bench :focus")) == 1 {

@@ -30,6 +30,8 @@ pub live is_finished = @work.is_finished(@wedding.puzzle)
 pub live trial = @board.open.first_where(it => @picked == it and @board.pinned() is none)
 pub live laid = if @trial is none { @board.pinned() } else { @trial }
 
+pub live clashes_to_cross_off = @work.clashes_to_cross_off(@pair)
+
 pub live hint: Hint? = if @wants_hint { find_hint(@wedding.puzzle, @work) } else { none }
 pub live explanation = @hint.map(it => explain(@wedding, @board, it))
 
@@ -77,6 +79,11 @@ pub fn cross_off_trial() {
   overlap = @trial else return
   make_move(it => { _ = it.cross_off(@pair, overlap) })
   @picked = none
+}
+
+pub fn cross_off_clashes() {
+  if @trial is some(overlap) and @clashes_to_cross_off.has(overlap) { @picked = none }
+  make_move(it => it.cross_off_clashes(@pair))
 }
 
 pub fn ask_for_hint() {

@@ -36,6 +36,10 @@ pub view HelpDialog(on.close) {
         "belongs to both, so each family’s rules help you with the other’s chart."
       </li>
     </ol>
+    <p>
+      "“Cross off clashes” crosses off every open overlap where two motifs clash, given or sewn, "
+      "but never the last one. Those that would only break a family’s rule are for you to find."
+    </p>
     <p>"To note that a motif can’t go on a square, use Rule out, or a right click."</p>
     <h3>"How hard is it?"</h3>
     <p>

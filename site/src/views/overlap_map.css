@@ -9,6 +9,9 @@ h2 { margin: 0; font-size: 1.1rem; font-style: italic }
 .backing { fill: color-mix(in srgb, var(--family) 14%, transparent) }
 .binding { fill: none; stroke: var(--family); stroke-width: 2.5px; vector-effect: non-scaling-stroke }
 
+.buttons { display: flex; flex-wrap: wrap; justify-content: center; gap: 0.35rem }
+.buttons button { padding-inline: 0.4rem; font-size: 0.85rem }
+
 .labeled {
   display: grid;
   grid-template: "corner widths" auto "slips tiles" var(--tiles-height, 14rem) / auto minmax(0, 1fr);
@@ -65,7 +68,8 @@ h2 { margin: 0; font-size: 1.1rem; font-style: italic }
 /* The map shrinks to fit above the toolbar of a phone that's held sideways. */
 @media (width < 60rem) {
   .map { --tiles-height: clamp(10.5rem, 100dvh - 13rem, 14rem); grid-template-columns: 2fr 3fr; align-items: center }
-  .frame { max-height: calc(var(--tiles-height) / 2) }
+  .frame { max-height: calc(var(--tiles-height) - 7rem) }
+  .buttons { flex-direction: column; gap: 0.5rem }
   .labeled { grid-area: 1 / 2 / 4 / 3 }
 }
 
@@ -74,10 +78,12 @@ h2 { margin: 0; font-size: 1.1rem; font-style: italic }
   .map { grid-area: 2 / 1 / 3 / 3; justify-self: center; width: 30rem }
 }
 
-/* A hint rises from the foot of the window, so between the charts the button goes above the tiles.
-   In a low window, the picture and the tiles give up the room. */
+/* A hint rises from the foot of the window, so between the charts the buttons go above the tiles.
+   They borrow from the gutters to share a line. In a low window, the picture and the tiles give up
+   the room. */
 @media (width >= 60rem) {
   .map { gap: 0.35rem }
   .frame { max-height: clamp(4.6rem, 100dvh - 38rem, 7.2rem) }
+  .buttons { margin-inline: -0.8rem }
   .labeled { order: 1; --tiles-height: clamp(13rem, 100dvh - 28rem, 14rem) }
 }

@@ -21,9 +21,18 @@ pub view OverlapMap() {
       </p>
     </hgroup>
     <Tiles/>
-    <button class="small primary" disabled={game.trial is none} on.click={game.cross_off_trial()}>
-      "Cross it off"
-    </button>
+    <div class="buttons">
+      <button class="small primary" disabled={game.trial is none} on.click={game.cross_off_trial()}>
+        "Cross it off"
+      </button>
+      <button
+        class="small"
+        disabled={game.clashes_to_cross_off.is_empty()}
+        on.click={game.cross_off_clashes()}
+      >
+        "Cross off clashes"
+      </button>
+    </div>
   </section>
 }
 
