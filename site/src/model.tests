@@ -4,7 +4,7 @@ import random { Rng }
 import test_tabs { BrowserTab, css, open_tab }
 import ./rules/grid { Motif, Square }
 import ./rules/pair { Overlap, Pair, Place }
-import ./rules/wedding { Wedding }
+import ./rules/wedding { AlbumPage, Wedding }
 
 with test_tabs
 
@@ -28,6 +28,7 @@ type Press =
   | square(Place)
   | right_click(Place)
   | tile(Overlap)
+  | clashes
   | fabric(Motif)
   | scissors
   | chalk
@@ -84,6 +85,27 @@ fn Model.ruled_out(self, place: Place) -> List<Motif> {
   Motif.all.filter(motif => @layers(place).any(layer => @marks.chalk.has((layer, motif))))
 }
 
+// Whether the overlap lays two different motifs on each other. `given_only` leaves out the sewing.
+fn Model.would_clash(self, overlap: Overlap, given_only: Bool = false) -> Bool {
+  @pair.places().any(place => {
+    (one, is_one_given) = @top(place)
+    if one is none { return false }
+    (other, is_other_given) = @top(@under(overlap, place) else return false)
+    other is not none and one != other and (not given_only or (is_one_given and is_other_given))
+  })
+}
+
+// What "Cross off clashes" would cross off.
+fn Model.doomed(self) -> List<Overlap> {
+  open = @pair.overlaps.filter(it => not @marks.crossed.has(it))
+  var doomed = open.filter(it => @would_clash(it))
+  if doomed == open {
+    _ = doomed.remove(open.find_where(it => not @would_clash(it, given_only: true)) else 0)
+  }
+
+  doomed
+}
+
 fn Model.use_chalk(edit self, place: Place) {
   motif = @in_hand else return
   if @ruled_out(place).has(motif) {
@@ -127,6 +149,10 @@ fn Model.press(edit self, press: Press) {
       _ = @marks.crossed.swap_remove(overlap)
       @last_tile = overlap
     }
+    :clashes => for overlap in @doomed() {
+      if @tried() == overlap { @last_tile = none }
+      _ = @marks.crossed.add(overlap)
+    }
     :fabric(motif) => @in_hand = motif
     :scissors => (@in_hand, @has_chalk) = (none, false)
     :chalk => (@in_hand, @has_chalk) = (some(@in_hand else :heart), not @has_chalk)
@@ -157,6 +183,7 @@ fn Model.press_page(self, tab: BrowserTab, press: Press) {
     :square(place) => tab.click(css(square_id(place)))
     :right_click(place) => tab.right_click(css(square_id(place)))
     :tile(overlap) => tab.click(css(@tile_id(overlap)))
+    :clashes => if tab.is_enabled("Cross off clashes") { tab.click("Cross off clashes") }
     :fabric(motif) => tab.click("Choose {motif.plural}")
     :scissors => tab.click("Unpick")
     :chalk => tab.click("Rule out")
@@ -186,6 +213,7 @@ fn Model.controls(self, wedding: Wedding) -> List<Text> {
   fabrics = Motif.all.map(it => "[Choose {it.plural}{when(@in_hand == it, ", on")}]")
   squares + tiles + fabrics + [
     "[Cross it off{when(@tried() is none, ", disabled")}]",
+    "[Cross off clashes{when(@doomed().is_empty(), ", disabled")}]",
     "[Unpick{when(@in_hand is none, ", on")}]",
     "[Rule out{when(@has_chalk, ", on")}]",
     "[Undo{when(@past.is_empty(), ", disabled")}]",
@@ -278,13 +306,30 @@ fn random_presses(model: Model, edit rng: Rng) -> List<Press> {
   presses
 }
 
-test "the workbench agrees with a plain model after every press" {
-  set_time_limit(240s)
-  number = each(1..=9)
+// Sews at random where the charts may meet, so that more and more overlaps clash, and sometimes all
+// do. Most presses of "Cross off clashes" are undone, to leave the next one something to do.
+fn clashing_presses(model: Model, edit rng: Rng) -> List<Press> {
+  pair = model.pair
+  edges = pair.places().filter(place => pair.overlaps.all(it => pair.twin(it, place) is not none))
+  var presses = List<Press>()
+  for _ in 0..6 {
+    for place in rng.sample(edges, 2) {
+      presses.extend([:fabric(rng.sample(Motif.all, 1)[0]), :square(place)])
+    }
+
+    presses.extend([:right_click(rng.sample(edges, 1)[0]), :tile(rng.sample(pair.overlaps, 1)[0])])
+    presses.push(:clashes)
+    if rng.below(4) > 0 { presses.push(:undo) }
+  }
+
+  presses
+}
+
+fn compare_with_page(number: AlbumPage, draw: fn(Model, edit Rng) -> List<Press>) {
   wedding = Wedding(:from_album(number))
   tab = open_tab("/?wedding={number}")
   var model = Model { pair: wedding.puzzle.pair }, rng = random.new(number)
-  for press in random_presses(model, edit rng) {
+  for press in draw(model, edit rng) {
     model.press_page(tab, press)
     model.press(press)
     screen = tab.screen()
@@ -294,4 +339,14 @@ test "the workbench agrees with a plain model after every press" {
       expect wanted.is_empty() or tab.count(css(wanted.join(", "))) == wanted.size
     }
   }
+}
+
+test "the workbench agrees with a plain model after every press" {
+  set_time_limit(240s)
+  compare_with_page(each(1..=9), random_presses)
+}
+
+test "crossing off clashes agrees with the plain model, however wrong the sewing is" {
+  set_time_limit(240s)
+  compare_with_page(each(1, 3, 5, 7, 9), clashing_presses)
 }
