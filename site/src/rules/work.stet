@@ -209,12 +209,6 @@ proof fn right_overlap_has_no_clash(work: Work, pair: Pair, quilt: Quilt) {
   claim if is_solution(pair, quilt) and work.is_sewn_rightly(pair, quilt) {
     not work.lays_a_clash(pair, quilt.overlap)
   }
-
-  if is_solution(pair, quilt) and work.is_sewn_rightly(pair, quilt) {
-    prove every place: Place {
-      if pair.has(place) and work.own(pair, place) is some(motif) { quilt.cloth.at(place) == motif }
-    }
-  }
 }
 
 // Until the charts are pinned, the board shows just what was given or sewn on each.
