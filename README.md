@@ -156,6 +156,11 @@ and what's proved is that the check passes no bad one.
   or the map.
 - Crossing off or reopening an overlap does so, and leaves the other overlaps, and what was sewn and
   chalked, alone. The last overlap can't be crossed off.
+- "Cross off clashes" crosses off only open overlaps where two given or sewn motifs clash. It crosses
+  off all of those, except that one stays if none would otherwise. It reopens nothing, and leaves what
+  was sewn and chalked alone. It never costs the right overlap unless a square was sewn wrongly.
+- The test that disables that button passes exactly when a press would change nothing. Which overlap
+  stays when all of them clash, what's tried afterward, and Undo are only tested.
 
 **Saved work**
 
@@ -185,12 +190,13 @@ and what's proved is that the check passes no bad one.
   random visits in two tabs (shelf.tests). With 200 of them, the album has to fit a phone.
 - **That damage costs no other wedding anything.** Generated JSON is put in place of one wedding's work
   (rules/saves.tests), and the page is opened with nine kinds of damage in each part of the text.
-- **The page.** After each of some 500 random presses, its squares, tiles and tools are compared with
+- **The page.** After each of some 700 random presses, its squares, tiles and tools are compared with
   a plain model (model.tests). Other tests read back the labels, marks, grades, hints, album and last
   screen, and cover the keys, saving, full storage, two tabs at once, links, and the fit on a phone.
   In five sizes of window, the focus and a square of each hint have to be clear of the toolbar. In five
   small ones, a press has to bring the map or a chart into sight, though a phone that's held sideways
-  has room for only a chart's top rows. At 1366 by 650, no hint of three weddings covers "Cross it off".
+  has room for only a chart's top rows. At 1366 by 650, no hint of three weddings covers either of the
+  map's buttons.
 - **The built site.** test/built_site.py reads the colors of a square's rings, a broken count, the
   patch's line and the chalk's stroke. Those marks, and the ones for a broken ban, a tracing, the map,
   the tools in hand and the open wedding, have to show in high-contrast mode too. It also times an
