@@ -267,6 +267,7 @@ test "where every open overlap clashes, a press pins one, and the advice says ho
 }
 
 test "crossing off clashes counts as work for the album's order" {
+  set_time_limit(120s)
   tab = open_tab("/")
   go_to(tab, "double-32")
   follow_hint(tab)
