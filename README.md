@@ -34,8 +34,16 @@ for that order, and a look doesn't.
 
 ## Grades
 
-A **plain step** is sewing a square that the families' rules settle, or crossing off an overlap where
-two motifs clash. A wedding's grade says how far those take you from the charts as they were given.
+A **plain step** is one of these:
+
+- sewing a square where only one motif fits
+- sewing a motif in a row whose count needs every square that it fits
+- crossing off an overlap where two motifs clash
+
+A motif fits if the squares beside it and its row's counts allow it, on both charts if they're pinned
+there. Looking further ahead can settle more squares, but isn't a plain step.
+
+A wedding's grade says how far plain steps take you from the charts as they were given.
 
 | Grade | When the plain steps run out |
 |-|-|
@@ -100,13 +108,13 @@ If one wedding's saved work can't be read, that wedding alone starts afresh, wit
 
 ## What's proved
 
-The rules themselves are `is_completion` and `is_solution`. The proofs cover site/src/rules, and stop
-where the page calls it. They hold for calls that return, unless a line says more.
+The proofs are about the game's logic, in site/src/rules, where `is_completion` and `is_solution` state
+its rules. That the page calls that logic rightly, and shows its answers, is only tested. A proof doesn't
+rule out a crash or an endless wait, unless its line says so.
 
-**Puzzles.** These are claims on the type `Puzzle`. Each puzzle is checked at run time, as it's made,
-and what's proved is that the check passes no bad one.
+**Puzzles.** Each puzzle is checked as it's made. What's proved is that one which passes has all of this:
 
-- Every puzzle has exactly one solution among its map's overlaps, and the charts share a patch in it.
+- There's exactly one solution among the map's overlaps, and the charts share a patch in it.
 - Each chart has a second completion.
 - Nobody has to guess. Work with no mistake, done in any order, has a next deduction until the overlap
   and every square are settled. No deduction loses a solution.
@@ -115,7 +123,7 @@ and what's proved is that the check passes no bad one.
 
 - Plain steps from the given charts, taken in any order until none is left, join a Gentle quilt. They
   leave a Middling one with two or three overlaps open, and a Tricky one with four or more
-  (`grade_is_true`).
+  (`grade_is_true`). A player who looks further ahead may find a wedding easier than its grade.
 - A wedding whose link names a grade has that grade. The inventor checks that on every call, and tries
   again if it's wrong. Reading the grade from the link, and showing it, are only tested.
 
@@ -123,34 +131,36 @@ and what's proved is that the check passes no bad one.
 
 - The work counts as finished exactly when it shows the answer, pinned at the answer's overlap.
 - Until then there's always a hint, and following hints joins the quilt, from any work at all. That
-  comes to an end and never panics (`hints_finish`).
+  comes to an end and never crashes (`hints_finish`).
 - What a hint calls a mistake is one. It offers a step only if no wrong cross, square or chalk shows.
-- That step is right, and following the hint makes it. The solver's reason for it, such as that no
-  other motif fits, holds on the board and is enough to settle it.
+- That step is right, and following the hint makes it. The reason behind it, such as that no other
+  motif fits, is true of the board and is enough to settle it.
 - A hint crosses off an overlap for something other than a clash only when no plain step is left, and
   never in a Gentle wedding, whatever the player has done.
-- "Unpick it for me" only unpicks. The square is then empty, or shows the other motif that its pinned
-  twin already had. Nothing new is sewn, and nothing changes but that square and its twin.
+- "Unpick it for me" only unpicks. The square is then empty, or shows the other motif that was on the
+  square it's pinned to. Nothing new is sewn, and nothing changes but those two squares.
 - Following a hint never takes back a square, a cross or a chalk mark that was right.
 - At a clash, the advice never says outright to cross off the right overlap.
-- The advice's test for "The plain steps have run out" passes exactly when several overlaps are open
-  and the board has no plain step. If the work has no mistake, one of them can then be crossed off.
-  That the sentence shows, and that a broken ban or count comes first, is only tested.
-- Putting a hint or the advice into words never panics. What the words say is only tested.
+- The plain steps count as having run out exactly when several overlaps are open and the board has no
+  plain step. If the work has no mistake, one of those overlaps can then be crossed off. That the advice
+  says so, unless a ban or a count is broken, is only tested.
+- Putting a hint or the advice into words never crashes. What the words say is only tested.
 
 **Marks**
 
-- Every broken ban is found, and nothing else is. A count is called met, exceeded or out of room
-  exactly when its row's squares and gaps make it so.
+- Every broken ban is found, and nothing else is.
+- A count is called met or exceeded exactly when it is, and out of room exactly when its row has too
+  few empty squares left. Each is judged alone, so two counts that need the same square aren't marked.
 - Work that's right so far is never found to break a ban or a count. A full chart that breaks its
   family's rules always is.
 
-**Moves**
+**Moves.** Once the charts are pinned, a square's twin is the square of the other chart that it lies on.
 
 - Sewing never hides a given square, and changes no square but one and its pinned twin. Unless the
-  square was given, those two then match. It leaves the map and the chalk alone, and nothing that the
-  pins carried across outlasts them.
+  square was given, those two then match. It leaves the map and the chalk alone.
 - What was sewn on the twin stays, unless it's the motif that's unpicked, or another goes over it.
+- A motif that the pins carried across goes when the charts are unpinned. The same rule for chalk is
+  only tested.
 - Chalking an empty square adds or removes just that mark, on both pinned charts, and chalking a full
   one changes no mark. Rubbing out removes just the marks that were meant. Neither touches the sewing
   or the map.
@@ -159,14 +169,15 @@ and what's proved is that the check passes no bad one.
 - "Cross off clashes" crosses off only open overlaps where two given or sewn motifs clash. It crosses
   off all of those, except that one stays if none would otherwise. It reopens nothing, and leaves what
   was sewn and chalked alone. It never costs the right overlap unless a square was sewn wrongly.
-- The test that disables that button passes exactly when a press would change nothing. Which overlap
-  stays when all of them clash, what's tried afterward, and Undo are only tested.
+- That button is disabled exactly when a press would change nothing. Which overlap stays when all of
+  them clash, what's tried afterward, and Undo are only tested.
 
-**Saved work**
+**Saved work.** These are about the record of play that the page holds. That it comes back the same from
+the browser's storage, and what's rescued from a damaged save, are only tested.
 
 - The list of weddings that were played has each one that has work or was joined, once, and no other.
-- Recording a move stores that wedding's work, and changes no other's. It never takes a "Joined" away.
-- The repair of damaged saves leaves alone any text that can be read whole.
+- A move records that wedding's work, and changes no other's. It never takes a "Joined" away.
+- A save that can be read whole is never altered by the repair for damaged ones.
 
 ## What's only tested
 
