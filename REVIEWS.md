@@ -52,3 +52,36 @@ All of it was on the built site in Chromium, with phones only emulated.
 - **Should a save that's cut short keep what it can?** With its last nine characters gone, every
   wedding and every "Joined" is lost, with no notice. That's a limit that the owner has accepted.
 - **Is 1,000 moves enough Undo?** README.md gives no limit, but after 1,101 moves, Undo went back 1,000.
+
+## 2027-01-08, at ee4fb4f
+
+No new bug. The code hasn't changed since the review above, so its two bugs are still open.
+
+### What I tried
+
+I looked where that review didn't. All but the first line was on the built site in Chromium, with
+phones only emulated. A long press on a real phone, a screen reader and other browsers are still untried.
+
+- 30,688 new couples of all twelve kinds, from a native build of the rules. None panicked or hung. The
+  slowest, tricky-single-886 and tricky-cradle-400, took about 5 s in the browser.
+- The last screen of 43 weddings, which have every overlap of every map among them. The joined quilt,
+  its gold line, its numbers and both completions of each chart agree with the rules on the page.
+- 200 boards of random sewing, chalk and crosses, 180 of them pinned. All 6,566 hints agreed with the
+  answer, they joined every quilt, and Undo went back from the last screen to the same board.
+- Hosting in a subfolder, blocked storage, storage that another tab clears, an inventor that fails to
+  load and then loads, and eight slow couples left while they were awaited.
+- Quick presses on a tile, a square and Undo, by mouse and by touch, and a double click on an album
+  card, which sews nothing beneath it. Keys after the focus is lost, and behind the Rules.
+- Dark mode, dark high contrast, a 24 px default font, and every hint of five weddings in nine windows.
+- Gaps that README.md names. Carried chalk goes at an unpin. A crash of the browser lost only the two
+  moves just before it. Where two counts need one square, neither is marked, but a hint finds the mistake.
+
+### For the owner to decide
+
+- **Should a long hint leave its square clear on a small phone that's held sideways?** At 667 by 331,
+  follow 40 hints in wedding 9, and ask for another. The hint covers the lower half of Bell F5, which it's
+  about, until the player scrolls. That was so for 3 of 176 hints, and for none on an upright phone.
+- **Should Alt+Left still be the browser's Back after a press on a square?** While a square has the
+  focus, the page takes Alt+Left and Cmd+Left as the plain arrow, and cancels what the browser would do.
+- **Should the keys work on other layouts?** With a Russian layout, the H key gives no hint. With a
+  French one, the key for stars needs Shift. I sent those as key events, with no real keyboard.
