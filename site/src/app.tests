@@ -1,5 +1,7 @@
 import test_tabs { BoundingBox, BrowserTab, css, open_tab }
-import ./playing { block_in, drawn, finish_by_hints, follow_hint, go_to, grade_by_title, sew }
+import ./playing {
+  advice, block_in, drawn, finish_by_hints, follow_hint, go_to, grade_by_title, sew,
+}
 
 with test_tabs
 
@@ -72,6 +74,22 @@ test "the rules open, explain the grades, and close" {
   ]
   tab.click("Thread the needle")
   expect not tab.is_visible("How to join two quilts")
+}
+
+// Park's own rules settle a tree at A2 and a heart at C2, but only by looking ahead.
+test "where the plain steps run out short of a settled square, the rules say why" {
+  tab = open_tab("/")
+  go_to(tab, "tricky-cradle-999999")
+  for _ in 0..8 { follow_hint(tab) }
+  expect grade_by_title(tab) == "Tricky" and tab.is_visible("4 of 6 still open")
+  expect advice(tab).starts_with("The plain steps have run out.")
+  expect tab.is_visible("Park A2: empty") and tab.is_visible("Park C2: empty")
+  tab.click("Rules")
+  expect tab.has_text(css(".help"), "sewing a square where only one motif fits")
+  expect tab.has_text(
+    css(".help"),
+    "Looking further ahead isn’t a plain step. It can settle more squares, and can make a wedding easier than its grade.",
+  )
 }
 
 test "the rules say what crossing off clashes does" {
