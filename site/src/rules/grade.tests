@@ -1,14 +1,30 @@
 // A slow model of the plain steps, which takes one at a time in a random order. It calls none of
 // the solver's code.
 import random
+import test_tabs { css, open_tab }
+import ./advice { advise }
 import ./chart { Ban }
 import ./grid { Motif }
-import ./pair { Overlap, Place }
+import ./pair { Cloth, Overlap, Place }
 import ./wedding { Wedding, WeddingId }
 
 type Model { pair: Pair, sewn: Map<Place, Motif>, open: List<Overlap> }
 
 type Move = sew(Place, Motif) | cross_off(Overlap)
+
+// The model is written from these words, so if they change then it has to.
+test "the Rules give a player just the steps that the model takes" with test_tabs {
+  tab = open_tab("/")
+  tab.click("Rules")
+  expect tab.texts(css(".plain-steps li")) == [
+    "sewing a square where only one motif fits",
+    "sewing a motif in a row whose count needs every square that it fits",
+    "crossing off an overlap where two motifs clash",
+  ]
+  expect tab.texts(css(".plain-steps + p")) == [
+    "A motif fits a square if the motifs already beside it and its row’s counts allow it, on both charts if they’re pinned there.",
+  ]
+}
 
 fn Model.row(self, place: Place) -> List<Place> {
   @pair.places().filter(it => it.side == place.side and it.square.row == place.square.row)
@@ -69,21 +85,31 @@ fn Model.moves(self) -> List<Move> {
   moves
 }
 
-// The model has no pins, since by then the count is settled.
-fn left_open(pair: Pair, order: Int) -> List<Overlap> {
+fn Model.board(self) -> Board {
+  var cloth = Cloth {}
+  for place, motif in @sewn { cloth.put(place, motif) }
+  Board { pair: @pair, cloth, open: @open }
+}
+
+// The model has no pins, since by then the count is settled. All along the way, the advice has to
+// agree with it on whether the plain steps have run out.
+fn left_open(wedding: Wedding, order: Int) -> List<Overlap> {
+  pair = wedding.puzzle.pair
   var model = Model { pair, sewn: Map(), open: pair.overlaps }, rng = random.new(order)
   for place in pair.places() {
     if pair.given().at(place) is some(motif) { model.sewn[place] = motif }
   }
 
-  while rng.choice(model.moves()) is some(move) {
+  loop {
+    moves = model.moves()
+    has_run_out = advise(wedding, model.board(), none).starts_with("The plain steps have run out.")
+    expect has_run_out == (moves.is_empty() and model.open.size > 1)
+    move = rng.choice(moves) else return model.open
     match move {
       :sew(place, motif) => model.sewn[place] = motif
       :cross_off(overlap) => model.open.retain(it => it != overlap)
     }
   }
-
-  model.open
 }
 
 test "plain steps leave each of these weddings the overlaps that its grade says" {
@@ -101,17 +127,23 @@ test "plain steps leave each of these weddings the overlaps that its grade says"
     ("cradle-1", 2, "Middling"),
     ("cradle-21", 3, "Middling"),
     ("cradle-0", 4, "Tricky"),
+    ("tricky-cradle-999999", 4, "Tricky"),
     ("double-32", 1, "Gentle"),
   )
-  puzzle = Wedding(WeddingId.parse(key) else panic("no such wedding")).puzzle
+  wedding = Wedding(WeddingId.parse(key) else panic("no such wedding"))
+  puzzle = wedding.puzzle
   expect puzzle.grade.label == grade
-  expect after_plain_steps(puzzle.pair).open.size == open and left_open(puzzle.pair, 0).size == open
+  expect after_plain_steps(puzzle.pair).open.size == open and left_open(wedding, 0).size == open
 }
 
-test "a grade is true by the model, in any order of plain steps" (id: WeddingId, order: Int) {
+test "the grade and the advice are true by the model, in any order of plain steps" (
+  id: WeddingId,
+  order: Int,
+) {
   set_time_limit(120s)
-  puzzle = Wedding(id).puzzle
-  (board, open) = (after_plain_steps(puzzle.pair), left_open(puzzle.pair, order))
+  wedding = Wedding(id)
+  puzzle = wedding.puzzle
+  (board, open) = (after_plain_steps(puzzle.pair), left_open(wedding, order))
   expect board.open == open
   match puzzle.grade {
     :gentle => expect open == [puzzle.answer.overlap] and board.cloth == puzzle.answer.cloth
