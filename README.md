@@ -40,8 +40,9 @@ A **plain step** is one of these:
 - sewing a motif in a row whose count needs every square that it fits
 - crossing off an overlap where two motifs clash
 
-A motif fits if the squares beside it and its row's counts allow it, on both charts if they're pinned
-there. Looking further ahead can settle more squares, but isn't a plain step.
+A motif fits a square if the motifs already beside it and its row's counts allow it, on both charts if
+they're pinned there. Looking further ahead isn't a plain step. It can settle more squares, and can make
+a wedding easier than its grade. The page's Rules say the same.
 
 A wedding's grade says how far plain steps take you from the charts as they were given.
 
@@ -188,8 +189,8 @@ the browser's storage, and what's rescued from a damaged save, are only tested.
 - **Small helpers that the claims share with the code,** such as counting a row, which squares touch,
   and what the pins show. A brute-force model, which uses none of them, tries every completion and
   overlap of the album and of 51 invented puzzles (rules/album.tests). Another takes plain steps in a
-  random order, and has to leave the overlaps that the grade says (rules/grade.tests). The model of the
-  workbench, below, has pins of its own.
+  random order, as the Rules word them. It has to leave the overlaps that the grade says, and run out
+  just when the advice says so (rules/grade.tests). The model of the workbench, below, has pins of its own.
 - **A hint's words.** A doubting reader, who knows neither the answer nor the solver, checks that each
   sentence is true of the board, that together they settle the step, and that the right squares are
   lit. They read every step on offer in random plays of the album and of invented puzzles

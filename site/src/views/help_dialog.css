@@ -8,6 +8,7 @@ ol { display: grid; gap: 0.6rem; padding-left: 1.3rem }
 li::marker, strong { color: var(--primary-text); font-weight: 700 }
 
 h3 { font-size: 1.2rem; font-style: italic; font-weight: 400 }
+.plain-steps { padding-left: 1.3rem }
 .grades { display: grid; grid-template-columns: auto 1fr; align-items: center; gap: 0.4rem 0.7rem }
 .grades dt { text-align: center }
 .grades dd { margin: 0 }

@@ -42,10 +42,17 @@ pub view HelpDialog(on.close) {
     </p>
     <p>"To note that a motif can’t go on a square, use Rule out, or a right click."</p>
     <h3>"How hard is it?"</h3>
+    <p>"A plain step is one of these:"</p>
+    <ul class="plain-steps">
+      <li>"sewing a square where only one motif fits"</li>
+      <li>"sewing a motif in a row whose count needs every square that it fits"</li>
+      <li>"crossing off an overlap where two motifs clash"</li>
+    </ul>
     <p>
-      "A plain step is sewing a square that the rules settle, or crossing off an overlap where two "
-      "motifs clash. The grade beside the couple’s names says how far those will take you."
+      "A motif fits a square if the motifs already beside it and its row’s counts allow it, on "
+      "both charts if they’re pinned there."
     </p>
+    <p>"The grade beside the couple’s names says how far plain steps will take you."</p>
     <dl class="grades">
       for grade in Grade.all {
         <dt><GradeBadge grade={grade}/></dt>
@@ -54,6 +61,10 @@ pub view HelpDialog(on.close) {
     </dl>
     <p>
       "When they run out, try each open overlap, and look for a family’s rule that it would break."
+    </p>
+    <p>
+      "Looking further ahead isn’t a plain step. It can settle more squares, and can make a "
+      "wedding easier than its grade."
     </p>
     <details>
       <summary>"Keys"</summary>
