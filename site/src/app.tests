@@ -114,9 +114,12 @@ test "no run of random presses breaks the page" {
   expect tab.is_visible("Two Quilts, One Wedding")
 }
 
-// Whether something is in the window, and clear of the advice and the toolbar that float over it.
+// Whether something on the bench is in the window, and clear of the advice and the toolbar. The
+// advice counts as lying across the whole bench, unless it's wholly beside it.
 fn is_in_sight(tab: BrowserTab, box: BoundingBox) -> Bool {
-  box.y >= -1.0 and box.y + box.height <= tab.bounding_box(css(".advice")).y + 1.0
+  [bench, card, toolbar] = tab.bounding_boxes(css(".bench, .advice, .toolbar")) else return false
+  floor = if bench.x + bench.width <= card.x { toolbar.y } else { card.y }
+  box.y >= -1.0 and box.y + box.height <= floor + 1.0
 }
 
 fn is_all_in_sight(tab: BrowserTab, selector: Str) -> Bool {
@@ -164,6 +167,23 @@ test "the map and each chart are one press away, wherever a small window is scro
       tab.click(label)
       expect is_all_in_sight(tab, "{id} {parts}") and tab.is_focused(css(id))
     }
+  }
+}
+
+// Small phones that are held sideways, less the browser's bars.
+const low_windows = [(667, 331), (640, 336), (568, 320), (740, 304)]
+
+test "on a small phone that's held sideways, Map shows every tile and both buttons" {
+  set_time_limit(120s)
+  (wedding, tiles, left_open) = each((1, 6, 4), (4, 10, 5), (9, 15, 7))
+  tab = open_tab("/?wedding={wedding}")
+  for (width, height) in low_windows {
+    tab.resize(width, height)
+    tab.click("Go to the map")
+    expect tab.count(css("#map button")) == tiles + 2 and is_all_in_sight(tab, "#map button")
+    tab.click("Cross off clashes")
+    expect tab.is_visible("{left_open} of {tiles} still open")
+    tab.click("Undo")
   }
 }
 
