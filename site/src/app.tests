@@ -216,6 +216,15 @@ test "on a phone that's held sideways, a hint doesn't scroll its square out of t
   expect is_in_sight(tab, tab.bounding_box(css("#left-F1.hinted")))
 }
 
+test "on a small phone that's held sideways, a long hint leaves all of its square in sight" {
+  set_time_limit(120s)
+  tab = open_tab("/?wedding=9")
+  tab.resize(667, 331)
+  for _ in 0..40 { follow_hint(tab) }
+  tab.click("Hint")
+  expect tab.is_visible("Bell F5 has to be a star.") and is_all_in_sight(tab, "#left-F5")
+}
+
 // A small laptop, a tablet, and phones held each way.
 const windows = [(1280, 560), (900, 700), (844, 340), (667, 375), (360, 600)]
 
