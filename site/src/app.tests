@@ -1,3 +1,4 @@
+import random
 import test_tabs { BoundingBox, BrowserTab, css, open_tab }
 import ./playing {
   advice, block_in, drawn, finish_by_hints, follow_hint, go_to, grade_by_title, sew,
@@ -171,7 +172,7 @@ test "the map and each chart are one press away, wherever a small window is scro
 }
 
 // Small phones that are held sideways, less the browser's bars.
-const low_windows = [(667, 331), (640, 336), (568, 320), (740, 304)]
+const low_windows: List<(Int, Int)> = [(667, 331), (640, 336), (568, 320), (740, 304)]
 
 test "on a small phone that's held sideways, Map shows every tile and both buttons" {
   set_time_limit(120s)
@@ -226,7 +227,8 @@ test "on a small phone that's held sideways, a long hint leaves all of its squar
 }
 
 // A small laptop, a tablet, and phones held each way.
-const windows = [(1280, 560), (900, 700), (844, 340), (667, 375), (360, 600)]
+const windows: List<(Int, Int)> =
+  [(1280, 560), (900, 700), (844, 340), (667, 375), (360, 600)] + low_windows
 
 test "whatever has the focus on the bench is in sight, in any window" {
   set_time_limit(240s)
@@ -261,5 +263,51 @@ test "every hint has a square of its own in sight, in any window" {
     tab.press("h")
     expect tab.bounding_boxes(css(".hinted")).any(box => is_in_sight(tab, box))
     tab.click(css(".hint .primary"))
+  }
+}
+
+fn is_within(inner: BoundingBox, outer: BoundingBox) -> Bool {
+  outer.x - 1.0 <= inner.x <= outer.x + outer.width - inner.width + 1.0
+    and outer.y - 1.0 <= inner.y <= outer.y + outer.height - inner.height + 1.0
+}
+
+// Asks for a hint from the far end of the page. Its square and the map have to be in sight in turn,
+// with every button in the window, and its last words a scroll away at most.
+fn expect_room_for_all(tab: BrowserTab, window: BoundingBox) {
+  tab.scroll_by(css(".toolbar"), 0.0, 3000.0)
+  tab.click("Hint")
+  expect tab.bounding_boxes(css(".hinted")).any(box => is_in_sight(tab, box))
+  tab.click("Go to the map")
+  expect is_all_in_sight(tab, "#map button") and not tab.overflows_horizontally(css("html"))
+  expect tab.bounding_boxes(css(".hint, .dock button")).all(box => is_within(box, window))
+  expect tab.bounding_boxes(css(".toolbar button")).all(box => min(box.width, box.height) >= 40.0)
+  words = css(".hint > :first-child")
+  tab.scroll_by(words, 0.0, 500.0)
+  expect is_within(tab.bounding_box(css(".hint p:last-child")), tab.bounding_box(words))
+  tab.click("Thanks")
+}
+
+test "in any window of a phone that's held sideways, the advice and the toolbar leave room for all" {
+  set_time_limit(240s)
+
+  // A wrong square at the head of the page, a long hint to sew, and the album's longest hint.
+  (wedding, followed, hearts, begins) = each(
+    (1, 0, "left-B1", "The quilt can’t be finished with the heart at Hale B1."),
+    (9, 40, "", "Bell F5 has to be a star."),
+    (6, 17, "", "This overlap lays Byrne A3 on Nair D5"),
+  )
+  tab = open_tab("/?wedding={wedding}")
+  for _ in 0..followed { follow_hint(tab) }
+  sew(tab, "hearts", hearts)
+  tab.click("Hint")
+  expect advice(tab).starts_with(begins)
+  tab.click("Thanks")
+
+  var sizes = List<(Int, Int)>(), rng = random.new(wedding)
+  sizes.extend(low_windows + [(560, 280), (560, 463), (959, 280), (959, 463)])
+  for _ in 0..8 { sizes.push((560 + rng.below(400), 280 + rng.below(184))) }
+  for (width, height) in sizes {
+    tab.resize(width, height)
+    expect_room_for_all(tab, BoundingBox { x: 0.0, y: 0.0, width: F64(width), height: F64(height) })
   }
 }
