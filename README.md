@@ -28,6 +28,10 @@ The map's columns say how many columns the charts share, and its rows say how fa
 lies up or down. On a phone or a tablet, the toolbar has a button that goes to each chart and one for
 the map. They keep the overlap that's being tried.
 
+On a phone that's held sideways, the toolbar is one row, and the advice has a column beside the charts
+and the map, so it never covers them. If a hint is too long for that column, its words scroll. That
+layout is for a window that's from 560 to 959 px wide and under 464 px high, at the usual size of font.
+
 A new couple has a card in the album while they have work, and for good once they've been joined. It
 goes under their size, with the most recently worked on first. Undo, Redo and Restart count as work
 for that order, and a look doesn't.
@@ -105,6 +109,8 @@ If one wedding's saved work can't be read, that wedding alone starts afresh, wit
 
 - Restart doesn't ask first, since Undo takes it back. A reload straight afterward makes it final.
 - A browser that's killed may lose its last minute of moves.
+- In a low window that's under 560 px wide, the advice can still cover part of the map or a hint's square,
+  until you scroll.
 - All the weddings are saved as one text. If that isn't JSON at all, every one starts afresh.
 
 ## What's proved
@@ -205,10 +211,11 @@ the browser's storage, and what's rescued from a damaged save, are only tested.
 - **The page.** After each of some 800 random presses, its squares, tiles and tools are compared with
   a plain model (model.tests). Other tests read back the labels, marks, grades, hints, album and last
   screen, and cover the keys, saving, full storage, two tabs at once, links, and the fit on a phone.
-  In five sizes of window, the focus and a square of each hint have to be clear of the toolbar. In five
-  small ones, a press has to bring the map or a chart into sight, though a phone that's held sideways
-  has room for only a chart's top rows. At 1366 by 650, no hint of three weddings covers either of the
-  map's buttons.
+  In nine sizes of window, the focus and a square of each hint have to be clear of the advice and the
+  toolbar. In five small ones, a press has to bring the map or a chart into sight, though a phone that's
+  held sideways may have room for only a chart's top rows. In 32 windows of such a phone, "Map" has to
+  show every tile and both buttons while a hint is open, and each tool has to be at least 40 px each way.
+  At 1366 by 650, no hint of three weddings covers either of the map's buttons.
 - **The built site.** test/built_site.py reads the colors of a square's rings, a broken count, the
   patch's line and the chalk's stroke. Those marks, and the ones for a broken ban, a tracing, the map,
   the tools in hand and the open wedding, have to show in high-contrast mode too. It also times an

@@ -52,3 +52,19 @@ hgroup p { width: 100%; margin: 0.15rem 0 0; color: var(--faint-ink); font-size:
   h1 { font-size: 1.8rem }
   hgroup p { font-size: 0.92rem; line-height: 1.25 }
 }
+
+/* A phone that's held sideways has width to spare, and no height. So the advice has a column beside
+   the bench, where it covers nothing however long it is, and the toolbar has one row. The views'
+   style sheets have this query too. */
+@media (35rem <= width < 60rem) and (height < 29rem) {
+  main { --advice-width: 36vw }
+  .bench { --tallest-dock: 5.5rem; grid-template-columns: minmax(0, 24rem); margin-right: calc(var(--advice-width) + 0.5rem) }
+  .dock { justify-items: stretch; margin-inline: -0.5rem; padding: 0; background: none }
+
+  .dock > :global(.advice) {
+    position: absolute;
+    inset: auto 0.5rem calc(100% + 0.5rem) auto;
+    width: var(--advice-width);
+    max-height: calc(100dvh - 100% - 1rem);
+  }
+}

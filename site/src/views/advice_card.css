@@ -22,6 +22,21 @@ p { margin: 0 }
 
 .reason { font-size: 0.95em }
 
-@media (width < 30rem) {
+@media (width < 30rem), (35rem <= width < 60rem) and (height < 29rem) {
   .advice { padding-inline: 0.7rem; font-size: 0.88rem }
+}
+
+/* If a hint is too long for its column, its words scroll and its buttons stay. */
+@media (35rem <= width < 60rem) and (height < 29rem) {
+  .hint { flex-flow: column; align-items: stretch; line-height: 1.2 }
+  .row { --gap: 0.2rem }
+  .row button { padding-inline: 0.45rem; font-size: inherit }
+
+  /* The shade shows that there's more, until paper that scrolls with the words comes over it. */
+  .words {
+    overflow-y: auto;
+    background:
+      linear-gradient(var(--paper) 0 0) bottom / 100% 0.6rem no-repeat local,
+      linear-gradient(transparent, #4a2c1050) 0 calc(100% - 1px) / 100% 0.5rem no-repeat;
+  }
 }

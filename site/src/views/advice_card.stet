@@ -16,7 +16,7 @@ pub view AdviceCard() {
 
   <div class="advice" class.hint={game.hint is not none} role="status" tabindex="-1">
     if game.hint is some(hint) and game.explanation is some(words) {
-      <div>
+      <div class="words">
         <p><strong>{words.headline}</strong></p>
         for i, reason in words.reasons key i { <p class="reason">{reason}</p> }
       </div>

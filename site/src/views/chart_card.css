@@ -101,7 +101,7 @@ h2 { margin: 0; color: var(--family); font-size: 1.25rem; font-style: italic; te
   text-align: center;
 }
 
-@media (width < 30rem) {
+@media (width < 30rem), (35rem <= width < 60rem) and (height < 29rem) {
   .chart { padding-inline: 0.8rem 0.6rem; outline-offset: -5px }
   .sheet { column-gap: 0.4rem }
   .tallies > div { gap: 0 }

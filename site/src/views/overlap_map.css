@@ -65,7 +65,7 @@ h2 { margin: 0; font-size: 1.1rem; font-style: italic }
 
 @keyframes stitch { from { stroke-dashoffset: 1.1 } }
 
-/* The map shrinks to fit above the toolbar of a phone that's held sideways. */
+/* The map shrinks to fit above the toolbar in a low window. */
 @media (width < 60rem) {
   .map { --tiles-height: clamp(10.5rem, 100dvh - 13rem, 14rem); grid-template-columns: 2fr 3fr; align-items: center }
   .frame { max-height: calc(var(--tiles-height) - 7rem) }
@@ -73,8 +73,13 @@ h2 { margin: 0; font-size: 1.1rem; font-style: italic }
   .labeled { grid-area: 1 / 2 / 4 / 3 }
 }
 
+/* On a phone that's held sideways, there's only the toolbar's one row below it. */
+@media (35rem <= width < 60rem) and (height < 29rem) {
+  .map { --tiles-height: clamp(10.5rem, 100dvh - 7rem, 14rem) }
+}
+
 /* On a tablet, the charts stay side by side and the map goes below them. */
-@media (44rem <= width < 60rem) {
+@media (44rem <= width < 60rem) and (height >= 29rem) {
   .map { grid-area: 2 / 1 / 3 / 3; justify-self: center; width: 30rem }
 }
 

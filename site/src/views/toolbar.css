@@ -68,3 +68,12 @@ button:focus-visible { outline: 2px solid var(--gold); outline-offset: 5px }
 @media (width < 21.25rem) {
   .group + .group .tool :global(svg) { display: none }
 }
+
+/* On a phone that's held sideways, the tools share one row from edge to edge. */
+@media (35rem <= width < 60rem) and (height < 29rem) {
+  .toolbar { flex-wrap: nowrap; gap: 0; padding: 0.4rem 0.3rem; border-radius: 0 }
+  .group, .jumps { display: contents }
+  .fabric { flex: none; align-self: center; width: 2.5rem; margin-inline: 0.15rem }
+  .toolbar :is(.group, .jumps) .tool { display: grid; flex: auto; gap: 0.1rem; min-width: 2.5rem; padding: 0.3rem 0 0.2rem; font-size: 0.75rem; white-space: nowrap }
+  .toolbar :is(.group, .jumps) .tool :global(svg) { width: 1.2rem }
+}
