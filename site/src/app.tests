@@ -93,10 +93,12 @@ test "where the plain steps run out short of a settled square, the rules say why
   )
 }
 
-test "the rules say what crossing off clashes does" {
+test "the rules say what crossing off clashes does, when it's disabled and what it can cost" {
   tab = open_tab("/")
   tab.click("Rules")
   expect tab.has_text(css(".help"), "“Cross off clashes” crosses off every open overlap where two")
+  expect tab.has_text(css(".help"), "It’s disabled while a ban or a count is marked as broken")
+  expect tab.has_text(css(".help"), "a wrong square can cost you the right overlap")
 }
 
 test "the largest charts fit a phone and a tablet" {

@@ -254,6 +254,42 @@ test "an overlap that would only break a ban isn't a clash" {
   expect tab.is_enabled("Cross it off") and tab.is_disabled("Cross off clashes")
 }
 
+test "a broken ban disables crossing off clashes, but not crossing off by hand" {
+  tab = open_tab("/")
+  sew(tab, "hearts", "left-B1")
+  expect tab.is_disabled("Cross off clashes")
+  cross_off(tab, ["3 columns, 1 row down"])
+  expect tab.is_visible("5 of 6 still open")
+  tab.click("Hale B1: heart")
+  tab.click("Cross off clashes")
+  expect tab.is_visible("4 of 6 still open")
+    and tab.is_visible("2 columns, 1 row down, crossed off")
+}
+
+test "a count that's broken either way disables it too, as does a ban on the other chart" {
+  tab = open_tab("/")
+  sew(tab, "moons", "left-C1")
+  expect advice(tab) == "Hale row 1 takes no moons, and has too many."
+  expect tab.is_disabled("Cross off clashes")
+  tab.click("Undo")
+  expect tab.is_enabled("Cross off clashes")
+  sew(tab, "stars", "left-B1 left-C1")
+  expect advice(tab) == "Hale row 1 takes 2 hearts, and has run out of room."
+  expect tab.is_disabled("Cross off clashes")
+  tab.click("Restart")
+  sew(tab, "stars", "right-B1")
+  expect tab.is_disabled("Cross off clashes")
+}
+
+test "crossing off clashes doesn't give away a mistake that isn't marked" {
+  tab = open_tab("/")
+  sew(tab, "moons", "left-B2")
+  tab.click("Cross off clashes")
+  expect open_tiles(tab) == ["3 columns, 1 row up", "2 columns, 1 row up", "2 columns, level"]
+  tab.click("Hint")
+  expect tab.is_visible("One of the overlaps that you crossed off is still possible.")
+}
+
 test "where every open overlap clashes, a press pins one, and the advice says how to get out" {
   tab = open_tab("/")
   cross_off(tab, ["3 columns, 1 row up", "2 columns, 1 row up", "2 columns, level"])
