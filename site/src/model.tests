@@ -95,8 +95,35 @@ fn Model.would_clash(self, overlap: Overlap, given_only: Bool = false) -> Bool {
   })
 }
 
+// Whether what shows on either chart breaks one of its bans or counts.
+fn Model.is_marked(self) -> Bool {
+  shown = Map.of(@pair.places(), place => (place, @top(place).0))
+  for place, motif in shown {
+    chart = @pair.chart(place.side)
+    var row = List<Motif?>()
+    for other, theirs in shown {
+      if other.side != place.side { continue }
+      (down, across) =
+        (other.square.row - place.square.row, other.square.column - place.square.column)
+      if down == 0 { row.push(theirs) }
+      is_beside = down * down + across * across == 1
+      if is_beside and chart.bans.any(ban => motif == ban.one and theirs == ban.other) {
+        return true
+      }
+    }
+
+    for tally in chart.tallies.filter(it => it.row == place.square.row) {
+      held = row.count(it => it == tally.motif)
+      if held > tally.count or held + row.count(it => it is none) < tally.count { return true }
+    }
+  }
+
+  false
+}
+
 // What "Cross off clashes" would cross off.
 fn Model.doomed(self) -> List<Overlap> {
+  if @is_marked() { return [] }
   open = @pair.overlaps.filter(it => not @marks.crossed.has(it))
   var doomed = open.filter(it => @would_clash(it))
   if doomed == open {
@@ -306,15 +333,24 @@ fn random_presses(model: Model, edit rng: Rng) -> List<Press> {
   presses
 }
 
-// Sews at random where the charts may meet, so that more and more overlaps clash, and sometimes all
-// do. Most presses of "Cross off clashes" are undone, to leave the next one something to do.
-fn clashing_presses(model: Model, edit rng: Rng) -> List<Press> {
-  pair = model.pair
+fn Model.after(self, presses: [Press]) -> Model {
+  var model = copy self
+  for press in presses { model.press(press) }
+  model
+}
+
+// Sews at random where the charts may meet, so that more and more overlaps clash. A square that
+// gets marked is taken back, once "Cross off clashes" has been tried with it. Most other presses of
+// that are undone, to leave the next one something to do. For the last, only those that clash are
+// open.
+fn clashing_presses(start: Model, edit rng: Rng) -> List<Press> {
+  pair = start.pair
   edges = pair.places().filter(place => pair.overlaps.all(it => pair.twin(it, place) is not none))
   var presses = List<Press>()
   for _ in 0..6 {
     for place in rng.sample(edges, 2) {
       presses.extend([:fabric(rng.sample(Motif.all, 1)[0]), :square(place)])
+      if start.after(presses).is_marked() { presses.extend([:clashes, :undo]) }
     }
 
     presses.extend([:right_click(rng.sample(edges, 1)[0]), :tile(rng.sample(pair.overlaps, 1)[0])])
@@ -322,7 +358,14 @@ fn clashing_presses(model: Model, edit rng: Rng) -> List<Press> {
     if rng.below(4) > 0 { presses.push(:undo) }
   }
 
-  presses
+  for overlap in start.after(presses).marks.crossed { presses.push(:tile(overlap)) }
+  reopened = start.after(presses)
+  for overlap in pair.overlaps.filter(it => not reopened.would_clash(it)) {
+    if start.after(presses).tried() != overlap { presses.push(:tile(overlap)) }
+    presses.push(:tile(overlap))
+  }
+
+  presses + [:clashes]
 }
 
 fn compare_with_page(number: AlbumPage, draw: fn(Model, edit Rng) -> List<Press>) {

@@ -89,6 +89,16 @@ pub fn standing(board: Board, side: Side, tally: Tally) -> Standing {
   if sewn + chart.gaps(grid, tally.row) < tally.count { :out_of_room } else { :unmet }
 }
 
+// Whether a ban or a count is marked as broken, on either chart.
+pub spec fn shows_fault(board: Board) -> Bool {
+  any side: Side {
+    (any a: Square, b: Square { breaks_ban(board, side, a, b) })
+      or any tally in board.pair.chart(side).tallies {
+        standing(board, side, tally) is :too_many | :out_of_room
+      }
+  }
+}
+
 // A player who has filled a chart wrongly always sees a mark on it.
 pub proof fn wrong_chart_is_marked(board: Board, side: Side) {
   require every square: Square {

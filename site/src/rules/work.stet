@@ -1,6 +1,7 @@
 // What the player has done to a pair of charts, and what shows as a result.
 import json { Json }
 import ./board { Board }
+import ./faults { shows_fault }
 import ./grid { Motif, Square }
 import ./pair { Cloth, Overlap, Pair, Place, Quilt, is_solution }
 import ./puzzle { Puzzle, same_quilt_solves }
@@ -248,13 +249,18 @@ pub fn Work.cross_off_clashes(edit self, pair: Pair) {
   claim identical(self, Work { ..old self, crossed: @crossed })
   claim every overlap in old @crossed { @crossed.has(overlap) }
 
-  // Only open overlaps that clash are crossed off, and all of those are, unless one is the last.
+  // A mistake that's marked never costs an overlap, since a press then changes nothing.
+  spec is_marked = shows_fault((old self).board(pair))
+  claim if is_marked { identical(self, old self) }
+
+  // Only open overlaps that clash are crossed off. With nothing marked, all of those are, unless one
+  // is the last. That's so whatever the answer is, so it gives away no other mistake.
   claim every overlap in @crossed {
     (old @crossed).has(overlap) or (was_open.has(overlap) and @lays_a_clash(pair, overlap))
   }
 
   claim every overlap in @open(pair) {
-    if @lays_a_clash(pair, overlap) {
+    if not is_marked and @lays_a_clash(pair, overlap) {
       every other in was_open { other == overlap or @crossed.has(other) }
     }
   }
