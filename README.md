@@ -90,7 +90,11 @@ clash, never reopens one, and leaves the sewing and the chalk alone. A press is 
 takes it all back. The overlap that's being tried stays so unless it's crossed off, and the button is
 disabled when it has nothing to cross off.
 
-The last overlap is never crossed off. After a mistake, every open overlap may clash, and I decided
+It's also disabled while a ban or a count is marked as broken on either chart. A mistake that isn't
+marked leaves it as it is, so a wrong square can still cost the right overlap. Crossing off by hand,
+and hints, work whatever is marked.
+
+The last overlap is never crossed off. After an unmarked mistake, every open overlap may clash, and I decided
 that "Cross off clashes" then leaves one: the first on the map where no two given squares clash, since
 that could still be right, or else just the first. The charts are pinned there, with the clash ringed.
 
@@ -173,9 +177,10 @@ rule out a crash or an endless wait, unless its line says so.
   or the map.
 - Crossing off or reopening an overlap does so, and leaves the other overlaps, and what was sewn and
   chalked, alone. The last overlap can't be crossed off.
-- "Cross off clashes" crosses off only open overlaps where two given or sewn motifs clash. It crosses
-  off all of those, except that one stays if none would otherwise. It reopens nothing, and leaves what
-  was sewn and chalked alone. It never costs the right overlap unless a square was sewn wrongly.
+- "Cross off clashes" changes nothing while a ban or a count is broken, as the marks above judge them.
+- It crosses off only open overlaps where two given or sewn motifs clash. With nothing marked, it crosses
+  off all of those, right or wrong, except that one stays if none would otherwise. It reopens nothing, and
+  leaves what was sewn and chalked alone. It never costs the right overlap unless a square was sewn wrongly.
 - That button is disabled exactly when a press would change nothing. Which overlap stays when all of
   them clash, what's tried afterward, and Undo are only tested.
 

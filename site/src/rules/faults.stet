@@ -99,6 +99,24 @@ pub spec fn shows_fault(board: Board) -> Bool {
   }
 }
 
+pub fn has_fault(board: Board) -> Bool {
+  claim result == shows_fault(board)
+
+  // Work that's right so far has none.
+  claim every quilt: Quilt {
+    if allows(board, quilt) { not result }
+  }
+
+  for side in Side.all {
+    if not bad_seams(board, side).is_empty() { return true }
+    for tally in board.pair.chart(side).tallies {
+      if standing(board, side, tally) is :too_many | :out_of_room { return true }
+    }
+  }
+
+  false
+}
+
 // A player who has filled a chart wrongly always sees a mark on it.
 pub proof fn wrong_chart_is_marked(board: Board, side: Side) {
   require every square: Square {

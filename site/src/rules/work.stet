@@ -1,7 +1,7 @@
 // What the player has done to a pair of charts, and what shows as a result.
 import json { Json }
 import ./board { Board }
-import ./faults { shows_fault }
+import ./faults { has_fault, shows_fault }
 import ./grid { Motif, Square }
 import ./pair { Cloth, Overlap, Pair, Place, Quilt, is_solution }
 import ./puzzle { Puzzle, same_quilt_solves }
@@ -223,13 +223,16 @@ proof fn board_shows_clashes(work: Work, pair: Pair, overlap: Overlap) {
 pub fn Work.clashes_to_cross_off(self, pair: Pair) -> List<Overlap> {
   claim every overlap in result { @open(pair).has(overlap) and @lays_a_clash(pair, overlap) }
   claim @open(pair).is_empty() or any overlap in @open(pair) { not result.has(overlap) }
+  spec is_marked = shows_fault(@board(pair))
+  claim if is_marked { result.is_empty() }
   claim every kept in @open(pair) {
-    if @lays_a_clash(pair, kept) and not result.has(kept) {
+    if not is_marked and @lays_a_clash(pair, kept) and not result.has(kept) {
       every other in @open(pair) { other == kept or result.has(other) }
     }
   }
 
   board = @board(pair)
+  if has_fault(board) { return [] }
   prove every overlap: Overlap {
     board.open.size == 1 or pair.has_clash(board.cloth, overlap) == @lays_a_clash(pair, overlap)
   } by {
@@ -253,8 +256,8 @@ pub fn Work.cross_off_clashes(edit self, pair: Pair) {
   spec is_marked = shows_fault((old self).board(pair))
   claim if is_marked { identical(self, old self) }
 
-  // Only open overlaps that clash are crossed off. With nothing marked, all of those are, unless one
-  // is the last. That's so whatever the answer is, so it gives away no other mistake.
+  // Only open overlaps that clash are crossed off. With nothing marked, all of those are, unless
+  // one is the last. That's so whatever the answer is, so it gives away no other mistake.
   claim every overlap in @crossed {
     (old @crossed).has(overlap) or (was_open.has(overlap) and @lays_a_clash(pair, overlap))
   }

@@ -66,21 +66,22 @@ test "sewing a square to match its twin leaves the twin sewn once the pins are o
   expect work.shown(pair, hale("C1")) == :heart and work.shown(pair, okafor("B1")) == :heart
 }
 
-test "crossing off clashes goes by the sewing, even where that costs the right overlap" {
+test "crossing off clashes goes by unmarked sewing, even where that costs the right overlap" {
   pair = first_puzzle().pair
   var work = Work {}
-  work.sew(pair, hale("B1"), :moon)
+  work.sew(pair, hale("B2"), :moon)
   work.cross_off_clashes(pair)
-  expect work.open(pair).map(it => pair.name_of(it)) == ["2 columns, 1 row up", "2 columns, level"]
+  expect work.open(pair).map(it => pair.name_of(it))
+    == ["3 columns, 1 row up", "2 columns, 1 row up", "2 columns, level"]
 }
 
 test "where every overlap clashes, the first that the given squares allow stays open" {
-  pair = Wedding(:from_album(9)).puzzle.pair
-  var work = Work {}
-  for place in pair.places() {
-    work.sew(pair, place, if place.side == :left { :heart } else { :star })
-  }
+  puzzle = Wedding(:from_album(9)).puzzle
+  pair = puzzle.pair
 
+  // Each chart has its other completion, which breaks no rule and suits no overlap.
+  var work = Work { sewn: puzzle.rival }
+  expect pair.overlaps.all(it => pair.has_clash(puzzle.rival, it))
   work.cross_off_clashes(pair)
   expect work.open(pair).map(it => pair.name_of(it)) == ["3 columns, 2 rows up"]
   expect work.clashes_to_cross_off(pair) == []

@@ -38,7 +38,9 @@ pub view HelpDialog(on.close) {
     </ol>
     <p>
       "“Cross off clashes” crosses off every open overlap where two motifs clash, given or sewn, "
-      "but never the last one. Those that would only break a family’s rule are for you to find."
+      "but never the last one. Those that would only break a family’s rule are for you to find. "
+      "It’s disabled while a ban or a count is marked as broken. It trusts the rest of your "
+      "sewing, so a wrong square can cost you the right overlap."
     </p>
     <p>"To note that a motif can’t go on a square, use Rule out, or a right click."</p>
     <h3>"How hard is it?"</h3>
