@@ -46,6 +46,18 @@ test "each arrow goes its own way" {
   }
 }
 
+test "an arrow with Alt, Ctrl or Cmd leaves the focus where it is" {
+  tab = open_tab("/")
+  tab.focus(css("#left-C2"))
+  for key in ["alt+left", "alt+right", "ctrl+left", "meta+left"] {
+    tab.press(key)
+    expect tab.is_focused(css("#left-C2"))
+  }
+
+  tab.press("left")
+  expect tab.is_focused(css("#left-B2"))
+}
+
 test "each digit picks up the tool in its place" {
   tab = open_tab("/")
   for (key, tool) in [
