@@ -1,6 +1,6 @@
 #!/usr/bin/env python3
-"""Checks what only the built site in Chromium shows. A page test has no colors, workers or real clock."""
-import collections, http.server, itertools, json, os, shutil, subprocess, sys, tempfile, threading, time, unittest
+"""Checks what only the built site in Chromium shows. A page test has no colors, workers, canceled keys or real clock."""
+import collections, http.server, itertools, json, os, shutil, string, subprocess, sys, tempfile, threading, time, unittest
 
 CHROMIUM = os.environ.get("CHROME") or os.environ.get("CHROME_PATH") or shutil.which("chromium")
 
@@ -220,6 +220,39 @@ class Bench(PageTest):
         self.assert_shows(".patch.pinned", "it.classList.remove('pinned')")
         self.press("Album")
         self.assert_shows(".couple[aria-current]", "it.ariaCurrent = null")
+
+
+class Keys(PageTest):
+    arrows = ["ArrowLeft", "ArrowRight", "ArrowUp", "ArrowDown"]
+
+    def press_keys(self, selector, keys, held):
+        """Presses keys on an element. Returns those that the page canceled, and whether it changed or moved the focus."""
+        return self.evaluate(f"""(async () => {{
+            const drawn = () => new Promise(done => requestAnimationFrame(() => setTimeout(done)))
+            const it = document.querySelector({selector!r}), modifiers = {json.dumps({f"{name}Key": True for name in held})}
+            it.focus()
+            await drawn()
+            let has_acted = false
+            new MutationObserver(() => has_acted = true).observe(document.querySelector("main"), {{subtree: true, attributes: true, childList: true}})
+            it.addEventListener("blur", () => has_acted = true)
+            const canceled = {json.dumps(keys)}.filter(
+                key => !it.dispatchEvent(new KeyboardEvent("keydown", {{key, ...modifiers, bubbles: true, cancelable: true}})))
+            await drawn()
+            return [canceled, has_acted]
+        }})()""")
+
+    def test_every_key_with_alt_ctrl_or_cmd_is_left_to_the_browser_except_undo(self):
+        keys = self.arrows + ["Home", "End", "PageUp", "PageDown", "Tab", "Enter", *string.digits, *string.ascii_lowercase, *"[]+-"]
+        chords = [held for size in [1, 2, 3] for held in itertools.combinations(["alt", "ctrl", "meta"], size)]
+        self.visit(1)
+        for selector, held in itertools.product(["#left-C2", "#right-B2", ".tile", ".fabric"], chords):
+            with self.subTest(selector=selector, held=held):
+                self.assertEqual(self.press_keys(selector, keys, held), [[] if "alt" in held else ["z"], False])
+
+    def test_a_bare_arrow_is_the_charts_even_at_its_edge_and_one_with_shift_is_not(self):
+        self.visit(1)
+        self.assertEqual(self.press_keys("#left-A1", self.arrows, []), [self.arrows, True])
+        self.assertEqual(self.press_keys("#left-C2", self.arrows, ["shift"]), [[], False])
 
 
 class Album(PageTest):
