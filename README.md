@@ -22,7 +22,7 @@ It's written in Stet, whose pages are experimental. It has only been tried in Ch
 A hint points out a mistake if there is one, and otherwise gives a next step with its reasons. The
 album has nine weddings in three sizes, and invents new couples of any size and grade on request. The
 address names the puzzle, so you can send it to a friend. Work is kept in the browser. The Rules
-button lists the keys.
+button lists the keys. An arrow with Alt, Ctrl or Cmd is left to the browser.
 
 The map's columns say how many columns the charts share, and its rows say how far the second chart
 lies up or down. On a phone or a tablet, the toolbar has a button that goes to each chart and one for
@@ -225,7 +225,7 @@ the browser's storage, and what's rescued from a damaged save, are only tested.
   patch's line and the chalk's stroke. Those marks, and the ones for a broken ban, a tracing, the map,
   the tools in hand and the open wedding, have to show in high-contrast mode too. It also times an
   album of 200 new couples, uses the album while a couple is awaited, and sees the notice for a worker
-  that doesn't load.
+  that doesn't load. It presses some 50 keys with Alt, Ctrl and Cmd, and the page may take only Undo's.
 
 No test checks the colors of the text or the pictures, or the animations.
 

@@ -49,10 +49,10 @@ pub view SquareButton(place: Place, is_tab_stop: Bool, edit pointed_at: Place?, 
       on.focus()
     }
     on.blur={leave()}
-    on.keydown.up.prevent={move_focus(place, -1, 0)}
-    on.keydown.down.prevent={move_focus(place, 1, 0)}
-    on.keydown.left.prevent={move_focus(place, 0, -1)}
-    on.keydown.right.prevent={move_focus(place, 0, 1)}
+    on.keydown.up={press_arrow(event, place, -1, 0)}
+    on.keydown.down={press_arrow(event, place, 1, 0)}
+    on.keydown.left={press_arrow(event, place, 0, -1)}
+    on.keydown.right={press_arrow(event, place, 0, 1)}
     on.click={game.use_tool(place)}
   >
     if @motif is some(motif) {
@@ -65,7 +65,10 @@ pub view SquareButton(place: Place, is_tab_stop: Bool, edit pointed_at: Place?, 
   </button>
 }
 
-fn move_focus(from: Place, down: Distance, across: Distance) {
+fn press_arrow(event: KeyEvent, from: Place, down: Distance, across: Distance) {
+  // With one of these held, an arrow is the browser's, as Alt+Left is its Back.
+  if event.alt or event.ctrl or event.meta { return }
+  event.prevent_default()
   square = from.square.moved(down, across) else return
   to = Place { side: from.side, square }
   if game.pair.has(to) { Window.focus(id_of(to)) }
