@@ -112,6 +112,8 @@ If one wedding's saved work can't be read, that wedding alone starts afresh, wit
 ## Limits
 
 - Restart doesn't ask first, since Undo takes it back. A reload straight afterward makes it final.
+- Undo goes back 1,000 moves.
+- The keys go by the character that's typed, so some keyboard layouts need Shift or the buttons.
 - A browser that's killed may lose its last minute of moves.
 - In a low window that's under 560 px wide, the advice can still cover part of the map or a hint's square,
   until you scroll.
