@@ -215,7 +215,7 @@ the browser's storage, and what's rescued from a damaged save, are only tested.
   random visits in two tabs (shelf.tests). With 200 of them, the album has to fit a phone.
 - **That damage costs no other wedding anything.** Generated JSON is put in place of one wedding's work
   (rules/saves.tests), and the page is opened with nine kinds of damage in each part of the text.
-- **The page.** After each of some 800 random presses, its squares, tiles and tools are compared with
+- **The page.** After each of some 900 random presses, its squares, tiles and tools are compared with
   a plain model (model.tests). Other tests read back the labels, marks, grades, hints, album and last
   screen, and cover the keys, saving, full storage, two tabs at once, links, and the fit on a phone.
   In nine sizes of window, the focus and a square of each hint have to be clear of the advice and the
