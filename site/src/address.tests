@@ -1,7 +1,7 @@
 import test_tabs { becomes_true, css, open_tab, wait }
 import ./playing {
-  drawn, finish, finish_by_hints, follow_plain_hints, go_to, grade_by_title, invented_cards,
-  open_with_saved, patchwork, sew,
+  drawn, finish, finish_by_hints, follow_hint, follow_plain_hints, go_to, grade_by_title,
+  invented_cards, open_with_saved, patchwork, sew,
 }
 
 with test_tabs
@@ -139,4 +139,14 @@ test "Back isn't trapped by an address that names no wedding" {
   expect tab.address() == "/?wedding=1"
   tab.back()
   expect tab.address() == "/?wedding=2"
+}
+
+test "a link whose number has leading zeros shares the work and the card of the one without" {
+  tab = open_tab("/")
+  go_to(tab, "gentle-cradle-007")
+  follow_hint(tab)
+  expect tab.is_visible("5 of 6 still open")
+  go_to(tab, "gentle-cradle-7")
+  expect tab.is_visible("5 of 6 still open")
+  expect invented_cards(tab) == [["Pia & Greta No. 7 Gentle Begun"], [], []]
 }

@@ -313,3 +313,21 @@ test "in any window of a phone that's held sideways, the advice and the toolbar 
     expect_room_for_all(tab, BoundingBox { x: 0.0, y: 0.0, width: F64(width), height: F64(height) })
   }
 }
+
+test "the sideways layout is for windows from 560 to 959 px wide and under 464 px high" {
+  tab = open_tab("/?wedding=9")
+  for (width, height, are_stacked, has_column) in [
+    (844, 463, true, true),
+    (560, 400, true, true),
+    (959, 400, true, true),
+    (844, 464, false, false),
+    (960, 400, false, false),
+    (559, 400, true, false),
+  ] {
+    tab.resize(width, height)
+    [left, right, card] = tab.bounding_boxes(css(".chart, .advice")) else panic("a part is missing")
+    expect (left.y + left.height <= right.y) == are_stacked
+    expect (left.x + left.width <= right.x) == not are_stacked
+    expect (right.x + right.width <= card.x) == has_column
+  }
+}

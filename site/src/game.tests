@@ -33,3 +33,11 @@ test "an overlap that Redo crosses off is no longer being tried" {
   tab.click("Redo")
   expect tab.is_disabled("Cross it off") and tab.count(css(".tracing")) == 0
 }
+
+test "Undo goes back a thousand moves, and no further" {
+  set_time_limit(240s)
+  tab = open_tab("/")
+  for _ in 0..1001 { tab.click(css("#left-C1")) }
+  for _ in 0..1000 { tab.click("Undo") }
+  expect tab.is_disabled("Undo") and tab.is_visible("Hale C1: heart")
+}

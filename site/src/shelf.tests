@@ -6,6 +6,7 @@ import ./playing {
   sew, wait_for_charts,
 }
 import ./rules/pair { Overlap }
+import ./rules/samples { first_puzzle }
 
 with test_tabs
 
@@ -270,4 +271,16 @@ test "whatever two tabs do, the album leads to each wedding with its work as it 
     wait_for_charts(tab)
     expect tab.texts(css("h1")) == [stay.title] and work_showing(tab) == stay.work
   }
+}
+
+test "saved work with every overlap crossed off opens, and a hint reopens the right one" {
+  work = json.encode(Work { crossed: first_puzzle().pair.overlaps })
+  tab = open_with_saved(`{"works":{"1":` + work + "}}")
+  expect tab.is_visible("0 of 6 still open")
+  expect tab.is_disabled("Cross it off") and tab.is_disabled("Cross off clashes")
+  tab.click("Hint")
+  expect tab.is_visible("One of the overlaps that you crossed off is still possible.")
+  tab.click("Reopen it for me")
+  expect tab.is_visible("Pinned together")
+  expect tab.attribute(css(".tile.pinned"), "aria-label") == "3 columns, level"
 }

@@ -47,6 +47,12 @@ test "a key with a grade names its grade, its size and its number, in that order
   ) is none
 }
 
+test "a key's number may have a sign or leading zeros, so long as it's in range" {
+  expect WeddingId.parse(each("03", "+3")) == :from_album(3)
+  expect WeddingId.parse(each("cradle-00", "cradle-+0", "cradle--0")) == :invented(none, :cradle, 0)
+  expect WeddingId.parse("gentle-cradle--0") == :invented(:gentle, :cradle, 0)
+}
+
 test "an invented couple come from two families" {
   wedding = Wedding(:invented(none, :cradle, each(1, 2, 3)))
   expect wedding.family(:left) != wedding.family(:right)

@@ -105,3 +105,16 @@ test "a new couple keeps the grade of a wedding whose link gives none" {
   tab.click("A new couple")
   expect tab.address().starts_with("/?wedding={kind}-")
 }
+
+test "Undo goes back from the last screen to the pinned charts, and the wedding stays joined" {
+  tab = open_tab("/")
+  finish(tab)
+  tab.press("ctrl+z")
+  expect tab.is_visible("Pinned together") and tab.is_visible("Hale A4: empty")
+  expect not tab.is_visible("Two charts, one quilt")
+  tab.click("Album")
+  expect tab.texts(css("a[href$='=1'] small")) == ["Joined"]
+  tab.click("Close")
+  tab.click("Redo")
+  expect tab.is_visible("Two charts, one quilt")
+}

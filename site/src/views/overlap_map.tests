@@ -329,3 +329,24 @@ test "the keys still work once a press has disabled the button that had the focu
   tab.press("ctrl+z")
   expect tab.is_visible("15 of 15 still open")
 }
+
+test "the advice names the left chart's fault before the right's, and a ban before a count" {
+  tab = open_tab("/")
+  sew(tab, "stars", "right-B1")
+  expect advice(tab)
+    == "The Okafor family won’t let the star at Okafor A1 touch the star at Okafor B1."
+  sew(tab, "moons", "left-C1")
+  expect advice(tab) == "Hale row 1 takes no moons, and has too many."
+  sew(tab, "trees", "left-A2")
+  expect advice(tab) == "The Hale family won’t let the tree at Hale A1 touch the tree at Hale A2."
+  expect tab.is_disabled("Cross off clashes")
+}
+
+test "two counts that need one square aren't marked, so crossing off clashes stays enabled" {
+  tab = open_tab("/")
+  sew(tab, "stars", "left-A2 left-B2 left-C2")
+  expect tab.count(css(".bad-seam, [data-standing=too_many], [data-standing=out_of_room]")) == 0
+  expect tab.is_enabled("Cross off clashes")
+  tab.click("Hint")
+  expect tab.is_visible("The quilt can’t be finished with the star at Hale B2.")
+}
