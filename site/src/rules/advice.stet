@@ -2,8 +2,8 @@
 import ./any_order { is_right_work }
 import ./board { Board }
 import ./deduce { Flaw, follows, has_no_plain_step, is_stuck, plain_steps }
-import ./faults { bad_seams, standing }
-import ./pair { Overlap, Place, Quilt, Side, is_solution }
+import ./faults { Fault, first_fault }
+import ./pair { Overlap, Place, Quilt, is_solution }
 import ./progress { is_at_rest }
 import ./puzzle { Puzzle }
 import ./wedding { Wedding }
@@ -12,10 +12,7 @@ import ./wedding { Wedding }
 pub fn advise(wedding: Wedding, board: Board, laid: Overlap?) -> Text {
   claim never panics
 
-  for side in Side.all {
-    if describe_fault(wedding, board, side) is some(fault) { return fault }
-  }
-
+  if first_fault(board) is some(fault) { return describe_fault(wedding, board, fault) }
   if needs_closer_look(board) {
     return "The plain steps have run out. Try each open overlap, and look for a family’s rule that it would break."
   }
@@ -79,24 +76,18 @@ fn remedy_for(board: Board, overlap: Overlap, clash: Place) -> Remedy {
   if board.pair.clashes(board.pair.given(), overlap, clash) { :cross_off } else { :check_sewing }
 }
 
-fn describe_fault(wedding: Wedding, board: Board, side: Side) -> Text? {
-  if bad_seams(board, side).first() is some(seam) {
-    first = motif_at(wedding, board, Place { side, square: seam.first })
-    second = motif_at(wedding, board, Place { side, square: seam.second })
-    return "The {wedding.family(side)} family won’t let {first} touch {second}."
-  }
-
-  for tally in board.pair.chart(side).tallies {
-    trouble = match standing(board, side, tally) {
-      :too_many => "has too many"
-      :out_of_room => "has run out of room"
-      :met | :unmet => continue
+fn describe_fault(wedding: Wedding, board: Board, fault: Fault) -> Text {
+  match fault {
+    :bad_seam(side, seam) => {
+      first = motif_at(wedding, board, Place { side, square: seam.first })
+      second = motif_at(wedding, board, Place { side, square: seam.second })
+      "The {wedding.family(side)} family won’t let {first} touch {second}."
     }
-
-    return "{wedding.row_name(side, tally.row)} takes {tally.amount()}, and {trouble}."
+    :too_many(side, tally) =>
+      "{wedding.row_name(side, tally.row)} takes {tally.amount()}, and has too many."
+    :out_of_room(side, tally) =>
+      "{wedding.row_name(side, tally.row)} takes {tally.amount()}, and has run out of room."
   }
-
-  none
 }
 
 pub fn describe_clash(wedding: Wedding, board: Board, overlap: Overlap, place: Place) -> Text {

@@ -11,6 +11,9 @@ pub data Seam { first: Square, second: Square }
 
 pub type Standing = unmet | met | too_many | out_of_room
 
+// A ban or a count that's broken, on one chart.
+pub type Fault = bad_seam(Side, Seam) | too_many(Side, Tally) | out_of_room(Side, Tally)
+
 spec fn breaks_ban(board: Board, side: Side, a: Square, b: Square) -> Bool {
   chart = board.pair.chart(side)
   grid = board.cloth.grid(side)
@@ -99,22 +102,38 @@ pub spec fn shows_fault(board: Board) -> Bool {
   }
 }
 
-pub fn has_fault(board: Board) -> Bool {
-  claim result == shows_fault(board)
+// The fault that the advice names, and that disables "Cross off clashes". The left chart's comes
+// before the right's, and on each chart a ban comes before a count.
+pub fn first_fault(board: Board) -> Fault? {
+  claim (result is not none) == shows_fault(board)
+
+  // The fault that it gives is really there.
+  claim match result {
+    some(:bad_seam(side, seam)) => breaks_ban(board, side, seam.first, seam.second)
+    some(:too_many(side, tally)) =>
+      board.pair.chart(side).tallies.has(tally) and standing(board, side, tally) == :too_many
+    some(:out_of_room(side, tally)) =>
+      board.pair.chart(side).tallies.has(tally) and standing(board, side, tally) == :out_of_room
+    none => true
+  }
 
   // Work that's right so far has none.
   claim every quilt: Quilt {
-    if allows(board, quilt) { not result }
+    if allows(board, quilt) { result is none }
   }
 
   for side in Side.all {
-    if not bad_seams(board, side).is_empty() { return true }
+    if bad_seams(board, side).first() is some(seam) { return :bad_seam(side, seam) }
     for tally in board.pair.chart(side).tallies {
-      if standing(board, side, tally) is :too_many | :out_of_room { return true }
+      match standing(board, side, tally) {
+        :too_many => return :too_many(side, tally)
+        :out_of_room => return :out_of_room(side, tally)
+        :met | :unmet => continue
+      }
     }
   }
 
-  false
+  none
 }
 
 // A player who has filled a chart wrongly always sees a mark on it.

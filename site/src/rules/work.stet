@@ -1,7 +1,7 @@
 // What the player has done to a pair of charts, and what shows as a result.
 import json { Json }
 import ./board { Board }
-import ./faults { has_fault, shows_fault }
+import ./faults { first_fault, shows_fault }
 import ./grid { Motif, Square }
 import ./pair { Cloth, Overlap, Pair, Place, Quilt, is_solution }
 import ./puzzle { Puzzle, same_quilt_solves }
@@ -232,7 +232,7 @@ pub fn Work.clashes_to_cross_off(self, pair: Pair) -> List<Overlap> {
   }
 
   board = @board(pair)
-  if has_fault(board) { return [] }
+  if first_fault(board) is not none { return [] }
   prove every overlap: Overlap {
     board.open.size == 1 or pair.has_clash(board.cloth, overlap) == @lays_a_clash(pair, overlap)
   } by {
