@@ -1,5 +1,6 @@
 // The state of the game, and every move that the player can make.
 import extra/undo { History }
+import ./rules/clashes
 import ./rules/explain { explain }
 import ./rules/grid { Motif }
 import ./rules/hint { Hint, find_hint, follow }
@@ -30,7 +31,7 @@ pub live is_finished = @work.is_finished(@wedding.puzzle)
 pub live trial = @board.open.first_where(it => @picked == it and @board.pinned() is none)
 pub live laid = if @trial is none { @board.pinned() } else { @trial }
 
-pub live clashes_to_cross_off = @work.clashes_to_cross_off(@pair)
+pub live clashes_to_cross_off = clashes.to_cross_off(@work, @pair)
 
 pub live hint: Hint? = if @wants_hint { find_hint(@wedding.puzzle, @work) } else { none }
 pub live explanation = @hint.map(it => explain(@wedding, @board, it))
@@ -83,7 +84,7 @@ pub fn cross_off_trial() {
 
 pub fn cross_off_clashes() {
   if @trial is some(overlap) and @clashes_to_cross_off.has(overlap) { @picked = none }
-  make_move(it => it.cross_off_clashes(@pair))
+  make_move(it => clashes.cross_off(edit it, @pair))
 }
 
 pub fn ask_for_hint() {

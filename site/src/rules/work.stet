@@ -1,9 +1,8 @@
 // What the player has done to a pair of charts, and what shows as a result.
 import json { Json }
 import ./board { Board }
-import ./faults { first_fault, shows_fault }
-import ./grid { Motif, Square }
-import ./pair { Cloth, Overlap, Pair, Place, Quilt, is_solution }
+import ./grid { Motif }
+import ./pair { Cloth, Overlap, Pair, Place, Quilt }
 import ./puzzle { Puzzle, same_quilt_solves }
 
 // The player's note that a motif can't go on a square.
@@ -30,7 +29,8 @@ pub fn Work.twin(self, pair: Pair, place: Place) -> Place? {
 
 fn given(pair: Pair, place: Place) -> Motif? { pair.chart(place.side).given.at(place.square) }
 
-fn Work.own(self, pair: Pair, place: Place) -> Motif? {
+// The motif that was given or sewn on this chart, leaving out what the pins carry across.
+pub fn Work.own(self, pair: Pair, place: Place) -> Motif? {
   if given(pair, place) is some(motif) { motif } else { @sewn.at(place) }
 }
 
@@ -183,106 +183,6 @@ pub fn Work.cross_off(edit self, pair: Pair, overlap: Overlap) -> Bool {
   if @open(pair).all(other => other == overlap) { return false }
   if not @crossed.has(overlap) { @crossed.push(overlap) }
   true
-}
-
-// Whether the overlap lays two different motifs on each other, each given or sewn on its own chart.
-spec fn Work.lays_a_clash(self, pair: Pair, overlap: Overlap) -> Bool {
-  any a: Square, b: Square {
-    pair.left.has(a)
-      and pair.right.has(b)
-      and a.row == b.row + overlap.down
-      and a.column == b.column + overlap.across
-      and @own(pair, Place { side: :left, square: a }) is some(one)
-      and @own(pair, Place { side: :right, square: b }) is some(other)
-      and one != other
-  }
-}
-
-spec fn Work.is_sewn_rightly(self, pair: Pair, quilt: Quilt) -> Bool {
-  every place: Place {
-    if pair.has(place) {
-      @sewn.at(place) is none or @sewn.at(place) == quilt.cloth.at(place)
-    }
-  }
-}
-
-proof fn right_overlap_has_no_clash(work: Work, pair: Pair, quilt: Quilt) {
-  claim if is_solution(pair, quilt) and work.is_sewn_rightly(pair, quilt) {
-    not work.lays_a_clash(pair, quilt.overlap)
-  }
-}
-
-// Until the charts are pinned, the board shows just what was given or sewn on each.
-proof fn board_shows_clashes(work: Work, pair: Pair, overlap: Overlap) {
-  claim if work.open(pair).size != 1 {
-    pair.has_clash(work.board(pair).cloth, overlap) == work.lays_a_clash(pair, overlap)
-  }
-}
-
-// The overlaps that "Cross off clashes" would cross off.
-pub fn Work.clashes_to_cross_off(self, pair: Pair) -> List<Overlap> {
-  claim every overlap in result { @open(pair).has(overlap) and @lays_a_clash(pair, overlap) }
-  claim @open(pair).is_empty() or any overlap in @open(pair) { not result.has(overlap) }
-  spec is_marked = shows_fault(@board(pair))
-  claim if is_marked { result.is_empty() }
-  claim every kept in @open(pair) {
-    if not is_marked and @lays_a_clash(pair, kept) and not result.has(kept) {
-      every other in @open(pair) { other == kept or result.has(other) }
-    }
-  }
-
-  board = @board(pair)
-  if first_fault(board) is not none { return [] }
-  prove every overlap: Overlap {
-    board.open.size == 1 or pair.has_clash(board.cloth, overlap) == @lays_a_clash(pair, overlap)
-  } by {
-    board_shows_clashes(self, pair, overlap)
-  }
-
-  clashing = board.open.filter(overlap => pair.has_clash(board.cloth, overlap))
-  if board.open.any(overlap => not clashing.has(overlap)) { return clashing }
-
-  // They all clash, but one has to stay. If only the sewing is against it, it may yet be right.
-  spared = clashing.min_by(overlap => pair.has_clash(pair.given(), overlap))
-  clashing.filter(overlap => spared != overlap)
-}
-
-pub fn Work.cross_off_clashes(edit self, pair: Pair) {
-  spec was_open = (old self).open(pair)
-  claim identical(self, Work { ..old self, crossed: @crossed })
-  claim every overlap in old @crossed { @crossed.has(overlap) }
-
-  // A mistake that's marked never costs an overlap, since a press then changes nothing.
-  spec is_marked = shows_fault((old self).board(pair))
-  claim if is_marked { identical(self, old self) }
-
-  // Only open overlaps that clash are crossed off. With nothing marked, all of those are, unless
-  // one is the last. That's so whatever the answer is, so it gives away no other mistake.
-  claim every overlap in @crossed {
-    (old @crossed).has(overlap) or (was_open.has(overlap) and @lays_a_clash(pair, overlap))
-  }
-
-  claim every overlap in @open(pair) {
-    if not is_marked and @lays_a_clash(pair, overlap) {
-      every other in was_open { other == overlap or @crossed.has(other) }
-    }
-  }
-
-  claim @open(pair).is_empty() == was_open.is_empty()
-
-  // The button is disabled exactly when a press would do nothing.
-  claim identical(self, old self) == (old self).clashes_to_cross_off(pair).is_empty()
-
-  // It can't cost the right overlap unless a square was sewn wrongly.
-  claim every quilt: Quilt {
-    if is_solution(pair, quilt) and @is_sewn_rightly(pair, quilt) and was_open.has(quilt.overlap) {
-      not @crossed.has(quilt.overlap)
-    }
-  } by {
-    right_overlap_has_no_clash(old self, pair, quilt)
-  }
-
-  @crossed.append(@clashes_to_cross_off(pair))
 }
 
 pub fn Work.restore(edit self, overlap: Overlap) {

@@ -1,5 +1,4 @@
 import ./samples { first_puzzle, hale, okafor, true_overlap }
-import ./wedding { Wedding }
 
 fn pinned_at(overlap: Overlap) -> Work {
   Work { crossed: first_puzzle().pair.overlaps.filter(other => other != overlap) }
@@ -64,37 +63,4 @@ test "sewing a square to match its twin leaves the twin sewn once the pins are o
   work.sew(pair, hale("C1"), :heart)
   work.restore(pair.overlaps[0])
   expect work.shown(pair, hale("C1")) == :heart and work.shown(pair, okafor("B1")) == :heart
-}
-
-test "crossing off clashes goes by unmarked sewing, even where that costs the right overlap" {
-  pair = first_puzzle().pair
-  var work = Work {}
-  work.sew(pair, hale("B2"), :moon)
-  work.cross_off_clashes(pair)
-  expect work.open(pair).map(it => pair.name_of(it))
-    == ["3 columns, 1 row up", "2 columns, 1 row up", "2 columns, level"]
-}
-
-test "where every overlap clashes, the first that the given squares allow stays open" {
-  puzzle = Wedding(:from_album(9)).puzzle
-  pair = puzzle.pair
-
-  // Each chart has its other completion, which breaks no rule and suits no overlap.
-  var work = Work { sewn: puzzle.rival }
-  expect pair.overlaps.all(it => pair.has_clash(puzzle.rival, it))
-  work.cross_off_clashes(pair)
-  expect work.open(pair).map(it => pair.name_of(it)) == ["3 columns, 2 rows up"]
-  expect work.clashes_to_cross_off(pair) == []
-}
-
-test "where given squares clash in every open overlap, the first stays open" {
-  pair = first_puzzle().pair
-  var work = Work { crossed: pair.overlaps.filter(it => it.down != 1) }
-  work.cross_off_clashes(pair)
-  expect work.open(pair).map(it => pair.name_of(it)) == ["3 columns, 1 row down"]
-}
-
-test "a save with every overlap crossed off has no clashes to cross off" {
-  pair = first_puzzle().pair
-  expect Work { crossed: pair.overlaps }.clashes_to_cross_off(pair) == []
 }
