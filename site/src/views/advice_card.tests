@@ -196,3 +196,15 @@ test "the advice says when the plain steps have run out, whether or not an overl
   tab.click("Redo")
   expect advice(tab) == run_out
 }
+
+test "the advice names the left chart's fault before the right's, and a ban before a count" {
+  tab = open_tab("/")
+  sew(tab, "stars", "right-B1")
+  expect advice(tab)
+    == "The Okafor family won’t let the star at Okafor A1 touch the star at Okafor B1."
+  sew(tab, "moons", "left-C1")
+  expect advice(tab) == "Hale row 1 takes no moons, and has too many."
+  sew(tab, "trees", "left-A2")
+  expect advice(tab) == "The Hale family won’t let the tree at Hale A1 touch the tree at Hale A2."
+  expect tab.is_disabled("Cross off clashes")
+}
