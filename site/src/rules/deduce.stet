@@ -25,13 +25,6 @@ pub spec fn is_true_of(step: Step, quilt: Quilt) -> Bool {
   }
 }
 
-// A step is forced if it's true of every solution that's still possible.
-pub spec fn is_forced(board: Board, step: Step) -> Bool {
-  every quilt: Quilt {
-    if allows(board, quilt) { is_true_of(step, quilt) }
-  }
-}
-
 // Whether a step is still to be taken, and the reason that it gives is true of the board.
 pub spec fn follows(board: Board, step: Step) -> Bool {
   match step {
@@ -67,7 +60,8 @@ pub spec fn has_flaw(board: Board, overlap: Overlap, flaw: Flaw) -> Bool {
   }
 }
 
-// A true reason is enough by itself to settle its step.
+// A true reason is enough by itself to settle its step. So a step that follows is true of every
+// solution that's still possible, and the functions below need only claim that their steps follow.
 pub proof fn reason_is_enough(board: Board, step: Step, quilt: Quilt) {
   require follows(board, step), allows(board, quilt)
   claim is_true_of(step, quilt)
@@ -103,7 +97,6 @@ spec fn has_no_clash(board: Board, overlap: Overlap) -> Bool {
 
 // Finds the flaw that's easiest to see.
 fn find_flaw(board: Board, overlap: Overlap) -> Flaw? {
-  claim if result is some(flaw) { is_forced(board, :cross_off(overlap, flaw)) }
   claim if result is some(flaw) { has_flaw(board, overlap, flaw) }
   claim if result is none {
     every flaw: Flaw { not has_flaw(board, overlap, flaw) }
@@ -118,15 +111,7 @@ fn find_flaw(board: Board, overlap: Overlap) -> Flaw? {
 
   spec shared = patch
   for place in patch.sorted_by(it => board.carried(overlap, it) is none) {
-    if not Motif.all.any(motif => board.fits(overlap, place, motif)) {
-      prove every quilt: Quilt {
-        if allows(board, quilt) { quilt.overlap != overlap }
-      } by {
-        solution_fits(board, quilt, quilt.overlap)
-      }
-
-      return :nothing_fits(place)
-    }
+    if not Motif.all.any(motif => board.fits(overlap, place, motif)) { return :nothing_fits(place) }
   }
 
   // No square has a flaw, so only a row can.
@@ -153,12 +138,6 @@ spec fn can_be_met(board: Board, overlap: Overlap, side: Side, tally: Tally) -> 
 
 fn tally_flaw(board: Board, overlap: Overlap, side: Side, tally: Tally) -> Flaw? {
   proved require board.pair.chart(side).tallies.has(tally)
-  claim every quilt: Quilt {
-    if allows(board, quilt) and quilt.overlap == overlap { result is none }
-  } by {
-    tally_is_bounded(board, quilt, overlap, side, tally)
-  }
-
   claim if result is none { can_be_met(board, overlap, side, tally) }
 
   if board.fewest(overlap, side, tally) > tally.count { return :too_many(side, tally) }
@@ -169,7 +148,6 @@ fn tally_flaw(board: Board, overlap: Overlap, side: Side, tally: Tally) -> Flaw?
 // Fills an empty square if only one motif fits it.
 fn square_step(board: Board, place: Place) -> Step? {
   proved require board.pair.has(place)
-  claim if result is some(step) { is_forced(board, step) }
   claim if result is some(step) { follows(board, step) and step.is_plain() }
   claim if result is none { square_is_stuck(board, place) }
 
@@ -177,13 +155,6 @@ fn square_step(board: Board, place: Place) -> Step? {
   overlap = board.pinned()
   motif = try Motif.all.first_where(it => board.fits(overlap, place, it))
   if Motif.all.any(other => other != motif and board.fits(overlap, place, other)) { return none }
-
-  prove every quilt: Quilt {
-    if allows(board, quilt) { quilt.cloth.at(place) == motif }
-  } by {
-    solution_fits(board, quilt, overlap)
-  }
-
   :sew(place, motif, :nothing_else_fits)
 }
 
@@ -195,14 +166,6 @@ spec fn square_is_stuck(board: Board, place: Place) -> Bool {
 // Fills a row's squares with a motif if its tally needs every one that it fits.
 fn row_steps(board: Board, side: Side, tally: Tally) -> List<Step> {
   proved require board.pair.chart(side).tallies.has(tally)
-  claim every quilt: Quilt {
-    if allows(board, quilt) {
-      every step in result { is_true_of(step, quilt) }
-    }
-  } by {
-    tally_is_bounded(board, quilt, board.pinned(), side, tally)
-  }
-
   claim every step in result { follows(board, step) and step.is_plain() }
   claim if result.is_empty() { row_is_stuck(board, side, tally) }
 
@@ -223,7 +186,6 @@ spec fn row_is_stuck(board: Board, side: Side, tally: Tally) -> Bool {
 }
 
 fn crossing_steps(board: Board) -> List<Step> {
-  claim every step in result { is_forced(board, step) }
   claim every step in result { follows(board, step) }
   claim if result.is_empty() {
     every overlap in board.open {
@@ -243,7 +205,6 @@ fn crossing_steps(board: Board) -> List<Step> {
 }
 
 fn sewing_steps(board: Board) -> List<Step> {
-  claim every step in result { is_forced(board, step) }
   claim every step in result { follows(board, step) }
   claim every step in result { step.is_plain() }
   claim if result.is_empty() { has_nothing_to_sew(board) }
@@ -269,7 +230,6 @@ fn sewing_steps(board: Board) -> List<Step> {
 
 // Lists every step that can be taken now.
 pub fn next_steps(board: Board) -> List<Step> {
-  claim every step in result { is_forced(board, step) }
   claim every step in result { follows(board, step) }
   claim if result.is_empty() { is_stuck(board) }
   claim result.any(step => step.is_plain()) or has_no_plain_step(board)
@@ -278,7 +238,6 @@ pub fn next_steps(board: Board) -> List<Step> {
 }
 
 pub fn plain_steps(board: Board) -> List<Step> {
-  claim every step in result { is_forced(board, step) }
   claim every step in result { step.is_plain() and follows(board, step) }
   claim result.is_empty() == has_no_plain_step(board)
 
@@ -334,6 +293,12 @@ pub fn deduce(edit board: Board) {
       }
     } by {
       step_was_taken(board, later, answer, step)
+    }
+
+    prove every quilt: Quilt, step: Step {
+      if allows(board, quilt) and steps.has(step) { is_true_of(step, quilt) }
+    } by {
+      reason_is_enough(board, step, quilt)
     }
 
     for step in steps { apply(edit board, step) }

@@ -69,6 +69,12 @@ pub fn after_plain_steps(pair: Pair) -> Board {
       plain_step_was_taken(board, later, answer, step)
     }
 
+    prove every quilt: Quilt, step: Step {
+      if allows(board, quilt) and steps.has(step) { is_true_of(step, quilt) }
+    } by {
+      reason_is_enough(board, step, quilt)
+    }
+
     for step in steps { apply(edit board, step) }
   }
 }
