@@ -1,11 +1,10 @@
 // The sentence under the charts, which says where things stand and what to do next.
-import ./any_order { is_right_work }
 import ./board { Board }
 import ./deduce { Flaw, follows, has_no_plain_step, is_stuck, plain_steps }
 import ./faults { Fault, first_fault }
 import ./pair { Overlap, Place, Quilt, is_solution }
 import ./progress { is_at_rest }
-import ./puzzle { Puzzle }
+import ./puzzle { Puzzle, is_right_work }
 import ./wedding { Wedding }
 
 // `laid` is the overlap that's being tried, or that's pinned.

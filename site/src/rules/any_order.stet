@@ -1,13 +1,13 @@
 // Lemmas that show that a puzzle's grade is true, in whatever order a player takes the plain steps.
 // None of this is compiled.
-import ./board { Board }
+import ./board { Board, start_of }
 import ./deduce { Step, apply, follows, has_no_plain_step, is_stuck, reason_is_enough }
-import ./grade { has_grade, is_plain_end, start_of }
+import ./grade { has_grade, is_plain_end }
 import ./pair { Overlap, Quilt }
 import ./progress {
   is_at_plain_rest, is_at_rest, knows_answer, knows_as_much, plain_step_was_taken,
 }
-import ./puzzle { Puzzle }
+import ./puzzle { Puzzle, is_right_work }
 import ./soundness { allows }
 
 // The board after these steps, or none if one of them isn't a plain step when its turn comes.
@@ -46,12 +46,6 @@ pub proof fn grade_is_true(puzzle: Puzzle, steps: [Step]) {
 
     gentle_rests_at_the_end(puzzle, board)
   }
-}
-
-pub spec fn is_right_work(puzzle: Puzzle, board: Board) -> Bool {
-  allows(board, puzzle.answer)
-    and board.open.all_distinct(it => it)
-    and knows_as_much(board, start_of(puzzle.pair))
 }
 
 // Plain steps make no mistake, and get no further than a board where they have run out.

@@ -10,6 +10,11 @@ pub fn Board.start(take pair: Pair) -> Board {
   Board { cloth: pair.given(), open: pair.overlaps, pair }
 }
 
+// The board as it was given. Claims use this, so that a slip in `Board.start` can't change them.
+pub spec fn start_of(pair: Pair) -> Board {
+  Board { pair, cloth: pair.given(), open: pair.overlaps }
+}
+
 // The charts are pinned together once a single overlap is left.
 pub fn Board.pinned(self) -> Overlap? {
   if @open is [only] { only } else { none }

@@ -1,5 +1,5 @@
 // How hard a wedding is, by how much of its map the plain steps leave open.
-import ./board { Board }
+import ./board { Board, start_of }
 import ./deduce {
   Step, apply, follows, has_no_plain_step, is_true_of, plain_steps, reason_is_enough,
 }
@@ -19,10 +19,6 @@ pub spec fn Grade.leaves(self, open: Int) -> Bool {
     :middling => open == 2 or open == 3
     :tricky => open >= 4
   }
-}
-
-pub spec fn start_of(pair: Pair) -> Board {
-  Board { pair, cloth: pair.given(), open: pair.overlaps }
 }
 
 // Whether the plain steps have run out on `end`, and on no right board that knows less.

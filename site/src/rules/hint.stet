@@ -1,6 +1,6 @@
 // Chooses what to tell a player who's stuck: a mistake if they've made one, or else an easy step.
 // A plain step always comes before any other.
-import ./any_order { gentle_rests_at_the_end, is_right_work }
+import ./any_order { gentle_rests_at_the_end }
 import ./board { Board }
 import ./deduce {
   Step, follows, has_no_plain_step, is_stuck, is_true_of, next_steps, reason_is_enough,
@@ -8,7 +8,7 @@ import ./deduce {
 import ./grid { Motif }
 import ./pair { Overlap, Pair, Place }
 import ./progress { is_at_rest, knows_answer, knows_as_much }
-import ./puzzle { Puzzle }
+import ./puzzle { Puzzle, is_right_work }
 import ./soundness { allows, right_work_allows, wider_count }
 import ./work { Work }
 

@@ -153,29 +153,7 @@ proof fn sewing_stays(
   }
 }
 
-// A board can't come to rest without a step that followed from less than it knows.
-pub proof fn step_was_taken(earlier: Board, later: Board, answer: Quilt, step: Step) {
-  require is_at_rest(later, answer), knows_as_much(later, earlier), follows(earlier, step)
-  claim has_taken(later, step)
-
-  match step {
-    :sew(place, motif, reason) => {
-      reason_is_enough(earlier, step, answer)
-      if later.cloth.at(place) is none {
-        sewing_stays(earlier, later, answer, place, motif, reason)
-      }
-    }
-    :cross_off(overlap, flaw) => if later.open.has(overlap) {
-      prove every other: Flaw { not has_flaw(later, overlap, other) } by {
-        prove not follows(later, :cross_off(overlap, other))
-      }
-
-      flaw_stays(earlier, later, answer, overlap, flaw)
-    }
-  }
-}
-
-// Nor can the plain steps run out without a plain one that followed from less.
+// The plain steps can't run out without a plain one that followed from less than the board knows.
 pub proof fn plain_step_was_taken(earlier: Board, later: Board, answer: Quilt, step: Step) {
   require is_at_plain_rest(later, answer), knows_as_much(later, earlier)
   require follows(earlier, step), step.is_plain()
@@ -188,6 +166,27 @@ pub proof fn plain_step_was_taken(earlier: Board, later: Board, answer: Quilt, s
         sewing_stays(earlier, later, answer, place, motif, reason)
       }
     }
+    :cross_off(overlap, flaw) => if later.open.has(overlap) {
+      flaw_stays(earlier, later, answer, overlap, flaw)
+    }
+  }
+}
+
+// Nor can a board come to rest without a step of any kind that followed from less.
+pub proof fn step_was_taken(earlier: Board, later: Board, answer: Quilt, step: Step) {
+  require is_at_rest(later, answer), knows_as_much(later, earlier), follows(earlier, step)
+  claim has_taken(later, step)
+
+  prove every overlap: Overlap, flaw: Flaw {
+    if later.open.has(overlap) { not has_flaw(later, overlap, flaw) }
+  } by {
+    prove not follows(later, :cross_off(overlap, flaw))
+  }
+
+  prove is_at_plain_rest(later, answer)
+
+  match step {
+    :sew(_, _, _) => plain_step_was_taken(earlier, later, answer, step)
     :cross_off(overlap, flaw) => if later.open.has(overlap) {
       flaw_stays(earlier, later, answer, overlap, flaw)
     }

@@ -1,6 +1,6 @@
 // A pair of charts that's fit to be played. `verify` is the only way to make one, so the page can
 // only show puzzles that keep the claims below.
-import ./board { Board }
+import ./board { Board, start_of }
 import ./chart { Chart, is_completion }
 import ./deduce { deduce }
 import ./grade { Grade, grade_of, has_grade }
@@ -32,11 +32,19 @@ pub type Puzzle {
   claim not is_same_grid(@pair.left, @rival.left, @answer.cloth.left)
   claim not is_same_grid(@pair.right, @rival.right, @answer.cloth.right)
 
+// Whether a player could have come to this board from the given charts, with no mistake.
+pub spec fn is_right_work(puzzle: Puzzle, board: Board) -> Bool {
+  allows(board, puzzle.answer)
+    and board.open.all_distinct(it => it)
+    and knows_as_much(board, start_of(puzzle.pair))
+}
+
 // However right work was done, it has a next step until it knows the whole answer.
 pub spec fn needs_no_guess(pair: Pair, answer: Quilt) -> Bool {
-  start = Board { pair, cloth: pair.given(), open: pair.overlaps }
   every board: Board {
-    if is_at_rest(board, answer) and knows_as_much(board, start) { knows_answer(board, answer) }
+    if is_at_rest(board, answer) and knows_as_much(board, start_of(pair)) {
+      knows_answer(board, answer)
+    }
   }
 }
 
