@@ -2,7 +2,7 @@
 // the same presses, and after each one every square, tile and tool has to read as the model says.
 import random { Rng }
 import test_tabs { BrowserTab, css, open_tab }
-import ./rules/grid { Motif, Square }
+import ./rules/grid { Motif }
 import ./rules/pair { Overlap, Pair, Place }
 import ./rules/wedding { AlbumPage, Wedding }
 

@@ -2,13 +2,12 @@
 // None of this is compiled.
 import ./board { Board, start_of }
 import ./deduce { Step, apply, follows, has_no_plain_step, is_stuck, reason_is_enough }
-import ./grade { has_grade, is_plain_end }
-import ./pair { Overlap, Quilt }
+import ./grade { is_plain_end }
+import ./pair { Overlap }
 import ./progress {
   is_at_plain_rest, is_at_rest, knows_answer, knows_as_much, plain_step_was_taken,
 }
 import ./puzzle { Puzzle, is_right_work }
-import ./soundness { allows }
 
 // The board after these steps, or none if one of them isn't a plain step when its turn comes.
 spec fn after_taking(board: Board, steps: [Step]) -> Board? {

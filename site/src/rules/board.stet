@@ -1,7 +1,7 @@
 // What's known partway through a puzzle, and what that plainly rules out for one square.
-import ./chart { Chart, Tally, is_completion }
-import ./grid { Grid, Motif, Square }
-import ./pair { Cloth, Overlap, Pair, Place, Quilt, Side, is_solution }
+import ./chart { Tally }
+import ./grid { Motif, Square }
+import ./pair { Cloth, Overlap, Pair, Place, Side }
 
 // `open` has the overlaps that haven't been crossed off.
 pub data Board { pair: Pair, cloth: Cloth, open: List<Overlap> }

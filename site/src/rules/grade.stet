@@ -1,9 +1,7 @@
 // How hard a wedding is, by how much of its map the plain steps leave open.
 import ./board { Board, start_of }
-import ./deduce {
-  Step, apply, follows, has_no_plain_step, is_true_of, plain_steps, reason_is_enough,
-}
-import ./pair { Overlap, Pair, Quilt, is_solution }
+import ./deduce { Step, apply, has_no_plain_step, is_true_of, plain_steps, reason_is_enough }
+import ./pair { Pair, Quilt, is_solution }
 import ./progress { has_taken, is_at_plain_rest, knows_as_much, plain_step_was_taken }
 import ./soundness { allows }
 

@@ -7,7 +7,7 @@ import ./deduce {
 }
 import ./grid { Motif }
 import ./pair { Overlap, Pair, Place }
-import ./progress { is_at_rest, knows_answer, knows_as_much }
+import ./progress { is_at_rest, knows_answer }
 import ./puzzle { Puzzle, is_right_work }
 import ./soundness { allows, right_work_allows, wider_count }
 import ./work { Work }

@@ -6,7 +6,7 @@ import ./chart { Ban, Chart, Tally }
 import ./deduce { Step, apply, next_steps }
 import ./grade { Grade, after_plain_steps }
 import ./grid { Distance, Grid, Length, Motif }
-import ./pair { Cloth, Overlap, Pair, Quilt, Side }
+import ./pair { Cloth, Overlap, Pair, Side }
 import ./puzzle { Puzzle, solve, verify }
 
 // A bed's map lets the right chart slip up or down by `slip` rows, and overlap the left by 2 to

@@ -2,12 +2,12 @@
 // more out, so a step that the solver took stays open to a player who knows more. None of this is
 // compiled.
 import ./board { Board }
-import ./chart { Chart, Tally }
+import ./chart { Chart }
 import ./deduce {
   Flaw, Reason, Step, follows, has_flaw, has_no_plain_step, is_stuck, reason_is_enough,
 }
 import ./grid { Grid, Index, Motif }
-import ./pair { Overlap, Place, Quilt, Side }
+import ./pair { Overlap, Place, Quilt }
 import ./soundness {
   allows, count_is_in_reach, counts_add_up, is_part_of, solution_fits, tally_is_bounded,
   wider_count,

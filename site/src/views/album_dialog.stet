@@ -3,7 +3,7 @@ import icons { Icon }
 import widgets/dialog
 import ../address { link_to, meet_new_couple }
 import ../game
-import ../rules/album { Entry, album }
+import ../rules/album { album }
 import ../rules/grade { Grade }
 import ../rules/grid { Motif }
 import ../rules/invent { Bed }
