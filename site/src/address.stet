@@ -2,8 +2,8 @@
 import router
 import worker
 import ./game
+import ./rules/bed { Bed }
 import ./rules/grade { Grade }
-import ./rules/invent { Bed }
 import ./rules/wedding { Wedding, WeddingId }
 import ./shelf
 

@@ -1,7 +1,7 @@
 // The weddings of the album. Their charts were picked from `invent`'s, to get harder by degrees.
+import ./bed { Bed }
 import ./chart { Ban, Chart, Tally }
 import ./grid { Grid, Motif }
-import ./invent { Bed }
 
 pub data Entry { couple: (Text, Text), story: Text, bed: Bed, left: Chart, right: Chart }
 

@@ -1,6 +1,7 @@
 // A doubting player, who reads a hint's words and believes only what they can see on the board.
 // They call none of the rules' code, and aren't told the answer or the reason that the solver had.
 import random
+import ./bed { Bed }
 import ./board { Board }
 import ./chart { Ban }
 import ./deduce { Step, next_steps }
@@ -8,7 +9,6 @@ import ./explain { Explanation, explain }
 import ./grade { Grade }
 import ./grid { Motif, Square }
 import ./hint { follow }
-import ./invent { Bed }
 import ./pair { Overlap, Place, Side }
 import ./samples { hale }
 import ./wedding { Wedding }

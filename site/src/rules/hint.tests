@@ -1,8 +1,8 @@
 import random
+import ./bed { Bed }
 import ./explain { explain }
 import ./grade { Grade }
 import ./grid { Motif }
-import ./invent { Bed }
 import ./wedding { AlbumPage, Wedding, WeddingId }
 
 test "hints lead to the joined quilt from any muddle, and each can be put in words" (

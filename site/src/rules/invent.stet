@@ -1,22 +1,14 @@
 // Invents puzzles. It sews a quilt at random, and unpicks squares for as long as deduction can put
 // them back. Nothing here needs a proof, since `verify` has the last word.
 import random { Rng }
+import ./bed { Bed, map_for }
 import ./board { Board }
 import ./chart { Ban, Chart, Tally }
 import ./deduce { Step, apply, next_steps }
 import ./grade { Grade, after_plain_steps }
-import ./grid { Distance, Grid, Length, Motif }
+import ./grid { Grid, Motif }
 import ./pair { Cloth, Overlap, Pair, Side }
 import ./puzzle { Puzzle, solve, verify }
-
-// A bed's map lets the right chart slip up or down by `slip` rows, and overlap the left by 2 to
-// `widest` columns. Each chart has `bans` bans, and is given at least `givens` squares.
-pub table Bed | label: Str | length: Length | slip: Distance | widest: Length | bans: Int
-    | givens: Int {
-  cradle | "Cradle" | 4 | 1 | 3 | 3 | 5
-  single | "Single" | 5 | 2 | 3 | 4 | 8
-  double | "Double" | 6 | 2 | 4 | 4 | 10
-}
 
 // The same arguments always give the same puzzle. With no grade, it may turn out to have any.
 pub fn invent(grade: Grade?, bed: Bed, seed: Int) -> Puzzle {
@@ -59,17 +51,6 @@ fn attempt(grade: Grade?, bed: Bed, overlap: Overlap, edit rng: Rng) -> Puzzle? 
   if not is_worth_playing(pair) { return none }
   puzzle = try verify(pair)
   if grade is none or puzzle.grade == grade { puzzle } else { none }
-}
-
-pub fn map_for(bed: Bed) -> List<Overlap> {
-  var overlaps = List<Overlap>()
-  for down in -bed.slip..=bed.slip {
-    for columns in reverse 2..bed.widest + 1 {
-      overlaps.push(Overlap { down, across: bed.length - columns })
-    }
-  }
-
-  overlaps
 }
 
 fn blank_chart(bed: Bed, edit rng: Rng) -> Chart {

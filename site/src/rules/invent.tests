@@ -26,8 +26,6 @@ test "every overlap on a map shares a patch of at least two by three" {
   }
 }
 
-expect Bed.all.map(bed => map_for(bed).size) == [6, 10, 15]
-
 // The inventor keeps to the overlap that it drew, so one that made no puzzle would hang it.
 test "every overlap on each map is the answer for some seed" {
   set_time_limit(120s)

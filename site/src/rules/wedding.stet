@@ -1,9 +1,10 @@
 // A wedding is a puzzle with names and a story, which an address can name.
 import random
 import ./album { album }
+import ./bed { Bed, map_for }
 import ./grade { Grade }
 import ./grid { Index }
-import ./invent { Bed, invent, map_for }
+import ./invent { invent }
 import ./pair { Pair, Place, Side }
 import ./puzzle { Puzzle, verify }
 

@@ -4,9 +4,9 @@ import widgets/dialog
 import ../address { link_to, meet_new_couple }
 import ../game
 import ../rules/album { album }
+import ../rules/bed { Bed }
 import ../rules/grade { Grade }
 import ../rules/grid { Motif }
-import ../rules/invent { Bed }
 import ../rules/wedding { Wedding, WeddingId, invented_couple, title_for }
 import ../shelf
 import ./block { Block, Patchwork, block_size }
