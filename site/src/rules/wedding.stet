@@ -22,12 +22,20 @@ pub fn WeddingId.key(self) -> Text {
   }
 }
 
+// Reads each of the three forms that `key` writes. The first word says which one it is.
 pub fn WeddingId.parse(key: Str) -> WeddingId? {
-  (first, some(rest)) = key.cut('-') else return :from_album(try AlbumPage.of(try key.to_int()))
-  grade = Grade.from_name(first)
-  (bed, some(seed)) = (if grade is none { key } else { rest }).cut('-') else return none
-  :invented(grade, try Bed.from_name(bed), try u32.of(try seed.to_int()))
+  match key.cut('-') {
+    (page, none) => :from_album(try AlbumPage.of(try page.to_int()))
+    (word, some(rest)) if Bed.from_name(word) is some(bed) =>
+      :invented(none, bed, try parse_seed(rest))
+    (word, some(rest)) => {
+      (bed, seed) = rest.cut('-')
+      :invented(try Grade.from_name(word), try Bed.from_name(bed), try parse_seed(try seed))
+    }
+  }
 }
+
+fn parse_seed(text: Str) -> u32? { u32.of(try text.to_int()) }
 
 pub fn WeddingId.next_in_album(self) -> WeddingId? {
   :from_album(number) = self else return none
