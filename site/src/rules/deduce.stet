@@ -95,7 +95,8 @@ spec fn has_no_clash(board: Board, overlap: Overlap) -> Bool {
   every place: Place { not has_flaw(board, overlap, :clash(place)) }
 }
 
-// Finds the flaw that's easiest to see.
+// Finds one flaw, which is the only reason that a hint can give against this overlap. It looks for
+// a clash first, since that's a plain step, then at single squares, and last at whole rows.
 fn find_flaw(board: Board, overlap: Overlap) -> Flaw? {
   claim if result is some(flaw) { has_flaw(board, overlap, flaw) }
   claim if result is none {
@@ -110,6 +111,9 @@ fn find_flaw(board: Board, overlap: Overlap) -> Flaw? {
   }
 
   spec shared = patch
+
+  // Squares with a motif on either chart come first, since false sorts before true. A hint needs
+  // one reason why that motif can't be carried across, but four why nothing suits two empty squares.
   for place in patch.sorted_by(it => board.carried(overlap, it) is none) {
     if not Motif.all.any(motif => board.fits(overlap, place, motif)) { return :nothing_fits(place) }
   }

@@ -100,19 +100,23 @@ proof fn stuck_only_at_the_end(puzzle: Puzzle, work: Work, board: Board) {
   }
 }
 
-// Roughly how much a person has to look at to see a step.
+// Roughly how much a person has to look at to see a step. The hint is the step that weighs least,
+// or the first of those in `next_steps`. Plain steps come first whatever they weigh, so a weight is
+// only ever compared with others in its own half below.
 fn difficulty(board: Board, step: Step) -> Int {
   match step {
+    // A clash is seen at a glance. Sewing weighs about as much as the reasons that its hint gives:
+    // the row's count and each gap that the motif doesn't fit, or else the three other motifs.
     :cross_off(_, :clash(_)) => 0
     :sew(place, _, :row_needs(tally)) => 1 + board.blocked(board.pinned(), place.side, tally).size
     :sew(_, _, :nothing_else_fits) => 3
+
+    // The rest suppose an overlap, and go by how much has to be imagined: one motif carried across,
+    // a row's motifs added up, one motif tried in each gap of a row, or all four on both charts.
+    :cross_off(overlap, :nothing_fits(place)) if board.carried(overlap, place) is not none => 5
     :cross_off(_, :too_many(_, _)) => 6
-    :cross_off(overlap, :nothing_fits(place)) => if board.carried(overlap, place) is none {
-      8
-    } else {
-      5
-    }
     :cross_off(_, :too_few(_, _)) => 7
+    :cross_off(_, :nothing_fits(_)) => 8
   }
 }
 
