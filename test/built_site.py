@@ -204,7 +204,7 @@ class Bench(PageTest):
         self.assert_shows(".chalk", hide)
         self.assert_shows("#left-B2 .tracing", hide)
         self.assert_shows("#left-B1 .tracing", hide)
-        self.assert_shows("#left-C1", "it.classList.add('heirloom')")
+        self.assert_shows("#left-C1", "it.classList.add('given')")
         self.assert_shows(".patch", hide)
         self.assert_shows(".tile[aria-pressed=true]", release)
         self.assert_shows(".fabric[aria-pressed=true]", release)

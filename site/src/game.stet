@@ -71,7 +71,7 @@ pub fn chalk(place: Place) {
 // The first press on an overlap tries it, the second crosses it off, and the third reopens it.
 pub fn pick(overlap: Overlap) {
   if @trial == overlap { return cross_off_trial() }
-  make_move(it => it.restore(overlap))
+  make_move(it => it.reopen(overlap))
   @picked = overlap
   dismiss_hint()
 }
@@ -98,7 +98,7 @@ pub fn follow_hint() {
 
 pub fn dismiss_hint() { @wants_hint = false }
 
-pub fn start_over() {
+pub fn restart() {
   make_move(it => it = Work {})
   @picked = none
 }

@@ -256,11 +256,11 @@ fn Model.tracing(self, place: Place) -> Motif? {
 
 // Each selector of something that's drawn, with just the elements that should match it.
 fn Model.drawings(self) -> List<(Text, List<Text>)> {
-  var blocks = List<Text>(), heirlooms = List<Text>(), clashes = List<Text>()
+  var blocks = List<Text>(), givens = List<Text>(), clashes = List<Text>()
   for place in @pair.places() {
     id = square_id(place)
     (shown, is_given) = @top(place)
-    if is_given { heirlooms.push("{id}.heirloom") }
+    if is_given { givens.push("{id}.given") }
     if shown is some(motif) { blocks.push("{id} .cloth [data-motif={motif.name}]") }
     for motif in @ruled_out(place) {
       blocks.push("{id} .chalk.no-{motif.name} [data-motif={motif.name}]")
@@ -280,7 +280,7 @@ fn Model.drawings(self) -> List<(Text, List<Text>)> {
   if @has_chalk { chalking.push(".toolbar.chalking") }
   [
     (".square .block", blocks),
-    (".heirloom", heirlooms),
+    (".given", givens),
     (".clash", clashes),
     (".crossed, .cross", crossed.flat_map(tile => ["{tile}.crossed", "{tile} .cross"])),
     (".pinned", pins),

@@ -230,7 +230,7 @@ pub fn follow(edit work: Work, puzzle: Puzzle, hint: Hint) {
 
   pair = puzzle.pair
   match hint {
-    :wrong_cross(overlap) => work.restore(overlap)
+    :wrong_cross(overlap) => work.reopen(overlap)
     :wrong_square(place) => work.sew(pair, place, none)
     :wrong_chalk(place, motif) => work.rub_out(pair, place, [motif])
     :step(:sew(place, motif, _)) => work.sew(pair, place, motif)

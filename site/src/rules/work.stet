@@ -46,7 +46,7 @@ pub fn Work.shown(self, pair: Pair, place: Place) -> Motif? {
 }
 
 // Whether a family gave this square, or the one that it's pinned to.
-pub fn Work.is_heirloom(self, pair: Pair, place: Place) -> Bool {
+pub fn Work.is_given(self, pair: Pair, place: Place) -> Bool {
   given(pair, place) is not none
     or (@sewn.at(place) is none
       and @twin(pair, place) is some(twin)
@@ -185,7 +185,7 @@ pub fn Work.cross_off(edit self, pair: Pair, overlap: Overlap) -> Bool {
   true
 }
 
-pub fn Work.restore(edit self, overlap: Overlap) {
+pub fn Work.reopen(edit self, overlap: Overlap) {
   claim not @crossed.has(overlap)
   claim differs_only_at(overlap, self, old self)
 

@@ -9,7 +9,7 @@ test "pins carry motifs across, and take them away again" {
   var work = pinned_at(true_overlap)
   work.sew(pair, hale("C1"), :heart)
   expect work.shown(pair, okafor("B1")) == :heart and work.shown(pair, hale("B1")) == :star
-  work.restore(pair.overlaps[0])
+  work.reopen(pair.overlaps[0])
   expect work.shown(pair, okafor("B1")) is none and work.shown(pair, hale("B1")) is none
   expect work.shown(pair, hale("C1")) == :heart
 }
@@ -26,7 +26,7 @@ test "a square that's pinned to a given one can't be changed" {
   pair = first_puzzle().pair
   var work = pinned_at(true_overlap)
   work.sew(pair, hale("B1"), :moon)
-  expect work == pinned_at(true_overlap) and work.is_heirloom(pair, hale("B1"))
+  expect work == pinned_at(true_overlap) and work.is_given(pair, hale("B1"))
 }
 
 test "a wrong square that was sewn before the pins can still be unpicked" {
@@ -34,7 +34,7 @@ test "a wrong square that was sewn before the pins can still be unpicked" {
   var work = Work {}
   work.sew(pair, hale("B1"), :moon)
   work.crossed = pinned_at(true_overlap).crossed
-  expect work.shown(pair, hale("B1")) == :moon and not work.is_heirloom(pair, hale("B1"))
+  expect work.shown(pair, hale("B1")) == :moon and not work.is_given(pair, hale("B1"))
   work.sew(pair, hale("B1"), none)
   expect work.shown(pair, hale("B1")) == :star
 }
@@ -61,6 +61,6 @@ test "sewing a square to match its twin leaves the twin sewn once the pins are o
   work.sew(pair, okafor("B1"), :heart)
   work.crossed = pinned_at(true_overlap).crossed
   work.sew(pair, hale("C1"), :heart)
-  work.restore(pair.overlaps[0])
+  work.reopen(pair.overlaps[0])
   expect work.shown(pair, hale("C1")) == :heart and work.shown(pair, okafor("B1")) == :heart
 }

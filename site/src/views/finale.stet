@@ -35,7 +35,7 @@ pub view Finale() {
             "A new couple"
           </button>
         }
-        <button on.click={game.start_over()}>"Unpick it all"</button>
+        <button on.click={game.restart()}>"Unpick it all"</button>
       </div>
       <h3>"Neither could have done it alone"</h3>
       for side in Side.all { <TwoWays side={side}/> }

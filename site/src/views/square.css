@@ -14,14 +14,14 @@
 
 .square:hover { background: #f8efdc }
 .square:focus-visible { z-index: 3; outline: 3px solid var(--ink); outline-offset: 0 }
-.square.heirloom { cursor: default }
+.square.given { cursor: default }
 
 .cloth { position: absolute; inset: 0 }
 .cloth::after { content: ""; position: absolute; inset: 0; box-shadow: inset 0 0 5px #2a160a55 }
 
 /* The player's own squares are still tacked on, and stand a little clear of their neighbors. */
-.square:not(.heirloom) .cloth { inset: 7%; border-radius: 4px; animation: sew 0.22s ease-out }
-.square:not(.heirloom) .cloth::after { inset: -2px; border: 1.5px dashed #8a7358; border-radius: 6px; box-shadow: none }
+.square:not(.given) .cloth { inset: 7%; border-radius: 4px; animation: sew 0.22s ease-out }
+.square:not(.given) .cloth::after { inset: -2px; border: 1.5px dashed #8a7358; border-radius: 6px; box-shadow: none }
 
 .chalk { position: absolute; width: 33%; border-radius: 2px; opacity: 0.8 }
 .chalk::after { content: ""; position: absolute; inset: 0; background: var(--strike) }

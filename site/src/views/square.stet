@@ -8,7 +8,7 @@ import ./block { Swatch }
 // that the eye can find it.
 pub view SquareButton(place: Place, is_tab_stop: Bool, edit pointed_at: Place?, on.focus) {
   live motif = game.board.cloth.at(place)
-  live is_heirloom = game.work.is_heirloom(game.pair, place)
+  live is_given = game.work.is_given(game.pair, place)
   live chalked =
     Motif.all.filter(it => @motif is none and game.work.is_chalked(game.pair, place, it))
   live twin = game.board.twin(game.laid, place)
@@ -22,7 +22,7 @@ pub view SquareButton(place: Place, is_tab_stop: Bool, edit pointed_at: Place?, 
 
   fn label() -> Text {
     var text = "{game.wedding.name_of(place)}: {@motif?.name else "empty"}"
-    if @is_heirloom { text.add(", given") }
+    if @is_given { text.add(", given") }
     for ruled_out in @chalked { text.add(", not a {ruled_out.name}") }
     if @tracing is some(other) { text.add(", under a {other.name}") }
     text
@@ -36,7 +36,7 @@ pub view SquareButton(place: Place, is_tab_stop: Bool, edit pointed_at: Place?, 
     id={id_of(place)}
     tabindex={if is_tab_stop { 0 } else { -1 }}
     class="plain square"
-    class.heirloom={@is_heirloom}
+    class.given={@is_given}
     aria-label={label()}
     class.clash={@motif is not none and @tracing is not none}
     class.hinted={game.explanation is some(words) and words.focus.has(place)}

@@ -38,7 +38,7 @@ pub view Toolbar() {
       <button class="plain tool" disabled={not game.history.can_redo()} on.click={game.redo_move()}>
         <Icon name={icons.redo_2}/>"Redo"
       </button>
-      <button class="plain tool" disabled={game.work == Work {}} on.click={game.start_over()}>
+      <button class="plain tool" disabled={game.work == Work {}} on.click={game.restart()}>
         <Icon name={icons.rotate_ccw}/>"Restart"
       </button>
     </div>
