@@ -11,9 +11,9 @@ test "the first wedding shows each family's squares, counts and bans" {
   expect tab.texts(css("h1")) == ["Ada & Tunde"]
   expect drawn(tab, "left") == "T... .... TS.. ..MH"
   expect drawn(tab, "right") == "S... H..H .M.. ...T"
-  expect tab.texts(css(".side-left .tally")).join("") == "02111012"
-  expect tab.texts(css(".side-right .tally")).join("") == "11010210"
-  expect block_in(tab, ".side-left .tallies > :first-child > :last-child") == "H"
+  expect tab.texts(css(".side-left .count")).join("") == "02111012"
+  expect tab.texts(css(".side-right .count")).join("") == "11010210"
+  expect block_in(tab, ".side-left .counts > :first-child > :last-child") == "H"
   expect tab.texts(css(".side-right .ban")) == [
     "A star never touches another star",
     "A star never touches a tree",
@@ -139,10 +139,10 @@ test "on a phone, one press shows the map or either chart, and keeps the overlap
   expect ["Cross it off", "Cross off clashes"].all(it => is_in_sight(tab, tab.bounding_box(it)))
   tab.click("4 columns, 2 rows up")
   tab.click("Go to the Quill chart")
-  expect is_all_in_sight(tab, "#right-chart :is(.square, .tally)")
+  expect is_all_in_sight(tab, "#right-chart :is(.square, .count)")
   expect is_all_in_sight(tab, "#right-D4.clash")
   tab.click("Go to the Bell chart")
-  expect is_all_in_sight(tab, "#left-chart :is(.square, .tally)")
+  expect is_all_in_sight(tab, "#left-chart :is(.square, .count)")
   expect is_all_in_sight(tab, "#left-F2.clash")
   expect tab.attribute("4 columns, 2 rows up", "aria-pressed") == "true"
   expect tab.address() == "/?wedding=9" and tab.is_disabled("Undo")
@@ -155,7 +155,7 @@ test "the map and each chart are one press away, wherever a small window is scro
   tab.resize(width, height)
 
   // A phone that's held sideways has no room for a whole chart.
-  rows = if height < 400 { ":is(h2, [id$='1'])" } else { ":is(h2, .square, .tally)" }
+  rows = if height < 400 { ":is(h2, [id$='1'])" } else { ":is(h2, .square, .count)" }
   for (label, id, parts) in [
     ("Go to the Bell chart", "#left-chart", rows),
     ("Go to the map", "#map", ":is(button, span)"),

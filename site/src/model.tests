@@ -112,9 +112,9 @@ fn Model.is_marked(self) -> Bool {
       }
     }
 
-    for tally in chart.tallies.filter(it => it.row == place.square.row) {
-      held = row.count(it => it == tally.motif)
-      if held > tally.count or held + row.count(it => it is none) < tally.count { return true }
+    for count in chart.counts.filter(it => it.row == place.square.row) {
+      held = row.count(it => it == count.motif)
+      if held > count.wanted or held + row.count(it => it is none) < count.wanted { return true }
     }
   }
 

@@ -82,10 +82,10 @@ fn describe_fault(wedding: Wedding, board: Board, fault: Fault) -> Text {
       second = motif_at(wedding, board, Place { side, square: seam.second })
       "The {wedding.family(side)} family won’t let {first} touch {second}."
     }
-    :too_many(side, tally) =>
-      "{wedding.row_name(side, tally.row)} takes {tally.amount()}, and has too many."
-    :out_of_room(side, tally) =>
-      "{wedding.row_name(side, tally.row)} takes {tally.amount()}, and has run out of room."
+    :too_many(side, count) =>
+      "{wedding.row_name(side, count.row)} takes {count.amount()}, and has too many."
+    :out_of_room(side, count) =>
+      "{wedding.row_name(side, count.row)} takes {count.amount()}, and has run out of room."
   }
 }
 

@@ -1,15 +1,15 @@
 // The weddings of the album. Their charts were picked from `invent`'s, to get harder by degrees.
 import ./bed { Bed }
-import ./chart { Ban, Chart, Tally }
+import ./chart { Ban, Chart, Count }
 import ./grid { Grid, Motif }
 
 pub data Entry { couple: (Text, Text), story: Text, bed: Bed, left: Chart, right: Chart }
 
 // Each motif that's counted has a digit for each row, from the top down.
 fn chart(picture: Str, bans: [(Motif, Motif)], counts: [(Motif, Str)]) -> Chart {
-  var tallies = List<Tally>()
+  var row_counts = List<Count>()
   for (motif, digits) in counts {
-    for row, digit in digits.bytes { tallies.push(Tally { row, motif, count: digit - '0' }) }
+    for row, digit in digits.bytes { row_counts.push(Count { row, motif, wanted: digit - '0' }) }
   }
 
   length = picture.words().list().size
@@ -18,7 +18,7 @@ fn chart(picture: Str, bans: [(Motif, Motif)], counts: [(Motif, Str)]) -> Chart 
     height: length,
     given: Grid.drawn(picture),
     bans: bans.map(((one, other)) => Ban { one, other }),
-    tallies,
+    counts: row_counts,
   }
 }
 

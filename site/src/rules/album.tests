@@ -28,8 +28,8 @@ fn possible_rows(chart: Chart, row: Int) -> Rows {
     rows = longer
   }
 
-  tallies = chart.tallies.filter(tally => tally.row == row)
-  rows.filter(motifs => tallies.all(tally => motifs.count(it => it == tally.motif) == tally.count))
+  counts = chart.counts.filter(count => count.row == row)
+  rows.filter(motifs => counts.all(count => motifs.count(it => it == count.motif) == count.wanted))
 }
 
 fn can_stack(chart: Chart, above: [Motif], below: [Motif]) -> Bool {

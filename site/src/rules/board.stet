@@ -1,5 +1,5 @@
 // What's known partway through a puzzle, and what that plainly rules out for one square.
-import ./chart { Tally }
+import ./chart { Count }
 import ./grid { Motif, Square }
 import ./pair { Cloth, Overlap, Pair, Place, Side }
 
@@ -57,20 +57,20 @@ pub fn Board.carried(self, overlap: Overlap?, place: Place) -> Motif? {
   @cloth.at(try @twin(overlap, place))
 }
 
-// How many squares of a tally's row are sure to hold its motif.
-pub fn Board.fewest(self, overlap: Overlap?, side: Side, tally: Tally) -> Int {
-  row = @pair.chart(side).row(tally.row)
-  row.count(square => @carried(overlap, Place { side, square }) == tally.motif)
+// How many squares of a count's row are sure to hold its motif.
+pub fn Board.fewest(self, overlap: Overlap?, side: Side, count: Count) -> Int {
+  row = @pair.chart(side).row(count.row)
+  row.count(square => @carried(overlap, Place { side, square }) == count.motif)
 }
 
-// How many squares of a tally's row hold its motif, or still could.
-pub fn Board.most(self, overlap: Overlap?, side: Side, tally: Tally) -> Int {
-  row = @pair.chart(side).row(tally.row)
-  row.count(square => @fits(overlap, Place { side, square }, tally.motif))
+// How many squares of a count's row hold its motif, or still could.
+pub fn Board.most(self, overlap: Overlap?, side: Side, count: Count) -> Int {
+  row = @pair.chart(side).row(count.row)
+  row.count(square => @fits(overlap, Place { side, square }, count.motif))
 }
 
-// The empty squares of a tally's row that its motif doesn't fit.
-pub fn Board.blocked(self, overlap: Overlap?, side: Side, tally: Tally) -> List<Place> {
-  gaps = @pair.row(side, tally.row).filter(place => @cloth.at(place) is none)
-  gaps.filter(place => not @fits(overlap, place, tally.motif))
+// The empty squares of a count's row that its motif doesn't fit.
+pub fn Board.blocked(self, overlap: Overlap?, side: Side, count: Count) -> List<Place> {
+  gaps = @pair.row(side, count.row).filter(place => @cloth.at(place) is none)
+  gaps.filter(place => not @fits(overlap, place, count.motif))
 }

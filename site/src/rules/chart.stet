@@ -4,17 +4,17 @@ import ./grid { Grid, Index, Length, Motif, Square, max_length }
 // Two motifs that a family never lets touch. They may be the same motif.
 pub data Ban { one: Motif, other: Motif }
 
-pub type Count = Int where 0 <= it <= max_length
+pub type Quantity = Int where 0 <= it <= max_length
 
 // A row holds exactly this many of a motif.
-pub data Tally { row: Index, motif: Motif, count: Count }
+pub data Count { row: Index, motif: Motif, wanted: Quantity }
 
 // Gives a phrase such as "2 hearts" or "no moons".
-pub fn Tally.amount(self) -> Text {
-  if @count == 0 { "no {@motif.plural}" } else { @count.with_noun(@motif.name, @motif.plural) }
+pub fn Count.amount(self) -> Text {
+  if @wanted == 0 { "no {@motif.plural}" } else { @wanted.with_noun(@motif.name, @motif.plural) }
 }
 
-pub data Chart { width: Length, height: Length, given: Grid, bans: List<Ban>, tallies: List<Tally> }
+pub data Chart { width: Length, height: Length, given: Grid, bans: List<Ban>, counts: List<Count> }
 
 pub fn Chart.has(self, square: Square) -> Bool { square.row < @height and square.column < @width }
 
@@ -46,26 +46,26 @@ pub fn Chart.keeps_apart(self, a: Motif, b: Motif) -> Bool {
 }
 
 // Counts only this chart's own squares, whatever else the grid holds.
-pub fn Chart.count(self, grid: Grid, row: Index, motif: Motif) -> Int {
+pub fn Chart.held(self, grid: Grid, row: Index, motif: Motif) -> Int {
   @row(row).count(square => grid.at(square) == motif)
 }
 
-// How many more of a motif the row's tally asks for, or none if the row has no such tally.
+// How many more of a motif the row's count asks for, or none if the row has no such count.
 pub fn Chart.owed(self, grid: Grid, row: Index, motif: Motif) -> Int? {
-  tally = try @tallies.first_where(it => it.row == row and it.motif == motif)
-  tally.count - @count(grid, row, motif)
+  count = try @counts.first_where(it => it.row == row and it.motif == motif)
+  count.wanted - @held(grid, row, motif)
 }
 
 pub fn Chart.gaps(self, grid: Grid, row: Index) -> Int {
   @row(row).count(square => grid.at(square) is none)
 }
 
-// How many of a row's empty squares its tallies don't need.
+// How many of a row's empty squares its counts don't need.
 pub fn Chart.spare(self, grid: Grid, row: Index) -> Int {
   @gaps(grid, row) - Motif.all.sum(motif => @owed(grid, row, motif) else 0)
 }
 
-// A completion fills every square, keeps what was given, and obeys each ban and each tally.
+// A completion fills every square, keeps what was given, and obeys each ban and each count.
 pub spec fn is_completion(chart: Chart, grid: Grid) -> Bool {
   is_filled = every square: Square {
     if chart.has(square) {
@@ -84,11 +84,11 @@ pub spec fn is_completion(chart: Chart, grid: Grid) -> Bool {
     }
   }
 
-  obeys_tallies = every tally in chart.tallies {
-    chart.count(grid, tally.row, tally.motif) == tally.count
+  obeys_counts = every count in chart.counts {
+    chart.held(grid, count.row, count.motif) == count.wanted
   }
 
-  is_filled and obeys_bans and obeys_tallies
+  is_filled and obeys_bans and obeys_counts
 }
 
 // Finds a square beside this one whose motif may not touch `motif`.
@@ -107,7 +107,7 @@ pub fn Chart.is_completed_by(self, grid: Grid) -> Bool {
   claim result == is_completion(self, grid)
 
   @squares().all(square => @is_well_filled(grid, square))
-    and @tallies.all(tally => @count(grid, tally.row, tally.motif) == tally.count)
+    and @counts.all(count => @held(grid, count.row, count.motif) == count.wanted)
 }
 
 fn Chart.is_well_filled(self, grid: Grid, square: Square) -> Bool {

@@ -3,7 +3,7 @@ const sample = Chart {
   height: 2,
   given: Grid.drawn("H.. ..."),
   bans: [Ban { one: :heart, other: :moon }, Ban { one: :star, other: :star }],
-  tallies: [Tally { row: 1, motif: :tree, count: 2 }],
+  counts: [Count { row: 1, motif: :tree, wanted: 2 }],
 }
 
 fn completes(picture: Str) -> Bool { sample.is_completed_by(Grid.drawn(picture)) }
@@ -21,7 +21,7 @@ test "a ban holds across and down, in either order" {
   expect not completes("HSS TMT")
 }
 
-test "a tally is exact" {
+test "a count is exact" {
   expect not completes("HSM TMM")
   expect not completes("HSM TTT")
 }

@@ -1,19 +1,19 @@
 // The steps by which a puzzle is solved. Each needs only what's on the board, with no guessing, so
 // each can be put in a sentence as a hint.
 import ./board { Board }
-import ./chart { Tally }
+import ./chart { Count }
 import ./grid { Motif }
 import ./pair { Overlap, Place, Quilt, Side }
 import ./progress { has_taken, is_at_rest, knows_as_much, step_was_taken }
-import ./soundness { allows, solution_fits, tally_is_bounded }
+import ./soundness { allows, solution_fits, count_is_bounded }
 
 pub type Step = sew(Place, Motif, Reason) | cross_off(Overlap, Flaw)
 
 // Why a square has to hold a motif.
-pub type Reason = nothing_else_fits | row_needs(Tally)
+pub type Reason = nothing_else_fits | row_needs(Count)
 
 // What would go wrong if the charts overlapped in some way.
-pub type Flaw = clash(Place) | nothing_fits(Place) | too_many(Side, Tally) | too_few(Side, Tally)
+pub type Flaw = clash(Place) | nothing_fits(Place) | too_many(Side, Count) | too_few(Side, Count)
 
 // A plain step sews a square, or crosses off an overlap where two motifs clash.
 pub fn Step.is_plain(self) -> Bool { self is :sew(_, _, _) | :cross_off(_, :clash(_)) }
@@ -41,10 +41,10 @@ spec fn is_reason_to_sew(board: Board, place: Place, motif: Motif, reason: Reaso
     :nothing_else_fits => every other: Motif {
       other == motif or not board.fits(board.pinned(), place, other)
     }
-    :row_needs(tally) => board.pair.chart(place.side).tallies.has(tally)
-      and tally.row == place.square.row
-      and tally.motif == motif
-      and board.most(board.pinned(), place.side, tally) == tally.count
+    :row_needs(count) => board.pair.chart(place.side).counts.has(count)
+      and count.row == place.square.row
+      and count.motif == motif
+      and board.most(board.pinned(), place.side, count) == count.wanted
   }
 }
 
@@ -53,10 +53,10 @@ pub spec fn has_flaw(board: Board, overlap: Overlap, flaw: Flaw) -> Bool {
     :clash(place) => board.pair.clashes(board.cloth, overlap, place)
     :nothing_fits(place) => board.twin(overlap, place) is not none
       and every motif: Motif { not board.fits(overlap, place, motif) }
-    :too_many(side, tally) =>
-      board.pair.chart(side).tallies.has(tally) and board.fewest(overlap, side, tally) > tally.count
-    :too_few(side, tally) =>
-      board.pair.chart(side).tallies.has(tally) and board.most(overlap, side, tally) < tally.count
+    :too_many(side, count) =>
+      board.pair.chart(side).counts.has(count) and board.fewest(overlap, side, count) > count.wanted
+    :too_few(side, count) =>
+      board.pair.chart(side).counts.has(count) and board.most(overlap, side, count) < count.wanted
   }
 }
 
@@ -68,11 +68,11 @@ pub proof fn reason_is_enough(board: Board, step: Step, quilt: Quilt) {
 
   match step {
     :sew(_, _, :nothing_else_fits) => solution_fits(board, quilt, board.pinned())
-    :sew(place, _, :row_needs(tally)) =>
-      tally_is_bounded(board, quilt, board.pinned(), place.side, tally)
+    :sew(place, _, :row_needs(count)) =>
+      count_is_bounded(board, quilt, board.pinned(), place.side, count)
     :cross_off(_, :clash(_) | :nothing_fits(_)) => solution_fits(board, quilt, quilt.overlap)
-    :cross_off(_, :too_many(side, tally) | :too_few(side, tally)) =>
-      tally_is_bounded(board, quilt, quilt.overlap, side, tally)
+    :cross_off(_, :too_many(side, count) | :too_few(side, count)) =>
+      count_is_bounded(board, quilt, quilt.overlap, side, count)
   }
 }
 
@@ -113,7 +113,8 @@ fn find_flaw(board: Board, overlap: Overlap) -> Flaw? {
   spec shared = patch
 
   // Squares with a motif on either chart come first, since false sorts before true. A hint needs
-  // one reason why that motif can't be carried across, but four why nothing suits two empty squares.
+  // one reason why that motif can't be carried across, but four why nothing suits two empty
+  // squares.
   for place in patch.sorted_by(it => board.carried(overlap, it) is none) {
     if not Motif.all.any(motif => board.fits(overlap, place, motif)) { return :nothing_fits(place) }
   }
@@ -123,29 +124,29 @@ fn find_flaw(board: Board, overlap: Overlap) -> Flaw? {
   prove every place: Place { not has_flaw(board, overlap, :clash(place)) }
   prove every place in shared { Motif.all.any(motif => board.fits(overlap, place, motif)) }
   for side in Side.all {
-    for tally in board.pair.chart(side).tallies {
-      if tally_flaw(board, overlap, side, tally) is some(flaw) { return flaw }
+    for count in board.pair.chart(side).counts {
+      if count_flaw(board, overlap, side, count) is some(flaw) { return flaw }
     }
   }
 
   prove every side in Side.all {
-    every tally in board.pair.chart(side).tallies { can_be_met(board, overlap, side, tally) }
+    every count in board.pair.chart(side).counts { can_be_met(board, overlap, side, count) }
   }
 
   none
 }
 
-spec fn can_be_met(board: Board, overlap: Overlap, side: Side, tally: Tally) -> Bool {
+spec fn can_be_met(board: Board, overlap: Overlap, side: Side, count: Count) -> Bool {
   opaque
-  board.fewest(overlap, side, tally) <= tally.count <= board.most(overlap, side, tally)
+  board.fewest(overlap, side, count) <= count.wanted <= board.most(overlap, side, count)
 }
 
-fn tally_flaw(board: Board, overlap: Overlap, side: Side, tally: Tally) -> Flaw? {
-  proved require board.pair.chart(side).tallies.has(tally)
-  claim if result is none { can_be_met(board, overlap, side, tally) }
+fn count_flaw(board: Board, overlap: Overlap, side: Side, count: Count) -> Flaw? {
+  proved require board.pair.chart(side).counts.has(count)
+  claim if result is none { can_be_met(board, overlap, side, count) }
 
-  if board.fewest(overlap, side, tally) > tally.count { return :too_many(side, tally) }
-  if board.most(overlap, side, tally) < tally.count { return :too_few(side, tally) }
+  if board.fewest(overlap, side, count) > count.wanted { return :too_many(side, count) }
+  if board.most(overlap, side, count) < count.wanted { return :too_few(side, count) }
   none
 }
 
@@ -167,25 +168,25 @@ spec fn square_is_stuck(board: Board, place: Place) -> Bool {
   every motif: Motif { not follows(board, :sew(place, motif, :nothing_else_fits)) }
 }
 
-// Fills a row's squares with a motif if its tally needs every one that it fits.
-fn row_steps(board: Board, side: Side, tally: Tally) -> List<Step> {
-  proved require board.pair.chart(side).tallies.has(tally)
+// Fills a row's squares with a motif if its count needs every one that it fits.
+fn row_steps(board: Board, side: Side, count: Count) -> List<Step> {
+  proved require board.pair.chart(side).counts.has(count)
   claim every step in result { follows(board, step) and step.is_plain() }
-  claim if result.is_empty() { row_is_stuck(board, side, tally) }
+  claim if result.is_empty() { row_is_stuck(board, side, count) }
 
   overlap = board.pinned()
-  if board.most(overlap, side, tally) != tally.count { return [] }
+  if board.most(overlap, side, count) != count.wanted { return [] }
   board.pair.chart(side)
-    .row(tally.row)
+    .row(count.row)
     .map(square => Place { side, square })
-    .filter(place => board.cloth.at(place) is none and board.fits(overlap, place, tally.motif))
-    .map(place => Step.sew(place, tally.motif, :row_needs(tally)))
+    .filter(place => board.cloth.at(place) is none and board.fits(overlap, place, count.motif))
+    .map(place => Step.sew(place, count.motif, :row_needs(count)))
 }
 
-spec fn row_is_stuck(board: Board, side: Side, tally: Tally) -> Bool {
+spec fn row_is_stuck(board: Board, side: Side, count: Count) -> Bool {
   opaque
   every place: Place, motif: Motif {
-    place.side != side or not follows(board, :sew(place, motif, :row_needs(tally)))
+    place.side != side or not follows(board, :sew(place, motif, :row_needs(count)))
   }
 }
 
@@ -219,13 +220,13 @@ fn sewing_steps(board: Board) -> List<Step> {
   }
 
   for side in Side.all {
-    for tally in board.pair.chart(side).tallies { steps.append(row_steps(board, side, tally)) }
+    for count in board.pair.chart(side).counts { steps.append(row_steps(board, side, count)) }
   }
 
   prove if steps.is_empty() { has_nothing_to_sew(board) } by {
     prove every place in board.pair.places() { square_is_stuck(board, place) }
     prove every side in Side.all {
-      every tally in board.pair.chart(side).tallies { row_is_stuck(board, side, tally) }
+      every count in board.pair.chart(side).counts { row_is_stuck(board, side, count) }
     }
   }
 

@@ -75,12 +75,14 @@ fn Doubter.own_objections(self, place: Place, motif: Motif) -> List<Text> {
 
   row_name = "{@family(side)} row {row + 1}"
   var owed_to_others = 0
-  for tally in chart.tallies.filter(it => it.row == row) {
-    owed = tally.count - @held(side, row, tally.motif)
-    if tally.motif != motif {
+  for count in chart.counts.filter(it => it.row == row) {
+    owed = count.wanted - @held(side, row, count.motif)
+    if count.motif != motif {
       owed_to_others += owed
     } else if owed == 0 {
-      found.push("{row_name} takes {if tally.count == 0 { "no" } else { "no more" }} {motif.name}s")
+      found.push(
+        "{row_name} takes {if count.wanted == 0 { "no" } else { "no more" }} {motif.name}s"
+      )
     }
   }
 
@@ -127,12 +129,12 @@ fn Doubter.arguments_to_sew(self, place: Place, motif: Motif) -> List<Argument> 
   var found: List<Argument> = [
     Argument { headline: "{verdict}.", focus: [place], doubts: others, needed: 3 },
   ]
-  for tally in @board.pair.chart(side).tallies.filter(it => it.row == row and it.motif == motif) {
+  for count in @board.pair.chart(side).counts.filter(it => it.row == row and it.motif == motif) {
     found.push(Argument {
-      headline: "{verdict}, for its row to reach {amount(tally.count, motif)}.",
+      headline: "{verdict}, for its row to reach {amount(count.wanted, motif)}.",
       focus: [place],
       doubts: @other_gaps(@row(side, row).filter(it => it != place), motif),
-      needed: @held(side, row, none) + @held(side, row, motif) - tally.count,
+      needed: @held(side, row, none) + @held(side, row, motif) - count.wanted,
     })
   }
 
@@ -166,9 +168,9 @@ fn Doubter.argument_against_square(self, place: Place) -> Argument? {
 
 fn Doubter.arguments_against_rows(self, side: Side) -> List<Argument> {
   var found = List<Argument>()
-  for tally in @board.pair.chart(side).tallies {
-    (row, motif) = (tally.row, tally.motif)
-    (row_name, wanted) = ("{@family(side)} row {row + 1}", amount(tally.count, motif))
+  for count in @board.pair.chart(side).counts {
+    (row, motif) = (count.row, count.motif)
+    (row_name, wanted) = ("{@family(side)} row {row + 1}", amount(count.wanted, motif))
     focus = @row(side, row)
     carried = focus.count(
       place => @board.cloth.at(place) is none
@@ -176,7 +178,7 @@ fn Doubter.arguments_against_rows(self, side: Side) -> List<Argument> {
         and @board.cloth.at(twin) == motif
     )
     total = @held(side, row, motif) + carried
-    if total > tally.count {
+    if total > count.wanted {
       headline = "{row_name} takes {wanted}, but this overlap would give it {total}."
       found.push(Argument { headline, focus })
     }
@@ -185,7 +187,7 @@ fn Doubter.arguments_against_rows(self, side: Side) -> List<Argument> {
       headline: "This overlap would leave {row_name} no room for {wanted}.",
       focus,
       doubts: @other_gaps(focus, motif),
-      needed: @held(side, row, none) + @held(side, row, motif) - tally.count + 1,
+      needed: @held(side, row, none) + @held(side, row, motif) - count.wanted + 1,
     })
   }
 

@@ -1,7 +1,7 @@
 // Puts a hint into words, with every reason that's needed to believe it.
 import ./advice { describe_clash, motif_at }
 import ./board { Board, Obstacle }
-import ./chart { Tally }
+import ./chart { Count }
 import ./deduce { Flaw, Reason }
 import ./grid { Motif }
 import ./hint { Hint, find_hint }
@@ -37,9 +37,9 @@ fn Teller.sewing(self, place: Place, motif: Motif, reason: Reason) -> Explanatio
   verdict = "{@wedding.name_of(place)} has to be a {motif.name}"
   (headline, reasons) = match reason {
     :nothing_else_fits => ("{verdict}.", @other_motifs(@board.pinned(), place))
-    :row_needs(tally) => (
-      "{verdict}, for its row to reach {tally.amount()}.",
-      @other_squares(@board.pinned(), place.side, tally),
+    :row_needs(count) => (
+      "{verdict}, for its row to reach {count.amount()}.",
+      @other_squares(@board.pinned(), place.side, count),
     )
   }
 
@@ -49,14 +49,14 @@ fn Teller.sewing(self, place: Place, motif: Motif, reason: Reason) -> Explanatio
 fn Teller.flaw(self, overlap: Overlap, flaw: Flaw) -> Explanation {
   match flaw {
     :clash(place) | :nothing_fits(place) => @bad_twins(overlap, place)
-    :too_many(side, tally) => Explanation {
-      headline: "{@wedding.row_name(side, tally.row)} takes {tally.amount()}, but this overlap would give it {@board.fewest(overlap, side, tally)}.",
-      focus: @board.pair.row(side, tally.row),
+    :too_many(side, count) => Explanation {
+      headline: "{@wedding.row_name(side, count.row)} takes {count.amount()}, but this overlap would give it {@board.fewest(overlap, side, count)}.",
+      focus: @board.pair.row(side, count.row),
     }
-    :too_few(side, tally) => Explanation {
-      headline: "This overlap would leave {@wedding.row_name(side, tally.row)} no room for {tally.amount()}.",
-      reasons: @other_squares(overlap, side, tally),
-      focus: @board.pair.row(side, tally.row),
+    :too_few(side, count) => Explanation {
+      headline: "This overlap would leave {@wedding.row_name(side, count.row)} no room for {count.amount()}.",
+      reasons: @other_squares(overlap, side, count),
+      focus: @board.pair.row(side, count.row),
     }
   }
 }
@@ -92,9 +92,9 @@ fn Teller.other_motifs(self, overlap: Overlap?, place: Place) -> List<Text> {
     .map(motif => "Not a {motif.name}: {@why_not(overlap, place, motif)}.")
 }
 
-fn Teller.other_squares(self, overlap: Overlap?, side: Side, tally: Tally) -> List<Text> {
-  @board.blocked(overlap, side, tally)
-    .map(place => "Not at {place.square.name()}: {@why_not(overlap, place, tally.motif)}.")
+fn Teller.other_squares(self, overlap: Overlap?, side: Side, count: Count) -> List<Text> {
+  @board.blocked(overlap, side, count)
+    .map(place => "Not at {place.square.name()}: {@why_not(overlap, place, count.motif)}.")
 }
 
 fn Teller.why_not(self, overlap: Overlap?, place: Place, motif: Motif) -> Text {

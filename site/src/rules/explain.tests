@@ -19,7 +19,7 @@ test "a square's last motif" {
 }
 
 test "a row's last square, by the other family's rule" {
-  moons = Tally { row: 1, motif: :moon, count: 1 }
+  moons = Count { row: 1, motif: :moon, wanted: 1 }
   hint = Hint.step(:sew(hale("D2"), :moon, :row_needs(moons)))
   expect words_for(hint, sewn: [(okafor("B1"), :tree)], is_pinned: true) == [
     "Hale D2 has to be a moon, for its row to reach 1 moon.",
@@ -38,8 +38,8 @@ test "a motif that can't be carried across" {
 }
 
 test "a row that's overfilled, and one that's starved" {
-  none_wanted = Tally { row: 2, motif: :heart, count: 0 }
-  two_wanted = Tally { row: 3, motif: :heart, count: 2 }
+  none_wanted = Count { row: 2, motif: :heart, wanted: 0 }
+  two_wanted = Count { row: 3, motif: :heart, wanted: 2 }
   expect words_for(:step(:cross_off(Overlap { down: 1, across: 2 }, :too_many(:left, none_wanted))))
     == ["Hale row 3 takes no hearts, but this overlap would give it 1."]
   starved = Hint.step(:cross_off(Overlap { down: 1, across: 1 }, :too_few(:left, two_wanted)))
@@ -78,7 +78,7 @@ test "two empty squares that no motif suits" {
 }
 
 test "an overfilled row is told how many it would get" {
-  none_wanted = Tally { row: 2, motif: :heart, count: 0 }
+  none_wanted = Count { row: 2, motif: :heart, wanted: 0 }
   hint = Hint.step(:cross_off(Overlap { down: 1, across: 2 }, :too_many(:left, none_wanted)))
   expect words_for(hint, sewn: [(okafor("B2"), :heart)])
     == ["Hale row 3 takes no hearts, but this overlap would give it 2."]

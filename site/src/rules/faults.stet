@@ -1,7 +1,7 @@
 // The rules that a board visibly breaks. None of this looks at the answer, so it gives nothing
 // away.
 import ./board { Board }
-import ./chart { Tally, is_completion }
+import ./chart { Count, is_completion }
 import ./grid { Index, Square }
 import ./pair { Quilt, Side }
 import ./soundness { allows, count_is_in_reach }
@@ -12,7 +12,7 @@ pub data Seam { first: Square, second: Square }
 pub type Standing = unmet | met | too_many | out_of_room
 
 // A ban or a count that's broken, on one chart.
-pub type Fault = bad_seam(Side, Seam) | too_many(Side, Tally) | out_of_room(Side, Tally)
+pub type Fault = bad_seam(Side, Seam) | too_many(Side, Count) | out_of_room(Side, Count)
 
 spec fn breaks_ban(board: Board, side: Side, a: Square, b: Square) -> Bool {
   chart = board.pair.chart(side)
@@ -64,40 +64,38 @@ pub fn bad_seams(board: Board, side: Side) -> List<Seam> {
   seams
 }
 
-pub fn standing(board: Board, side: Side, tally: Tally) -> Standing {
-  spec row = board.pair.chart(side).row(tally.row)
-  spec held = row.count(square => board.cloth.grid(side).at(square) == tally.motif)
+pub fn standing(board: Board, side: Side, count: Count) -> Standing {
+  spec row = board.pair.chart(side).row(count.row)
+  spec held = row.count(square => board.cloth.grid(side).at(square) == count.motif)
   spec empty = row.count(square => board.cloth.grid(side).at(square) is none)
   claim match result {
-    :too_many => held > tally.count
-    :met => held == tally.count
-    :unmet => held < tally.count <= held + empty
-    :out_of_room => held + empty < tally.count
+    :too_many => held > count.wanted
+    :met => held == count.wanted
+    :unmet => held < count.wanted <= held + empty
+    :out_of_room => held + empty < count.wanted
   }
 
   // Work that's right so far never has a count marked as broken.
   claim every quilt: Quilt {
-    if allows(board, quilt) and board.pair.chart(side).tallies.has(tally) {
-      result is :met | :unmet
-    }
+    if allows(board, quilt) and board.pair.chart(side).counts.has(count) { result is :met | :unmet }
   } by {
-    count_is_in_reach(row, board.cloth.grid(side), quilt.cloth.grid(side), tally.motif)
+    count_is_in_reach(row, board.cloth.grid(side), quilt.cloth.grid(side), count.motif)
   }
 
   chart = board.pair.chart(side)
   grid = board.cloth.grid(side)
-  sewn = chart.count(grid, tally.row, tally.motif)
-  if sewn > tally.count { return :too_many }
-  if sewn == tally.count { return :met }
-  if sewn + chart.gaps(grid, tally.row) < tally.count { :out_of_room } else { :unmet }
+  sewn = chart.held(grid, count.row, count.motif)
+  if sewn > count.wanted { return :too_many }
+  if sewn == count.wanted { return :met }
+  if sewn + chart.gaps(grid, count.row) < count.wanted { :out_of_room } else { :unmet }
 }
 
 // Whether a ban or a count is marked as broken, on either chart.
 pub spec fn shows_fault(board: Board) -> Bool {
   any side: Side {
     (any a: Square, b: Square { breaks_ban(board, side, a, b) })
-      or any tally in board.pair.chart(side).tallies {
-        standing(board, side, tally) is :too_many | :out_of_room
+      or any count in board.pair.chart(side).counts {
+        standing(board, side, count) is :too_many | :out_of_room
       }
   }
 }
@@ -110,10 +108,10 @@ pub fn first_fault(board: Board) -> Fault? {
   // The fault that it gives is really there.
   claim match result {
     some(:bad_seam(side, seam)) => breaks_ban(board, side, seam.first, seam.second)
-    some(:too_many(side, tally)) =>
-      board.pair.chart(side).tallies.has(tally) and standing(board, side, tally) == :too_many
-    some(:out_of_room(side, tally)) =>
-      board.pair.chart(side).tallies.has(tally) and standing(board, side, tally) == :out_of_room
+    some(:too_many(side, count)) =>
+      board.pair.chart(side).counts.has(count) and standing(board, side, count) == :too_many
+    some(:out_of_room(side, count)) =>
+      board.pair.chart(side).counts.has(count) and standing(board, side, count) == :out_of_room
     none => true
   }
 
@@ -124,10 +122,10 @@ pub fn first_fault(board: Board) -> Fault? {
 
   for side in Side.all {
     if bad_seams(board, side).first() is some(seam) { return :bad_seam(side, seam) }
-    for tally in board.pair.chart(side).tallies {
-      match standing(board, side, tally) {
-        :too_many => return :too_many(side, tally)
-        :out_of_room => return :out_of_room(side, tally)
+    for count in board.pair.chart(side).counts {
+      match standing(board, side, count) {
+        :too_many => return :too_many(side, count)
+        :out_of_room => return :out_of_room(side, count)
         :met | :unmet => continue
       }
     }
@@ -147,8 +145,8 @@ pub proof fn wrong_chart_is_marked(board: Board, side: Side) {
 
   claim is_completion(board.pair.chart(side), board.cloth.grid(side))
     or not bad_seams(board, side).is_empty()
-    or any tally in board.pair.chart(side).tallies {
-      standing(board, side, tally) is :too_many | :out_of_room
+    or any count in board.pair.chart(side).counts {
+      standing(board, side, count) is :too_many | :out_of_room
     }
 
   chart = board.pair.chart(side)

@@ -45,9 +45,9 @@ fn Model.can_hold(self, place: Place, motif: Motif) -> Bool {
 
   row = @row(place)
   var spare = row.count(it => not @sewn.has(it))
-  for tally in chart.tallies.filter(it => it.row == place.square.row) {
-    owed = tally.count - row.count(it => @sewn.get(it) == tally.motif)
-    if tally.motif == motif { return owed > 0 }
+  for count in chart.counts.filter(it => it.row == place.square.row) {
+    owed = count.wanted - row.count(it => @sewn.get(it) == count.motif)
+    if count.motif == motif { return owed > 0 }
     spare -= owed
   }
 
@@ -57,10 +57,10 @@ fn Model.can_hold(self, place: Place, motif: Motif) -> Bool {
 fn Model.must_hold(self, place: Place, motif: Motif) -> Bool {
   if not @can_hold(place, motif) { return false }
   Motif.all.count(it => @can_hold(place, it)) == 1
-    or @pair.chart(place.side).tallies.any(
-      tally => tally.row == place.square.row
-        and tally.motif == motif
-        and tally.count == @row(place).count(it => @can_hold(it, motif))
+    or @pair.chart(place.side).counts.any(
+      count => count.row == place.square.row
+        and count.motif == motif
+        and count.wanted == @row(place).count(it => @can_hold(it, motif))
     )
 }
 

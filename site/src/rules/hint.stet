@@ -108,7 +108,7 @@ fn difficulty(board: Board, step: Step) -> Int {
     // A clash is seen at a glance. Sewing weighs about as much as the reasons that its hint gives:
     // the row's count and each gap that the motif doesn't fit, or else the three other motifs.
     :cross_off(_, :clash(_)) => 0
-    :sew(place, _, :row_needs(tally)) => 1 + board.blocked(board.pinned(), place.side, tally).size
+    :sew(place, _, :row_needs(count)) => 1 + board.blocked(board.pinned(), place.side, count).size
     :sew(_, _, :nothing_else_fits) => 3
 
     // The rest suppose an overlap, and go by how much has to be imagined: one motif carried across,

@@ -3,7 +3,7 @@
 import random { Rng }
 import ./bed { Bed, map_for }
 import ./board { Board }
-import ./chart { Ban, Chart, Tally }
+import ./chart { Ban, Chart, Count }
 import ./deduce { Step, apply, next_steps }
 import ./grade { Grade, after_plain_steps }
 import ./grid { Grid, Motif }
@@ -60,7 +60,7 @@ fn blank_chart(bed: Bed, edit rng: Rng) -> Chart {
   }
 
   while bans.size > bed.bans { _ = bans.remove(rng.below(bans.size)) }
-  Chart { width: bed.length, height: bed.length, given: Grid(), bans, tallies: [] }
+  Chart { width: bed.length, height: bed.length, given: Grid(), bans, counts: [] }
 }
 
 // Returns none if the bans leave some square with no motif.
@@ -81,12 +81,12 @@ fn is_varied(chart: Chart, grid: Grid) -> Bool {
   Motif.all.all(motif => 8 * squares.count(square => grid.at(square) == motif) >= squares.size)
 }
 
-// Gives the chart every square of a finished grid, and each row's tally of the counted motifs.
+// Gives the chart every square of a finished grid, and each row's count of the counted motifs.
 fn describe(edit chart: Chart, grid: Grid, counted: [Motif]) {
   chart.given = grid
   for row in 0..chart.height {
     for motif in counted {
-      chart.tallies.push(Tally { row, motif, count: chart.count(grid, row, motif) })
+      chart.counts.push(Count { row, motif, wanted: chart.held(grid, row, motif) })
     }
   }
 }

@@ -16,14 +16,14 @@ fn chart_line(wedding: Wedding, side: Side) -> Text {
     row => chart.row(row).map(it => letter(chart.given.at(it))).join(""),
   )
   bans = chart.bans.map(ban => letter(ban.one) + letter(ban.other))
-  var counts = List<Text>()
+  var numbers = List<Text>()
   for motif in Motif.all {
-    tallies = chart.tallies.filter(it => it.motif == motif).sorted_by(it => it.row)
-    if tallies.is_empty() { continue }
-    counts.push(letter(motif) + tallies.map(it => "{it.count}").join(""))
+    counts = chart.counts.filter(it => it.motif == motif).sorted_by(it => it.row)
+    if counts.is_empty() { continue }
+    numbers.push(letter(motif) + counts.map(it => "{it.wanted}").join(""))
   }
 
-  "{wedding.family(side)}: {rows.join(" ")} | {bans.join(" ")} | {counts.join(" ")}"
+  "{wedding.family(side)}: {rows.join(" ")} | {bans.join(" ")} | {numbers.join(" ")}"
 }
 
 fn meaning_of(key: Str) -> List<Text> {

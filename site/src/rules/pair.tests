@@ -1,4 +1,4 @@
-import ./chart { Ban, Tally }
+import ./chart { Ban, Count }
 
 const low = Overlap { down: 1, across: 1 }
 const high = Overlap { down: -1, across: 2 }
@@ -9,9 +9,9 @@ const sample = Pair {
     height: 2,
     given: Grid(),
     bans: [Ban { one: :heart, other: :moon }],
-    tallies: [Tally { row: 1, motif: :heart, count: 1 }],
+    counts: [Count { row: 1, motif: :heart, wanted: 1 }],
   },
-  right: Chart { width: 3, height: 3, given: Grid(), bans: [], tallies: [] },
+  right: Chart { width: 3, height: 3, given: Grid(), bans: [], counts: [] },
   overlaps: [low, high],
 }
 
@@ -27,7 +27,7 @@ test "squares that overlap hold the same motifs" {
   expect not solves("TTM HTT", "MSS TSS SSS", high)
 }
 
-test "a family's tallies and bans stop at the edge of its own chart" {
+test "a family's counts and bans stop at the edge of its own chart" {
   expect solves("TTT TSH", "SHH TTT TTT", low)
   expect solves("TTT TSH", "SHM TMT TTT", low)
   expect not solves("TTT TSS", "SSH TTT TTT", low)

@@ -9,7 +9,7 @@ import ./deduce {
 import ./grid { Grid, Index, Motif }
 import ./pair { Overlap, Place, Quilt }
 import ./soundness {
-  allows, count_is_in_reach, counts_add_up, is_part_of, solution_fits, tally_is_bounded,
+  allows, count_is_in_reach, counts_add_up, is_part_of, solution_fits, count_is_bounded,
   wider_count,
 }
 
@@ -43,13 +43,13 @@ pub spec fn has_taken(board: Board, step: Step) -> Bool {
 proof fn row_only_fills(chart: Chart, earlier: Grid, later: Grid, row: Index) {
   require is_part_of(chart, earlier, later)
   claim every motif: Motif {
-    chart.count(earlier, row, motif) <= chart.count(later, row, motif)
+    chart.held(earlier, row, motif) <= chart.held(later, row, motif)
   }
 
   claim chart.spare(later, row) <= chart.spare(earlier, row)
 
   prove every motif: Motif {
-    chart.count(earlier, row, motif) <= chart.count(later, row, motif)
+    chart.held(earlier, row, motif) <= chart.held(later, row, motif)
   } by {
     count_is_in_reach(chart.row(row), earlier, later, motif)
   }
@@ -57,8 +57,8 @@ proof fn row_only_fills(chart: Chart, earlier: Grid, later: Grid, row: Index) {
   counts_add_up(chart.row(row), earlier)
   counts_add_up(chart.row(row), later)
   prove every motif: Motif {
-    (chart.owed(earlier, row, motif) else 0) + chart.count(earlier, row, motif)
-      <= (chart.owed(later, row, motif) else 0) + chart.count(later, row, motif)
+    (chart.owed(earlier, row, motif) else 0) + chart.held(earlier, row, motif)
+      <= (chart.owed(later, row, motif) else 0) + chart.held(later, row, motif)
   }
 }
 
@@ -106,21 +106,21 @@ proof fn flaw_stays(earlier: Board, later: Board, answer: Quilt, overlap: Overla
   match flaw {
     :clash(_) => {}
     :nothing_fits(_) => less_fits(earlier, later, answer, overlap, overlap)
-    :too_many(side, tally) => {
-      row = later.pair.chart(side).row(tally.row)
+    :too_many(side, count) => {
+      row = later.pair.chart(side).row(count.row)
       wider_count(
         row,
-        square => earlier.carried(overlap, Place { side, square }) == tally.motif,
-        square => later.carried(overlap, Place { side, square }) == tally.motif,
+        square => earlier.carried(overlap, Place { side, square }) == count.motif,
+        square => later.carried(overlap, Place { side, square }) == count.motif,
       )
     }
-    :too_few(side, tally) => {
+    :too_few(side, count) => {
       // A starved row stays starved, since its motif fits no more squares than it did.
       less_fits(earlier, later, answer, overlap, overlap)
       wider_count(
-        later.pair.chart(side).row(tally.row),
-        square => later.fits(overlap, Place { side, square }, tally.motif),
-        square => earlier.fits(overlap, Place { side, square }, tally.motif),
+        later.pair.chart(side).row(count.row),
+        square => later.fits(overlap, Place { side, square }, count.motif),
+        square => earlier.fits(overlap, Place { side, square }, count.motif),
       )
     }
   }
@@ -142,13 +142,13 @@ proof fn sewing_stays(
 
   solution_fits(later, answer, later.pinned())
   less_fits(earlier, later, answer, earlier.pinned(), later.pinned())
-  if reason is :row_needs(tally) {
+  if reason is :row_needs(count) {
     side = place.side
-    tally_is_bounded(later, answer, later.pinned(), side, tally)
+    count_is_bounded(later, answer, later.pinned(), side, count)
     wider_count(
-      later.pair.chart(side).row(tally.row),
-      square => later.fits(later.pinned(), Place { side, square }, tally.motif),
-      square => earlier.fits(earlier.pinned(), Place { side, square }, tally.motif),
+      later.pair.chart(side).row(count.row),
+      square => later.fits(later.pinned(), Place { side, square }, count.motif),
+      square => earlier.fits(earlier.pinned(), Place { side, square }, count.motif),
     )
   }
 }

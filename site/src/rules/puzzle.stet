@@ -79,7 +79,7 @@ proof fn same_grid_completes(chart: Chart, grid: Grid, known: Grid) {
   claim is_completion(chart, grid)
 
   prove every row: Index, motif: Motif {
-    chart.count(grid, row, motif) == chart.count(known, row, motif)
+    chart.held(grid, row, motif) == chart.held(known, row, motif)
   } by {
     count_same(chart.row(row), it => grid.at(it) == motif, it => known.at(it) == motif)
   }
@@ -145,7 +145,8 @@ fn search(edit board: Board, side: Side, gaps: [Place], known: Grid) -> Grid? {
       and not is_same_grid(board.pair.chart(side), grid, known)
   }
 
-  if board.pair.chart(side).tallies.any(it => board.most(none, side, it) < it.count) { return none }
+  if board.pair.chart(side).counts.any(it => board.most(none, side, it) < it.wanted) { return none }
+
   gap = gaps.first() else return if_new(board.pair.chart(side), board.cloth.grid(side), known)
   for motif in Motif.all {
     if not board.fits(none, gap, motif) { continue }

@@ -1,4 +1,4 @@
-import ./chart { Ban, Tally }
+import ./chart { Ban, Count }
 import ./pair { Overlap }
 
 const by_one = Overlap { down: 0, across: 2 }
@@ -6,8 +6,8 @@ const by_two = Overlap { down: 0, across: 1 }
 
 // A row of three squares, which holds one each of two motifs.
 fn strip(picture: Str, one: Motif, other: Motif) -> Chart {
-  tallies = [one, other].map(motif => Tally { row: 0, motif, count: 1 })
-  Chart { width: 3, height: 1, given: Grid.drawn(picture), bans: [], tallies }
+  counts = [one, other].map(motif => Count { row: 0, motif, wanted: 1 })
+  Chart { width: 3, height: 1, given: Grid.drawn(picture), bans: [], counts }
 }
 
 // The left chart is HST or HTS, and the right is TMH or MTH. They can only share the tree.

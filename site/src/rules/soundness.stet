@@ -1,6 +1,6 @@
 // Lemmas that tie what a board rules out to the rules of the game. None of this is compiled.
 import ./board { Board }
-import ./chart { Chart, Tally, is_completion }
+import ./chart { Chart, Count, is_completion }
 import ./grid { Grid, Motif, Square }
 import ./pair { Overlap, Place, Quilt, Side, is_solution }
 
@@ -47,7 +47,7 @@ pub proof fn wider_count<T: Exact>(items: [T], narrow: fn(T) -> Bool, wide: fn(T
 proof fn row_has_room(chart: Chart, partial: Grid, whole: Grid, empty: Square, motif: Motif) {
   require is_part_of(chart, partial, whole), chart.has(empty)
   require partial.at(empty) is none, whole.at(empty) == motif
-  claim chart.count(partial, empty.row, motif) < chart.count(whole, empty.row, motif)
+  claim chart.held(partial, empty.row, motif) < chart.held(whole, empty.row, motif)
 
   wider_count(
     chart.row(empty.row),
@@ -76,7 +76,7 @@ proof fn row_has_spare(chart: Chart, partial: Grid, whole: Grid, empty: Square, 
   counts_add_up(row, whole)
   prove every other: Motif {
     (chart.owed(partial, empty.row, other) else 0)
-      <= chart.count(whole, empty.row, other) - chart.count(partial, empty.row, other)
+      <= chart.held(whole, empty.row, other) - chart.held(partial, empty.row, other)
   } by {
     wider_count(row, square => partial.at(square) == other, square => whole.at(square) == other)
   }
@@ -127,34 +127,34 @@ pub proof fn solution_fits(board: Board, quilt: Quilt, overlap: Overlap?) {
   }
 }
 
-// A tally lies between `fewest` and `most`. If it equals `most`, it needs every square that fits.
-pub proof fn tally_is_bounded(
+// A count lies between `fewest` and `most`. If it equals `most`, it needs every square that fits.
+pub proof fn count_is_bounded(
   board: Board,
   quilt: Quilt,
   overlap: Overlap?,
   side: Side,
-  tally: Tally,
+  count: Count,
 ) {
   require allows(board, quilt), overlap is none or overlap == quilt.overlap
-  require board.pair.chart(side).tallies.has(tally)
-  claim board.fewest(overlap, side, tally) <= tally.count <= board.most(overlap, side, tally)
-  claim if board.most(overlap, side, tally) == tally.count {
-    every square in board.pair.chart(side).row(tally.row) {
+  require board.pair.chart(side).counts.has(count)
+  claim board.fewest(overlap, side, count) <= count.wanted <= board.most(overlap, side, count)
+  claim if board.most(overlap, side, count) == count.wanted {
+    every square in board.pair.chart(side).row(count.row) {
       place = Place { side, square }
-      if board.fits(overlap, place, tally.motif) { quilt.cloth.at(place) == tally.motif }
+      if board.fits(overlap, place, count.motif) { quilt.cloth.at(place) == count.motif }
     }
   }
 
   solution_fits(board, quilt, overlap)
-  row = board.pair.chart(side).row(tally.row)
+  row = board.pair.chart(side).row(count.row)
   wider_count(
     row,
-    square => board.carried(overlap, Place { side, square }) == tally.motif,
-    square => quilt.cloth.grid(side).at(square) == tally.motif,
+    square => board.carried(overlap, Place { side, square }) == count.motif,
+    square => quilt.cloth.grid(side).at(square) == count.motif,
   )
   wider_count(
     row,
-    square => quilt.cloth.grid(side).at(square) == tally.motif,
-    square => board.fits(overlap, Place { side, square }, tally.motif),
+    square => quilt.cloth.grid(side).at(square) == count.motif,
+    square => board.fits(overlap, Place { side, square }, count.motif),
   )
 }

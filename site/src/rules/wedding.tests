@@ -65,7 +65,7 @@ test "each family has its bans, and counts the same two motifs in every row" (id
     chart = wedding.puzzle.pair.chart(side)
     counted = List.filled_by(
       chart.height,
-      row => chart.tallies.filter(it => it.row == row).map(it => it.motif),
+      row => chart.counts.filter(it => it.row == row).map(it => it.motif),
     )
     expect chart.bans.size == wedding.bed.bans
     expect counted[0] is [one, other] and one != other

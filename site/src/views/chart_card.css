@@ -14,7 +14,7 @@ h2 { margin: 0; color: var(--family); font-size: 1.25rem; font-style: italic; te
 
 .sheet {
   display: grid;
-  grid-template: ". letters ." auto "numbers squares tallies" auto / auto minmax(0, 1fr) auto;
+  grid-template: ". letters ." auto "numbers squares counts" auto / auto minmax(0, 1fr) auto;
   gap: 0.4rem 0.6rem;
   font-family: var(--font-figures);
 }
@@ -69,15 +69,15 @@ h2 { margin: 0; color: var(--family); font-size: 1.25rem; font-style: italic; te
   pointer-events: none;
 }
 
-.tallies { grid-area: tallies; display: grid; grid-auto-rows: 1fr }
-.tallies > div { display: flex; align-items: center; gap: 0.15rem }
+.counts { grid-area: counts; display: grid; grid-auto-rows: 1fr }
+.counts > div { display: flex; align-items: center; gap: 0.15rem }
 
-.tally { display: flex; align-items: center; gap: 0.2rem; padding: 0.15rem 0.2rem; border-radius: 6px }
-.tally b { width: 0.65rem; font-size: 0.95rem; line-height: 1 }
-.tally[data-standing="met"] { color: var(--faint-ink) }
-.tally[data-standing="met"] b { font-weight: 400 }
-.tally[data-standing="met"] .sample { opacity: 0.5 }
-.tally:is([data-standing="too_many"], [data-standing="out_of_room"]) { background: var(--alarm); color: #fff; forced-color-adjust: none }
+.count { display: flex; align-items: center; gap: 0.2rem; padding: 0.15rem 0.2rem; border-radius: 6px }
+.count b { width: 0.65rem; font-size: 0.95rem; line-height: 1 }
+.count[data-standing="met"] { color: var(--faint-ink) }
+.count[data-standing="met"] b { font-weight: 400 }
+.count[data-standing="met"] .sample { opacity: 0.5 }
+.count:is([data-standing="too_many"], [data-standing="out_of_room"]) { background: var(--alarm); color: #fff; forced-color-adjust: none }
 .sample { display: block; width: 1.35rem; border-radius: 3px }
 
 .bans { display: grid; justify-items: center; gap: 0.35rem; margin-top: 0.4rem }
@@ -104,6 +104,6 @@ h2 { margin: 0; color: var(--family); font-size: 1.25rem; font-style: italic; te
 @media (width < 30rem), (35rem <= width < 60rem) and (height < 29rem) {
   .chart { padding-inline: 0.8rem 0.6rem; outline-offset: -5px }
   .sheet { column-gap: 0.4rem }
-  .tallies > div { gap: 0 }
-  .tally .sample { width: 1.1rem }
+  .counts > div { gap: 0 }
+  .count .sample { width: 1.1rem }
 }

@@ -1,6 +1,6 @@
 // One family's chart, with its row counts beside it and its bans below.
 import ../game
-import ../rules/chart { Ban, Tally }
+import ../rules/chart { Ban, Count }
 import ../rules/faults { Seam, bad_seams, standing }
 import ../rules/grid { Square, column_letter }
 import ../rules/pair { Overlap, Place, Side }
@@ -41,11 +41,11 @@ pub view ChartCard(side: Side, edit pointed_at: Place?) {
         for i, seam in bad_seams(game.board, side) key i { <SeamMark seam={seam}/> }
         if game.laid is some(overlap) { <PatchOutline side={side} overlap={overlap}/> }
       </div>
-      <div class="tallies">
+      <div class="counts">
         for row in 0..chart.height {
           <div>
-            for tally in chart.tallies if tally.row == row key tally.motif {
-              <TallyChip side={side} tally={tally}/>
+            for count in chart.counts if count.row == row key count.motif {
+              <CountChip side={side} count={count}/>
             }
           </div>
         }
@@ -89,18 +89,18 @@ view SeamMark(seam: Seam) {
   </span>
 }
 
-view TallyChip(side: Side, tally: Tally) {
-  label = "Row {tally.row + 1} takes {tally.amount()}"
+view CountChip(side: Side, count: Count) {
+  label = "Row {count.row + 1} takes {count.amount()}"
 
   <span
-    class="tally"
-    data-standing={standing(game.board, side, tally).name}
+    class="count"
+    data-standing={standing(game.board, side, count).name}
     role="img"
     aria-label={label}
     data-tip={label}
   >
-    <b>"{tally.count}"</b>
-    <span class="sample"><Swatch motif={tally.motif}/></span>
+    <b>"{count.wanted}"</b>
+    <span class="sample"><Swatch motif={count.motif}/></span>
   </span>
 }
 

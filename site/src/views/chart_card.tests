@@ -62,7 +62,7 @@ test "each square lies by the family, letter, number and counts that a hint name
     (x, y) = middle(tab, "#{side}-{name}")
     expect (middle(tab, ".side-{side} .letters > :nth-child({column})").0 - x).abs() < 1.0
     expect (middle(tab, ".side-{side} .numbers > :nth-child({row})").1 - y).abs() < 1.0
-    expect (middle(tab, ".side-{side} .tallies > :nth-child({row})").1 - y).abs() < 1.0
+    expect (middle(tab, ".side-{side} .counts > :nth-child({row})").1 - y).abs() < 1.0
   }
 }
 
@@ -78,7 +78,7 @@ test "a ban that's broken down a column of the right chart is marked there" {
 
 test "a count and a ban each have a tip that says it in words" {
   tab = open_tab("/")
-  expect tab.attribute(css(".side-left .tallies > :first-child > :last-child"), "data-tip")
+  expect tab.attribute(css(".side-left .counts > :first-child > :last-child"), "data-tip")
     == "Row 1 takes 2 hearts"
   expect tab.attribute(css(".side-left .ban:first-child"), "data-tip")
     == "A heart never touches a tree"
