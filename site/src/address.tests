@@ -1,8 +1,10 @@
+import json
 import test_tabs { becomes_true, css, open_tab, wait }
 import ./playing {
   drawn, finish, finish_by_hints, follow_hint, follow_plain_hints, go_to, grade_by_title,
   invented_cards, open_with_saved, patchwork, sew,
 }
+import ./rules/saving { begun, saved_text }
 
 with test_tabs
 
@@ -108,14 +110,12 @@ test "a link to no wedding says so, and the album still works" {
   expect tab.is_visible("6 of 6 still open")
 }
 
-const misspelled = [
+const misspelled: List<Text> = [
   "king-1", "hard-cradle-7", "gentle-3", "cradle-gentle-7", "gentle-cradle-4294967296",
 ]
 
 test "a link with a grade that's wrong or out of place names no wedding, and gets no card" {
-  keys = misspelled.map(key => "\"{key}\"")
-  works = keys.map(key => key + `:{"crossed":[{"down":0,"across":2}]}`)
-  tab = open_with_saved(`{"works":{` + works.join(",") + `},"joined":[` + keys.join(",") + "]}")
+  tab = open_with_saved(saved_text(begun(misspelled), joined: json.encode(misspelled)))
   expect invented_cards(tab) == [[], [], []]
   for key in misspelled {
     tab.visit("/?wedding={key}")

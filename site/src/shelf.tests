@@ -1,12 +1,12 @@
 import json
 import random
-import test_tabs { BrowserTab, becomes_true, css, open_blank_tab, open_tab, role }
+import test_tabs { BrowserTab, css, open_tab, role }
 import ./playing {
   cross_off, drawn, finish, finish_by_hints, follow_hint, go_to, invented_cards, open_with_saved,
   sew, wait_for_charts,
 }
-import ./rules/pair { Overlap }
 import ./rules/samples { first_puzzle }
+import ./rules/saving { json_object, one_cross, one_cross_json, saved_text }
 
 with test_tabs
 
@@ -28,9 +28,11 @@ test "two tabs sew one quilt, and neither can undo the other's work" {
   expect drawn(other, "left") == "T.HH S... TS.. ..MH"
 }
 
+const off_the_map = `{"crossed":[{"down":99,"across":1}]}`
+
 test "saved work that can't be read gives a fresh start" {
   tab = open_tab("/")
-  tab.store(:local, "two-quilts", `{"works": {"1": {"crossed": [{"down": 99, "across": 1}]}}}`)
+  tab.store(:local, "two-quilts", saved_text(json_object([("1", off_the_map)])))
   tab.reload()
   sew(tab, "hearts", "left-C1")
   expect drawn(tab, "left") == "T.H. .... TS.. ..MH" and tab.is_visible("6 of 6 still open")
@@ -44,10 +46,8 @@ fn first_three(tab: BrowserTab) -> List<Text> {
 }
 
 test "one wedding's unreadable work leaves the others as they were" {
-  tab = open_with_saved(
-    `{"works":{"2":{"crossed":[{"down":99,"across":1}]},"1":{"crossed":[{"down":0,"across":2}]}},`
-      + `"joined":["3"],"latest":"1"}`
-  )
+  works = json_object([("2", off_the_map), ("1", one_cross_json)])
+  tab = open_with_saved(saved_text(works, joined: `["3"]`, latest: `"1"`))
   expect tab.is_visible("Ada & Tunde") and tab.is_visible("2 columns, level, crossed off")
   expect first_three(tab) == ["Begun", "Waiting", "Joined"]
   sew(tab, "hearts", "left-C1")
@@ -55,8 +55,6 @@ test "one wedding's unreadable work leaves the others as they were" {
   expect tab.is_visible("Hale C1: heart") and tab.is_visible("2 columns, level, crossed off")
   expect first_three(tab) == ["Begun", "Waiting", "Joined"]
 }
-
-const crossed = `{"crossed":[{"down":0,"across":2}]}`
 
 // Each is JSON, and none can be read as work, as a key or as a list of keys.
 const damages: List<Text> = [
@@ -75,26 +73,18 @@ test "damage costs only the part that it's in, even after a move and a reload" {
   set_time_limit(120s)
   damage = each(damages)
   victim = each("1", "cradle-7", "king-3", "joined", "latest")
-  keys = ["1", "cradle-7", "3", "king-3", "single-7"]
-  works = keys.map(key => "\"{key}\":{if key == victim { damage } else { crossed }}").join(",")
-  joined = `"cradle-7",` + (if victim == "joined" { damage } else { `"9"` }) + `,"double-7"`
+  keys: List<Text> = ["1", "cradle-7", "3", "king-3", "single-7"]
+  works = json_object(keys.map(key => (key, if key == victim { damage } else { one_cross_json })))
+  joined = `["cradle-7",` + (if victim == "joined" { damage } else { `"9"` }) + `,"double-7"]`
   latest = if victim == "latest" { damage } else { `"1"` }
-  tab = open_with_saved(
-    `{"works":{` + works + `},"joined":[` + joined + `],"latest":` + latest + "}"
-  )
+  tab = open_with_saved(saved_text(works, joined: joined, latest: latest))
   expect tab.is_visible("2 columns, level, crossed off") == (victim != "1")
   sew(tab, "hearts", "left-C1")
   tab.reload()
 
   saved = json.decode<Shelf>(tab.stored(:local, "two-quilts") else panic("the move was saved"))
   for key in keys[1..] {
-    expected = if key == victim {
-      Work {}
-    } else {
-      Work { crossed: [Overlap { down: 0, across: 2 }] }
-    }
-
-    expect (saved.works.get(key) else Work {}) == expected
+    expect (saved.works.get(key) else Work {}) == if key == victim { Work {} } else { one_cross }
   }
 
   expect saved.joined.join(" ")
@@ -112,24 +102,21 @@ test "a saved text that isn't JSON, or holds no shelf, gives a fresh start" {
   expect tab.is_visible("Hale C1: heart") and first_three(tab) == ["Begun", "Waiting", "Waiting"]
 }
 
+// This is what players' browsers hold, so it's written out, and no helper has a hand in it.
+const first_version_text = `{"works":{"cradle-0":{"sewn":{`
+  + `"left":{"rows":[[null,null,"heart",null,null,null],[null,null,null,null,null,null],`
+  + `[null,null,null,null,null,null],[null,null,null,null,null,null],`
+  + `[null,null,null,null,null,null],[null,null,null,null,null,null]]},`
+  + `"right":{"rows":[[null,null,null,null,null,null],["moon",null,null,null,null,null],`
+  + `[null,null,null,null,null,null],[null,null,null,null,null,null],`
+  + `[null,null,null,null,null,null],[null,null,null,null,null,null]]}},`
+  + `"crossed":[{"down":-1,"across":2}],`
+  + `"chalk":[{"place":{"side":"right","square":{"row":2,"column":1}},"motif":"moon"}]}},`
+  + `"joined":["2"],"latest":"cradle-0"}`
+
 test "work that the first version saved still opens" {
-  blank = "[null,null,null,null,null,null]"
-  rest = ",{blank}".repeat(4)
-  saved = `{"works":{"cradle-0":{"sewn":{`
-    + `"left":{"rows":[[null,null,"heart",null,null,null],`
-    + blank
-    + rest
-    + `]},"right":{"rows":[`
-    + blank
-    + `,["moon",null,null,null,null,null]`
-    + rest
-    + `]}},"crossed":[{"down":-1,"across":2}],`
-    + `"chalk":[{"place":{"side":"right","square":{"row":2,"column":1}},"motif":"moon"}]}},`
-    + `"joined":["2"],"latest":"cradle-0"}`
-  tab = open_blank_tab()
-  tab.store(:local, "two-quilts", saved)
-  tab.visit("/")
-  expect becomes_true(30s, () => tab.is_visible("Costa C1: heart"))
+  tab = open_with_saved(first_version_text)
+  expect tab.is_visible("Costa C1: heart")
   expect tab.is_visible("Ito A2: moon") and tab.is_visible("Ito B3: empty, not a moon")
   expect tab.is_visible("2 columns, 1 row up, crossed off")
   tab.click("Album")
@@ -275,7 +262,7 @@ test "whatever two tabs do, the album leads to each wedding with its work as it 
 
 test "saved work with every overlap crossed off opens, and a hint reopens the right one" {
   work = json.encode(Work { crossed: first_puzzle().pair.overlaps })
-  tab = open_with_saved(`{"works":{"1":` + work + "}}")
+  tab = open_with_saved(saved_text(json_object([("1", work)])))
   expect tab.is_visible("0 of 6 still open")
   expect tab.is_disabled("Cross it off") and tab.is_disabled("Cross off clashes")
   tab.click("Hint")

@@ -1,4 +1,4 @@
-import ./pair { Overlap }
+import ./saving { begun, json_object, one_cross, one_cross_json, saved_text }
 
 fn shelf_after(moves: [(WeddingId, Work, Bool)]) -> Shelf {
   var shelf = Shelf {}
@@ -24,24 +24,16 @@ test "any JSON at all in place of one wedding's work costs the others nothing" (
   expect kept.played().filter(it => it != id) == shelf.played().filter(it => it != id)
 }
 
-const works = `{"1":{"crossed":[{"down":0,"across":2}]}}`
-
 test "each of the shelf's three parts outlasts the loss of another" {
-  whole = Shelf {
-    works: Map.of(["1"], key => (copy key, Work { crossed: [Overlap { down: 0, across: 2 }] })),
-    joined: ["3"],
-    latest: "1",
-  }
-
-  expect read_shelf(`{"works":7,"joined":["3"],"latest":"1"}`) == Shelf { ..whole, works: Map() }
-  expect read_shelf(`{"works":` + works + `,"joined":7,"latest":"1"}`)
-    == Shelf { ..whole, joined: [] }
-  expect read_shelf(`{"works":` + works + `,"joined":["3"],"latest":7}`)
-    == Shelf { ..whole, latest: "" }
+  whole = Shelf { works: Map.of(["1"], key => (copy key, one_cross)), joined: ["3"], latest: "1" }
+  (works, joined, latest) = (begun(["1"]), `["3"]`, `"1"`)
+  expect read_shelf(saved_text("7", joined, latest)) == Shelf { ..whole, works: Map() }
+  expect read_shelf(saved_text(works, "7", latest)) == Shelf { ..whole, joined: [] }
+  expect read_shelf(saved_text(works, joined, "7")) == Shelf { ..whole, latest: "" }
 }
 
 test "a wedding that's saved twice keeps the work that can be read" {
-  good = `"1":{"crossed":[{"down":0,"across":2}]}`
-  entries = each("{good},\"1\":7", "\"1\":7,{good}")
-  expect read_shelf(`{"works":{` + entries + "}}") == json.decode<Shelf>(`{"works":` + works + "}")
+  (first, second) = each((one_cross_json, "7"), ("7", one_cross_json))
+  expect read_shelf(saved_text(json_object([("1", first), ("1", second)])))
+    == json.decode<Shelf>(saved_text(begun(["1"])))
 }

@@ -1,8 +1,10 @@
+import json
 import test_tabs { becomes_true, css, open_tab }
 import ../playing {
   finish, finish_by_hints, follow_hint, go_to, grade_by_title, invented_cards, open_with_saved,
   patchwork, rectangle, sew, wait_for_charts,
 }
+import ../rules/saving { begun, saved_text }
 
 with test_tabs
 
@@ -146,36 +148,23 @@ test "a new couple's card goes at a Restart, unless they were ever joined" {
 }
 
 test "new couples that an older page saved have cards, and a key that names no wedding has none" {
-  tab = open_with_saved(
-    `{"works":{"cradle-7":{"crossed":[{"down":0,"across":2}]},`
-      + `"king-3":{"crossed":[{"down":0,"across":2}]}},"joined":["double-7"],"latest":"1"}`
-  )
+  works = begun(["cradle-7", "king-3"])
+  tab = open_with_saved(saved_text(works, joined: `["double-7"]`, latest: `"1"`))
   expect invented_cards(tab) == [["Pia & Greta No. 7 Begun"], [], ["Pia & Greta No. 7 Joined"]]
 }
 
 test "a key that's spelled as the page never saves it adds no card" {
-  work = `{"crossed":[{"down":0,"across":2}]}`
-  tab = open_with_saved(
-    `{"works":{"cradle-07":`
-      + work
-      + `,"cradle-7":`
-      + work
-      + `,"single-+7":`
-      + work
-      + `},`
-      + `"joined":["double-7","double-7","cradle-007","double-","10"]}`
-  )
+  works = begun(["cradle-07", "cradle-7", "single-+7"])
+  joined = `["double-7","double-7","cradle-007","double-","10"]`
+  tab = open_with_saved(saved_text(works, joined: joined))
   expect invented_cards(tab) == [["Pia & Greta No. 7 Begun"], [], ["Pia & Greta No. 7 Joined"]]
 }
 
 test "two hundred new couples all have cards, which fit a phone and line up with the rest" {
   set_time_limit(120s)
   grades = ["", "gentle-", "middling-", "tricky-"]
-  keys = List.filled_by(200, i => "\"{grades[i % 4]}double-{4_294_967_295 - i}\"")
-  works = keys.map(key => key + `:{"crossed":[{"down":0,"across":2}]}`)
-  tab = open_with_saved(
-    `{"works":{` + works.join(",") + `},"joined":[` + keys[..50].join(",") + "]}"
-  )
+  keys = List.filled_by(200, i => "{grades[i % 4]}double-{4_294_967_295 - i}")
+  tab = open_with_saved(saved_text(begun(keys), joined: json.encode(keys[..50])))
   expect invented_cards(tab).map(it => it.size) == [0, 0, 200]
   tab.click("Album")
   for width in [320, 390, 768, 1280] {
