@@ -1,8 +1,8 @@
 import json
-import test_tabs { becomes_true, css, open_tab, wait }
+import test_tabs { css, open_tab, wait }
 import ./playing {
   drawn, finish, finish_by_hints, follow_hint, follow_plain_hints, go_to, grade_by_title,
-  invented_cards, open_with_saved, patchwork, sew,
+  invented_cards, open_with_saved, patchwork, sew, wait_for_charts,
 }
 import ./rules/saving { begun, saved_text }
 
@@ -42,9 +42,11 @@ test "a new couple's link gives a friend the same puzzle" {
   tab = open_tab("/")
   tab.click("Album")
   tab.click("A new couple, middling, single size")
-  expect becomes_true(30s, () => tab.is_visible("10 of 10 still open"))
+  wait_for_charts(tab)
+  expect tab.is_visible("10 of 10 still open")
   friend = open_tab(tab.address(), browser: "phone")
-  expect becomes_true(30s, () => friend.is_visible("10 of 10 still open"))
+  wait_for_charts(friend)
+  expect friend.is_visible("10 of 10 still open")
   expect drawn(friend, "right", length: 5) == drawn(tab, "right", length: 5)
 }
 
@@ -83,7 +85,8 @@ test "the browser invents what the rules' tests expect" {
     ),
   )
   tab = open_tab("/?wedding={name}")
-  expect becomes_true(30s, () => tab.is_visible("Hint"))
+  wait_for_charts(tab)
+  expect tab.is_visible("Hint")
   expect tab.texts(css("h1")) == [title]
   expect drawn(tab, "left", length: length) == left and drawn(tab, "right", length: length) == right
 }

@@ -16,7 +16,13 @@ pub fn go_to(tab: BrowserTab, wedding: Str) {
 }
 
 pub fn wait_for_charts(tab: BrowserTab) {
-  expect becomes_true(30s, () => tab.count(css("h1")) == 1)
+  wait_while_fetching(tab)
+  expect tab.count(css("h1")) == 1
+}
+
+// For a link that may name no wedding, and so bring no charts.
+pub fn wait_while_fetching(tab: BrowserTab) {
+  expect becomes_true(30s, () => not tab.has_text(css("main"), "fetching their charts"))
 }
 
 // Sews a motif on squares such as "left-C1 right-A3".

@@ -6,6 +6,7 @@ import ./advice { advise }
 import ./chart { Ban }
 import ./grid { Motif }
 import ./pair { Cloth, Overlap, Place }
+import ./samples { wedding_called }
 import ./wedding { Wedding, WeddingId }
 
 type Model { pair: Pair, sewn: Map<Place, Motif>, open: List<Overlap> }
@@ -130,7 +131,7 @@ test "plain steps leave each of these weddings the overlaps that its grade says"
     ("tricky-cradle-999999", 4, "Tricky"),
     ("double-32", 1, "Gentle"),
   )
-  wedding = Wedding(WeddingId.parse(key) else panic("no such wedding"))
+  wedding = wedding_called(key)
   puzzle = wedding.puzzle
   expect puzzle.grade.label == grade
   expect after_plain_steps(puzzle.pair).open.size == open and left_open(wedding, 0).size == open

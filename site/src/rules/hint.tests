@@ -3,7 +3,8 @@ import ./bed { Bed }
 import ./explain { explain }
 import ./grade { Grade }
 import ./grid { Motif }
-import ./wedding { AlbumPage, Wedding, WeddingId }
+import ./samples { wedding_called }
+import ./wedding { AlbumPage, Wedding }
 
 test "hints lead to the joined quilt from any muddle, and each can be put in words" (
   number: AlbumPage,
@@ -41,7 +42,7 @@ fn play_by_hints(wedding: Wedding, seed: Int) {
 
 // Follows hints from the start, and gives each with the board that it was offered on.
 fn hints_for(key: Str) -> List<(Step, Board)> {
-  puzzle = Wedding(WeddingId.parse(key) else panic("no such wedding")).puzzle
+  puzzle = wedding_called(key).puzzle
   var work = Work {}, offers = List<(Step, Board)>()
   while find_hint(puzzle, work) is some(:step(step)) {
     offers.push((step, work.board(puzzle.pair)))

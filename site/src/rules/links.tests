@@ -4,7 +4,8 @@ import codec
 import sha256 { sha256 }
 import ./grid { Motif }
 import ./pair { Side }
-import ./wedding { Wedding, WeddingId }
+import ./samples { wedding_called }
+import ./wedding { Wedding }
 
 fn letter(motif: Motif?) -> Text { "{Char(motif?.letter else '.')}" }
 
@@ -27,7 +28,7 @@ fn chart_line(wedding: Wedding, side: Side) -> Text {
 }
 
 fn meaning_of(key: Str) -> List<Text> {
-  wedding = Wedding(WeddingId.parse(key) else panic("no such wedding"))
+  wedding = wedding_called(key)
   overlap = wedding.puzzle.pair.name_of(wedding.puzzle.answer.overlap)
   ["{wedding.title()}: {overlap}", chart_line(wedding, :left), chart_line(wedding, :right)]
 }

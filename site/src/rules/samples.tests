@@ -8,11 +8,16 @@
 import ./grid { Square }
 import ./pair { Overlap, Place, Side }
 import ./puzzle { Puzzle }
-import ./wedding { Wedding }
+import ./wedding { Wedding, WeddingId }
 
 pub const true_overlap = Overlap { down: 0, across: 1 }
 
 pub fn first_puzzle() -> Puzzle { Wedding(:from_album(1)).puzzle }
+
+// The wedding that a link with this key opens.
+pub fn wedding_called(key: Str) -> Wedding {
+  Wedding(WeddingId.parse(key) else panic("no such wedding"))
+}
 
 pub fn hale(name: Str) -> Place { place(:left, name) }
 pub fn okafor(name: Str) -> Place { place(:right, name) }

@@ -1,8 +1,8 @@
 import json
-import test_tabs { becomes_true, css, open_tab }
+import test_tabs { css, open_tab }
 import ../playing {
   finish, finish_by_hints, follow_hint, go_to, grade_by_title, invented_cards, open_with_saved,
-  patchwork, rectangle, sew, wait_for_charts,
+  patchwork, rectangle, sew, wait_for_charts, wait_while_fetching,
 }
 import ../rules/saving { begun, saved_text }
 
@@ -55,7 +55,8 @@ test "each new couple is another one, and closes the album" {
     before = tab.address()
     tab.click("Album")
     tab.click("A new couple, middling, cradle size")
-    expect becomes_true(30s, () => tab.is_visible("Hint"))
+    wait_for_charts(tab)
+    expect tab.is_visible("Hint")
     expect tab.address() != before and tab.count(css("dialog")) == 0
   }
 }
@@ -68,7 +69,7 @@ test "the album marks no wedding as open under a link to none" {
 
 test "the album marks just the wedding that's showing, whatever the link" {
   tab = open_tab("/?wedding={each("1", "09", "0", "10", "", "cradle-0", "cradle-x", "king-1")}")
-  expect becomes_true(30s, () => not tab.has_text(css("main"), "fetching their charts"))
+  wait_while_fetching(tab)
   showing = tab.texts(css("h1"))
   tab.click("Album")
   listed = tab.texts(css("a span"))

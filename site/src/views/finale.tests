@@ -1,7 +1,7 @@
-import test_tabs { becomes_true, css, open_tab }
+import test_tabs { css, open_tab }
 import ../playing {
   advice, drawn, finish, finish_by_hints, go_to, nearly_finish, patchwork, pin_rightly, rectangle,
-  sew,
+  sew, wait_for_charts,
 }
 import ../rules/grid { Grid }
 import ../rules/pair { Side }
@@ -74,15 +74,15 @@ test "a quilt whose right chart lies higher is drawn that way" {
   expect tab.is_visible("It has 26 motifs, and 6 of them belong to both families.")
   expect tab.attribute(css(".placed.side-left"), "transform") == "translate(0 60)"
   expect tab.attribute(css(".placed.side-right"), "transform") == "translate(120 0)"
-  outline = ["x", "y", "width", "height"].map(name => tab.attribute(css(".shared"), name) else "")
-  expect outline == ["120", "60", "120", "180"]
+  expect rectangle(tab, ".shared") == "120 60 120 180"
   expect rectangle(tab, ".finishing > :first-child") == "0 0 360 300"
 }
 
 test "a new couple's quilt is joined with its right chart lower, and another of its size follows" {
   set_time_limit(120s)
   tab = open_tab("/?wedding=single-4294967295")
-  expect becomes_true(30s, () => tab.is_visible("Hint"))
+  wait_for_charts(tab)
+  expect tab.is_visible("Hint")
   finish_by_hints(tab)
   expect tab.is_visible("It has 38 motifs, and 12 of them belong to both families.")
   expect tab.attribute(css(".placed.side-left"), "transform") == "translate(0 0)"
@@ -92,7 +92,8 @@ test "a new couple's quilt is joined with its right chart lower, and another of 
   expect tab.attribute(css(".quilt"), "viewBox") == "-66 -66 552 492"
   expect tab.texts(css(".quilt text")) == ["Hugo ♥︎ Amara"]
   tab.click("A new couple")
-  expect becomes_true(30s, () => tab.is_visible("10 of 10 still open"))
+  wait_for_charts(tab)
+  expect tab.is_visible("10 of 10 still open")
 }
 
 test "a new couple keeps the grade of a wedding whose link gives none" {

@@ -36,9 +36,7 @@ test "a tile sketches the overlap that it names" {
   tab = open_tab("/")
   tab.click("2 columns, 1 row up")
   tile = ".tile[aria-pressed=true]"
-  expect ["x", "y", "width", "height"].map(
-    name => tab.attribute(css("{tile} .shared"), name) else ""
-  ) == ["2", "0", "2", "3"]
+  expect rectangle(tab, "{tile} .shared") == "2 0 2 3"
   expect tab.attribute(css("{tile} .side-right"), "y") == "-1"
 }
 
