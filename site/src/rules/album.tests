@@ -70,17 +70,17 @@ fn as_grid(rows: Rows) -> Grid {
   Grid.drawn(rows.map(row => row.map(motif => "{Char(motif.letter)}").join("")).join(" "))
 }
 
-test "each chart has several completions, and exactly one pair of them overlaps" {
+test "each chart of the album has several completions, and exactly one pair of them overlaps" {
   set_time_limit(120s)
   check_by_brute_force(Wedding(:from_album(each(1..=9))).puzzle)
 }
 
-test "so it is for new couples of each size" {
+test "an older link of each size has charts with several completions, and one joined quilt" {
   set_time_limit(120s)
   check_by_brute_force(Wedding(:invented(none, each(Bed.all), u32(each(0..8)))).puzzle)
 }
 
-test "so it is at each grade" {
+test "a link of each grade and size has charts with several completions, and one joined quilt" {
   set_time_limit(120s)
   check_by_brute_force(Wedding(:invented(each(Grade.all), each(Bed.all), u32(each(0..3)))).puzzle)
 }

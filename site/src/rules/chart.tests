@@ -21,7 +21,7 @@ test "a ban holds across and down, in either order" {
   expect not completes("HSS TMT")
 }
 
-test "a count is exact" {
+test "a row with too few or too many of a counted motif isn't a completion" {
   expect not completes("HSM TMM")
   expect not completes("HSM TTT")
 }

@@ -9,7 +9,7 @@ fn words_for(hint: Hint, sewn: [(Place, Motif)] = [], is_pinned: Bool = false) -
   [explanation.headline] + explanation.reasons
 }
 
-test "a square's last motif" {
+test "a hint for a square's last motif says why each other motif doesn't fit" {
   expect words_for(:step(:sew(hale("B1"), :star, :nothing_else_fits))) == [
     "Hale B1 has to be a star.",
     "Not a heart: a heart can’t touch the tree at Hale A1.",
@@ -18,7 +18,7 @@ test "a square's last motif" {
   ]
 }
 
-test "a row's last square, by the other family's rule" {
+test "a hint for a row's last square cites the other family's rule where that's the reason" {
   moons = Count { row: 1, motif: :moon, wanted: 1 }
   hint = Hint.step(:sew(hale("D2"), :moon, :row_needs(moons)))
   expect words_for(hint, sewn: [(okafor("B1"), :tree)], is_pinned: true) == [
@@ -29,7 +29,7 @@ test "a row's last square, by the other family's rule" {
   ]
 }
 
-test "a motif that can't be carried across" {
+test "a hint names the motif that can't be carried across, and the rule against it" {
   expect words_for(:step(:cross_off(Overlap { down: 1, across: 2 }, :nothing_fits(hale("C3")))))
     == [
       "This overlap would carry the heart at Okafor A2 to Hale C3.",
@@ -37,7 +37,7 @@ test "a motif that can't be carried across" {
     ]
 }
 
-test "a row that's overfilled, and one that's starved" {
+test "a hint says which row an overlap would overfill or starve" {
   none_wanted = Count { row: 2, motif: :heart, wanted: 0 }
   two_wanted = Count { row: 3, motif: :heart, wanted: 2 }
   expect words_for(:step(:cross_off(Overlap { down: 1, across: 2 }, :too_many(:left, none_wanted))))
@@ -50,7 +50,7 @@ test "a row that's overfilled, and one that's starved" {
   ]
 }
 
-test "a row that has all of a motif, and one whose gaps are spoken for" {
+test "a hint's reasons say when a row has all of a motif, or needs all of its gaps" {
   sewn = [(hale("A2"), Motif.star), (hale("B2"), Motif.heart), (hale("C2"), Motif.star)]
   expect words_for(:step(:sew(hale("D2"), :moon, :nothing_else_fits)), sewn: sewn) == [
     "Hale D2 has to be a moon.",
@@ -60,7 +60,7 @@ test "a row that has all of a motif, and one whose gaps are spoken for" {
   ]
 }
 
-test "two empty squares that no motif suits" {
+test "a hint about two empty squares says why each motif fails one of them" {
   sewn = [
     (hale("A2"), Motif.star),
     (hale("B2"), Motif.heart),

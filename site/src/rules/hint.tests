@@ -14,7 +14,7 @@ test "hints lead to the joined quilt from any muddle, and each can be put in wor
   play_by_hints(Wedding(:from_album(number)), seed)
 }
 
-test "hints lead a new couple to their quilt too" (
+test "hints lead to a new couple's quilt from any muddle" (
   grade: Grade?,
   bed: Bed,
   couple: u32,

@@ -41,7 +41,7 @@ test "every overlap on each map is the answer for some seed" {
 }
 
 // This looks ahead at each seed's draw, so as to invent just one puzzle for each overlap.
-test "so it is at every grade" {
+test "at every grade, every overlap on each map is the answer for some seed" {
   set_time_limit(120s)
   (grade, bed) = (each(Grade.all), each(Bed.all))
   for overlap in map_for(bed) {

@@ -19,7 +19,9 @@ test "the first two weddings need no flaw but a plain clash" {
   expect board.cloth == puzzle.answer.cloth
 }
 
-test "a key reads back" (id: WeddingId) { expect WeddingId.parse(id.key()) == id }
+test "every wedding's key is read back as that wedding" (id: WeddingId) {
+  expect WeddingId.parse(id.key()) == id
+}
 
 test "a key that names no wedding is refused" {
   expect WeddingId.parse(

@@ -85,7 +85,7 @@ test "crossing off clashes keeps the overlap that's tried unless it goes, and cl
   expect tab.count(css(".hint, .hinted")) == 0 and tab.is_visible("7 of 15 still open")
 }
 
-test "undoing a press keeps the crosses that were made by hand" {
+test "undoing the crossing off of clashes keeps the crosses that were made by hand" {
   tab = open_tab("/?wedding=9")
   cross_off(tab, ["2 columns, level", "4 columns, 2 rows up"])
   tab.click("Cross off clashes")
@@ -116,7 +116,7 @@ test "a broken ban disables crossing off clashes, but not crossing off by hand" 
     and tab.is_visible("2 columns, 1 row down, crossed off")
 }
 
-test "a count that's broken either way disables it too, as does a ban on the other chart" {
+test "crossing off clashes is disabled by a count that's broken either way, or the right chart's ban" {
   tab = open_tab("/")
   sew(tab, "moons", "left-C1")
   expect advice(tab) == "Hale row 1 takes no moons, and has too many."
@@ -165,7 +165,7 @@ test "crossing off clashes counts as work for the album's order" {
   expect before.size == 2 and invented_cards(tab)[2] == before.reversed()
 }
 
-test "the keys still work once a press has disabled the button that had the focus" {
+test "the keys still work once crossing off clashes has disabled its button, which had the focus" {
   tab = open_tab("/?wedding=9")
   tab.resize(1366, 650)
   tab.press_in("2 columns, 2 rows down", "tab")
