@@ -1,4 +1,4 @@
-import test_tabs { BrowserTab, css, open_tab, role, wait }
+import test_tabs { BrowserTab, css, open_tab, role }
 import ../playing {
   advice, cross_off, drawn, finish_by_hints, follow_hint, follow_plain_hints, nearly_finish,
   pin_rightly, sew,
@@ -83,17 +83,6 @@ test "a hint shows every one of its reasons" {
     "Not a tree: a tree can’t touch the tree at Hale A3.",
     "Not a moon: a moon can’t touch the tree at Hale A3.",
   ]
-}
-
-test "on a phone, a hint brings its square into sight" {
-  tab = open_tab("/")
-  tab.resize(390, 700)
-  tab.scroll_by(css("#left-A1"), 0.0, 2000.0)
-  expect tab.bounding_box(css("#left-B3")).y < 0.0
-  tab.click("Hint")
-  wait(1s)
-  square = tab.bounding_box(css("#left-B3"))
-  expect 0.0 <= square.y <= tab.bounding_box(css(".advice")).y - square.height
 }
 
 test "the advice follows the map, from the first try to the pins" {

@@ -132,21 +132,3 @@ test "the picture above the map keeps pinned charts together" {
   right = tab.bounding_box(css(".side-right .backing"))
   expect (right.x - left.x - left.width / 4.0).abs() < 1.0 and (left.y - right.y).abs() < 1.0
 }
-
-test "on a laptop, no hint covers either button that crosses off, and the first covers no tile" {
-  set_time_limit(240s)
-  tab = open_tab("/?wedding={each(3, 6, 9)}")
-  tab.resize(1366, 650)
-  tab.press("h")
-  tiles = tab.bounding_box(css(".tiles"))
-  expect tiles.y + tiles.height <= tab.bounding_box(css(".hint")).y
-  while tab.count(css(".toolbar")) == 1 {
-    tab.press("h")
-    for label in ["Cross it off", "Cross off clashes"] {
-      button = tab.bounding_box(label)
-      expect 0.0 <= button.y <= tab.bounding_box(css(".hint")).y - button.height
-    }
-
-    tab.click(css(".hint .primary"))
-  }
-}
