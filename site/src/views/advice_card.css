@@ -22,12 +22,14 @@ p { margin: 0 }
 
 .reason { font-size: 0.95em }
 
-@media (width < 30rem), (35rem <= width < 60rem) and (height < 29rem) {
+/* A small Phone. */
+@media (width < 30rem) {
   .advice { padding-inline: 0.7rem; font-size: 0.88rem }
 }
 
-/* If a hint is too long for its column, its words scroll and its buttons stay. */
+/* Sideways. If a hint is too long for its column, its words scroll and its buttons stay. */
 @media (35rem <= width < 60rem) and (height < 29rem) {
+  .advice { padding-inline: 0.7rem; font-size: 0.88rem }
   .hint { flex-flow: column; align-items: stretch; line-height: 1.2 }
   .row { --gap: 0.2rem }
   .row button { padding-inline: 0.45rem; font-size: inherit }

@@ -101,6 +101,7 @@ h2 { margin: 0; color: var(--family); font-size: 1.25rem; font-style: italic; te
   text-align: center;
 }
 
+/* A small Phone, and Sideways, where a chart has no more width than it does there. */
 @media (width < 30rem), (35rem <= width < 60rem) and (height < 29rem) {
   .chart { padding-inline: 0.8rem 0.6rem; outline-offset: -5px }
   .sheet { column-gap: 0.4rem }

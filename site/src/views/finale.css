@@ -37,6 +37,7 @@ figcaption { color: var(--faint-ink); font-size: 0.95rem; line-height: 1.25 }
 
 @keyframes fall { to { translate: var(--drift) 110dvh; rotate: 1 1 1 900deg } }
 
+/* Every layout but Wide. The words go below the quilt. */
 @media (width < 60rem) {
   .finale { grid-template-columns: minmax(0, 30rem) }
   section { padding-inline: 0.6rem }

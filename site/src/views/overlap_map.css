@@ -65,27 +65,21 @@ h2 { margin: 0; font-size: 1.1rem; font-style: italic }
 
 @keyframes stitch { from { stroke-dashoffset: 1.1 } }
 
-/* The map shrinks to fit above the toolbar in a low window. */
+/* Every layout but Wide. The map shrinks to fit above the toolbar in a low window. */
 @media (width < 60rem) {
-  .map { --tiles-height: clamp(10.5rem, 100dvh - 13rem, 14rem); grid-template-columns: 2fr 3fr; align-items: center }
+  .map { --tiles-height: clamp(10.5rem, 100dvh - var(--around-tiles), 14rem); grid-template-columns: 2fr 3fr; align-items: center }
   .frame { max-height: calc(var(--tiles-height) - 7rem) }
   .buttons { flex-direction: column; gap: 0.5rem }
   .labeled { grid-area: 1 / 2 / 4 / 3 }
 }
 
-/* On a phone that's held sideways, there's only the toolbar's one row below it. */
-@media (35rem <= width < 60rem) and (height < 29rem) {
-  .map { --tiles-height: clamp(10.5rem, 100dvh - 7rem, 14rem) }
-}
-
-/* On a tablet, the charts stay side by side and the map goes below them. */
+/* Tablet. The charts stay side by side and the map goes below them. */
 @media (44rem <= width < 60rem) and (height >= 29rem) {
   .map { grid-area: 2 / 1 / 3 / 3; justify-self: center; width: 30rem }
 }
 
-/* A hint rises from the foot of the window, so between the charts the buttons go above the tiles.
-   They borrow from the gutters to share a line. In a low window, the picture and the tiles give up
-   the room. */
+/* Wide. A hint rises from the foot of the window, so the buttons go above the tiles. They borrow
+   from the gutters to share a line. In a low window, the picture and the tiles give up the room. */
 @media (width >= 60rem) {
   .map { gap: 0.35rem }
   .frame { max-height: clamp(4.6rem, 100dvh - 38rem, 7.2rem) }

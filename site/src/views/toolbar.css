@@ -10,7 +10,7 @@
   box-shadow: 0 8px 22px -8px #2a160acc;
 }
 
-.group { display: flex; align-items: center; gap: 0.5rem }
+.fabrics, .actions { display: flex; align-items: center; gap: 0.5rem }
 
 .fabric { position: relative; width: 2.9rem; padding: 0; border-radius: 6px; transition: translate 0.12s, box-shadow 0.12s }
 .fabric:hover { translate: 0 -2px }
@@ -40,40 +40,49 @@ button:focus-visible { outline: 2px solid var(--gold); outline-offset: 5px }
   .tool[aria-pressed="true"]:enabled { background: Highlight; color: HighlightText }
 }
 
-/* These are for a window that's too narrow to have the map between the charts. */
-.jumps { display: none }
+/* Wide. The map is between the charts, so there's no need for buttons that go to them. */
+@media (width >= 60rem) {
+  .jumps { display: none }
+}
 
-@media (width < 60rem) {
-  .toolbar { column-gap: 0.8rem; padding-inline: 0.7rem }
-  .group { gap: 0.4rem }
+/* Tablet and Phone. The narrower the window, the more rows the toolbar wraps into. */
+@media (width < 35rem), (width < 60rem) and (height >= 29rem) {
+  .toolbar { column-gap: 0.8rem }
   .jumps { display: flex; align-items: center; justify-content: center }
+
+  /* From 640 px, the fabrics and the actions share a row. */
+  @media (width >= 40rem) {
+    .toolbar { padding-inline: 0.7rem }
+    .fabrics, .actions { gap: 0.4rem }
+  }
+
+  /* Under 816 px, the jumps have a row of their own, with each icon beside its word. */
+  @media (width < 51rem) {
+    .toolbar { padding-bottom: 0.25rem }
+    .jumps { width: 100%; padding-top: 0.15rem; border-top: 1px solid #ffffff30 }
+    .jumps .tool { display: flex; flex: 1; justify-content: center; gap: 0.3rem; padding-block: 0.35rem }
+    .jumps .tool :global(svg) { width: 0.95rem }
+  }
+
+  /* Under 640 px, so do the actions. */
+  @media (width < 40rem) {
+    .toolbar { padding-top: 0.6rem; padding-inline: 0.4rem }
+    .fabric { width: 2.7rem }
+    .actions { gap: 0 }
+    .actions .tool { display: flex; gap: 0.2rem; padding-block: 0.35rem; white-space: nowrap }
+    .actions .tool :global(svg) { width: 0.95rem }
+  }
+
+  /* Under 340 px, the actions have room for only their words. */
+  @media (width < 21.25rem) {
+    .actions .tool :global(svg) { display: none }
+  }
 }
 
-@media (width < 51rem) {
-  .toolbar { padding-bottom: 0.25rem }
-  .jumps { width: 100%; padding-top: 0.15rem; border-top: 1px solid #ffffff30 }
-  .jumps .tool { display: flex; flex: 1; justify-content: center; gap: 0.3rem; padding-block: 0.35rem }
-  .jumps .tool :global(svg) { width: 0.95rem }
-}
-
-@media (width < 40rem) {
-  .toolbar { padding: 0.6rem 0.4rem 0.25rem }
-  .fabric { width: 2.7rem }
-  .group { gap: 0.5rem }
-  .group + .group { gap: 0 }
-  .group + .group .tool { display: flex; gap: 0.2rem; padding-block: 0.35rem; white-space: nowrap }
-  .group + .group .tool :global(svg) { width: 0.95rem }
-}
-
-@media (width < 21.25rem) {
-  .group + .group .tool :global(svg) { display: none }
-}
-
-/* On a phone that's held sideways, the tools share one row from edge to edge. */
+/* Sideways. The tools share one row from edge to edge. */
 @media (35rem <= width < 60rem) and (height < 29rem) {
   .toolbar { flex-wrap: nowrap; gap: 0; padding: 0.4rem 0.3rem; border-radius: 0 }
-  .group, .jumps { display: contents }
+  .fabrics, .actions, .jumps { display: contents }
   .fabric { flex: none; align-self: center; width: 2.5rem; margin-inline: 0.15rem }
-  .toolbar :is(.group, .jumps) .tool { display: grid; flex: auto; gap: 0.1rem; min-width: 2.5rem; padding: 0.3rem 0 0.2rem; font-size: 0.75rem; white-space: nowrap }
-  .toolbar :is(.group, .jumps) .tool :global(svg) { width: 1.2rem }
+  .tool { flex: auto; min-width: 2.5rem; padding: 0.3rem 0 0.2rem; font-size: 0.75rem; white-space: nowrap }
 }

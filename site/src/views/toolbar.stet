@@ -10,7 +10,7 @@ import ./overlap_map { map_id }
 
 pub view Toolbar() {
   <div class="toolbar" class.chalking={game.is_chalking}>
-    <div class="group" role="group" aria-label="Motif to sew">
+    <div class="fabrics" role="group" aria-label="Motif to sew">
       for motif in Motif.all {
         <button
           class="plain fabric"
@@ -25,7 +25,7 @@ pub view Toolbar() {
         <Icon name={icons.scissors}/>"Unpick"
       </button>
     </div>
-    <div class="group">
+    <div class="actions">
       <button class="plain tool" aria-pressed={game.is_chalking} on.click={game.toggle_chalking()}>
         <Icon name={icons.pencil}/>"Rule out"
       </button>
