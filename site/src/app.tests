@@ -22,6 +22,21 @@ test "the first wedding shows each family's squares, counts and bans" {
     == ["T", "M"]
 }
 
+test "the first moves of wedding 1 go as README.md shows them" {
+  tab = open_tab("/?wedding=1")
+  tab.click("3 columns, 1 row down")
+  expect advice(tab)
+    == "This overlap lays the heart at Okafor A2 on the star at Hale B3. Cross it off!"
+  tab.click("Cross it off")
+  tab.click("Cross off clashes")
+  expect tab.is_visible("4 of 6 still open")
+  sew(tab, "hearts", "left-C1 left-D1")
+  sew(tab, "stars", "right-A3 right-C3 right-B2")
+  expect tab.is_visible("Hale B1: empty")
+  tab.click("Cross off clashes")
+  expect tab.is_visible("Pinned together") and tab.is_visible("Hale B1: star, given")
+}
+
 test "a square is sewn, sewn over, and unpicked in either way" {
   tab = open_tab("/")
   sew(tab, "hearts", "left-C1 left-D1 right-B1")
