@@ -142,7 +142,6 @@ spec fn can_be_met(board: Board, overlap: Overlap, side: Side, count: Count) -> 
 }
 
 fn count_flaw(board: Board, overlap: Overlap, side: Side, count: Count) -> Flaw? {
-  proved require board.pair.chart(side).counts.has(count)
   claim if result is none { can_be_met(board, overlap, side, count) }
 
   if board.fewest(overlap, side, count) > count.wanted { return :too_many(side, count) }

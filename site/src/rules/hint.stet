@@ -88,6 +88,7 @@ proof fn stuck_only_at_the_end(puzzle: Puzzle, work: Work, board: Board) {
   require identical(board, work.board(puzzle.pair)), is_right_work(puzzle, board)
   claim is_stuck(board) == work.shows_answer(puzzle)
 
+  // Nobody has to guess, so right work that has no step left knows the answer.
   if is_stuck(board) {
     prove is_at_rest(board, puzzle.answer)
     prove knows_answer(board, puzzle.answer)

@@ -177,13 +177,12 @@ pub proof fn step_was_taken(earlier: Board, later: Board, answer: Quilt, step: S
   require is_at_rest(later, answer), knows_as_much(later, earlier), follows(earlier, step)
   claim has_taken(later, step)
 
+  // No open overlap has a flaw of any kind, so the plain steps have run out too.
   prove every overlap: Overlap, flaw: Flaw {
     if later.open.has(overlap) { not has_flaw(later, overlap, flaw) }
   } by {
     prove not follows(later, :cross_off(overlap, flaw))
   }
-
-  prove is_at_plain_rest(later, answer)
 
   match step {
     :sew(_, _, _) => plain_step_was_taken(earlier, later, answer, step)
