@@ -14,9 +14,13 @@ COUPLES = 100
 class Waits(PageTest):
     lifetime = 900
 
+    # Chromium drops changes of address after 200 in ten seconds, which a run of quick couples can reach.
+    flags = ["--disable-ipc-flooding-protection"]
+
     def go_to(self, wedding, words):
         start = time.monotonic()
         self.evaluate(f"history.pushState(null, '', '?wedding={wedding}'); dispatchEvent(new PopStateEvent('popstate'))")
+        self.assertEqual(self.evaluate("location.search"), f"?wedding={wedding}")
         self.wait_for(words)
         return time.monotonic() - start
 

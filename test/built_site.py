@@ -38,6 +38,7 @@ class PageTest(unittest.TestCase):
     """Gives each test a browser of its own, which it drives by the DevTools protocol."""
 
     lifetime = 120
+    flags = []
 
     def setUp(self):
         profile = tempfile.TemporaryDirectory(ignore_cleanup_errors=True)
@@ -45,7 +46,7 @@ class PageTest(unittest.TestCase):
 
         # Chromium reads commands from descriptor 3, and answers on 4.
         self.browser = subprocess.Popen(
-            ["sh", "-c", f'exec timeout {self.lifetime} "$@" 3<&0 4>&1 >/dev/null 2>&1', "sh", CHROMIUM, "--headless",
+            ["sh", "-c", f'exec timeout {self.lifetime} "$@" 3<&0 4>&1 >/dev/null 2>&1', "sh", CHROMIUM, "--headless", *self.flags,
              "--no-sandbox", "--remote-debugging-pipe", "--window-size=1280,1000", f"--user-data-dir={profile.name}"],
             stdin=subprocess.PIPE, stdout=subprocess.PIPE)
         self.addCleanup(self.browser.communicate)
